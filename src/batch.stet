@@ -1,0 +1,64 @@
+// The record of what is in the container. Only the scale adds to it, never the dispenser's word.
+import ./recipe { Ingredient, PositiveMg, Recipe, max_mg }
+
+// What a scale can show. It's negative when a zeroed container is lifted off.
+pub type Reading = Int where -max_mg <= it <= max_mg
+
+// The most that two readings can differ by.
+pub type Gain = Int where 0 <= it <= 2 * max_mg
+
+pub data Portion { ingredient: Ingredient, poured_mg: Gain = 0 }
+
+pub type Batch {
+  pub readonly container_mg: PositiveMg,
+  pub readonly portions: List<Portion>,
+  pub readonly first_reading: Reading,
+  pub readonly last_reading: Reading,
+  // The part of the gain that belongs to no pigment. It's negative while the scale shows less than
+  // has been poured, since pigment can't be taken back out.
+  pub readonly unexplained_mg: Int = 0,
+}
+  // The recorded milligrams add up exactly to the measured gain.
+  claim @portions.sum(portion => portion.poured_mg) + @unexplained_mg
+    == @last_reading - @first_reading
+
+pub fn Batch.new(wanted: Recipe, reading: Reading) -> Batch {
+  claim result.first_reading == reading and result.last_reading == reading
+  claim result.container_mg == wanted.container_mg and result.unexplained_mg == 0
+  claim result.portions.map(portion => portion.ingredient) == wanted.ingredients
+
+  Batch {
+    container_mg: wanted.container_mg,
+    portions: wanted.ingredients.map(ingredient => Portion { ingredient }),
+    first_reading: reading,
+    last_reading: reading,
+  }
+}
+
+pub fn Batch.gain_mg(self) -> Int { @last_reading - @first_reading }
+
+pub fn Batch.poured_mg(self) -> Int { @portions.sum(portion => portion.poured_mg) }
+
+// Records the settled reading that followed a dose, and returns what the dose poured. A dip is made
+// up before any more is credited, so a flickering scale can't add pigment that isn't there.
+pub fn Batch.record_dose(edit self, index: Size, reading: Reading) -> Gain {
+  require index < @portions.size
+  claim @last_reading == reading and @first_reading == old @first_reading
+  claim result == max(reading - @first_reading - (old self).poured_mg(), 0)
+  claim @unexplained_mg <= 0 and (result == 0 or @unexplained_mg == 0)
+
+  // Only the pigment that was dosed is credited.
+  claim @portions.size == old @portions.size
+  claim every at, portion in @portions {
+    earlier = (old @portions)[at]
+    portion.ingredient == earlier.ingredient
+      and portion.poured_mg == earlier.poured_mg + if at == index { result } else { 0 }
+  }
+
+  excess = reading - @first_reading - @poured_mg()
+  poured = max(excess, 0)
+  @portions[index].poured_mg += poured
+  @unexplained_mg = excess - poured
+  @last_reading = reading
+  poured
+}
