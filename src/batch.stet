@@ -7,7 +7,16 @@ pub type Reading = Int where -max_mg <= it <= max_mg
 // The most that two readings can differ by.
 pub type Gain = Int where 0 <= it <= 2 * max_mg
 
-pub data Portion { ingredient: Ingredient, poured_mg: Gain = 0 }
+pub data Portion { ingredient: Ingredient, target_mg: Int, poured_mg: Gain = 0 }
+
+pub fn Portion.is_short(self) -> Bool { @poured_mg + @ingredient.tolerance_mg < @target_mg }
+
+pub fn Portion.is_over(self) -> Bool { @poured_mg - @ingredient.tolerance_mg > @target_mg }
+
+// What is still to be poured. A portion that's within its tolerance is left alone.
+pub fn Portion.lacking_mg(self) -> Int {
+  if @is_short() { @target_mg - @poured_mg } else { 0 }
+}
 
 pub type Batch {
   pub readonly container_mg: PositiveMg,
@@ -29,7 +38,10 @@ pub fn Batch.new(wanted: Recipe, reading: Reading) -> Batch {
 
   Batch {
     container_mg: wanted.container_mg,
-    portions: wanted.ingredients.map(ingredient => Portion { ingredient }),
+    portions: wanted.ingredients.map(ingredient => Portion {
+      ingredient,
+      target_mg: ingredient.mg,
+    }),
     first_reading: reading,
     last_reading: reading,
   }
@@ -38,6 +50,8 @@ pub fn Batch.new(wanted: Recipe, reading: Reading) -> Batch {
 pub fn Batch.gain_mg(self) -> Int { @last_reading - @first_reading }
 
 pub fn Batch.poured_mg(self) -> Int { @portions.sum(portion => portion.poured_mg) }
+
+pub fn Batch.room_mg(self) -> Int { @container_mg - @poured_mg() }
 
 // Records the settled reading that followed a dose, and returns what the dose poured. A dip is made
 // up before any more is credited, so a flickering scale can't add pigment that isn't there.
@@ -52,6 +66,7 @@ pub fn Batch.record_dose(edit self, index: Size, reading: Reading) -> Gain {
   claim every at, portion in @portions {
     earlier = (old @portions)[at]
     portion.ingredient == earlier.ingredient
+      and portion.target_mg == earlier.target_mg
       and portion.poured_mg == earlier.poured_mg + if at == index { result } else { 0 }
   }
 

@@ -1,0 +1,119 @@
+// Decides what to do next with a batch. Nothing here talks to a device.
+import ./batch { Batch, Portion }
+import ./recipe { Mg, PositiveMg }
+
+// What the dispenser can pour. `remaining_mg` has an entry for each canister.
+pub data Supply { min_dose_mg: PositiveMg, remaining_mg: Map<Text, Mg> }
+
+// Why a batch can't be finished.
+pub type Obstacle =
+  | no_room(total_mg: Int, container_mg: Int)
+  | no_canister(pigment: Text)
+  | low_canister(pigment: Text, needed_mg: Int, remaining_mg: Int)
+  | too_fine(pigment: Text, tolerance_mg: Int, min_dose_mg: Int)
+
+pub type Step = dose(index: Size, mg: PositiveMg) | overshot(index: Size) | blocked(Obstacle) | done
+
+// Whether the container and the canisters allow every short pigment to be brought to its target.
+pub spec fn fits(batch: Batch, supply: Supply) -> Bool {
+  batch.portions.sum(portion => portion.poured_mg) + batch.portions.sum(portion => lack(portion))
+      <= batch.container_mg
+    and every portion in batch.portions { is_supplied(portion, supply) }
+}
+
+spec fn lack(portion: Portion) -> Int {
+  gap = portion.target_mg - portion.poured_mg
+  if gap > portion.ingredient.tolerance_mg { gap } else { 0 }
+}
+
+spec fn is_supplied(portion: Portion, supply: Supply) -> Bool {
+  lack(portion) == 0
+    or (portion.ingredient.tolerance_mg >= supply.min_dose_mg
+      and supply.remaining_mg.get(portion.ingredient.pigment) is some(left)
+      and lack(portion) <= left)
+}
+
+// Whether the pigment still lacks this much, and the container and the canister allow it.
+pub spec fn is_safe_dose(batch: Batch, supply: Supply, index: Int, mg: Int) -> Bool {
+  0 <= index < batch.portions.size
+    and mg >= supply.min_dose_mg
+    and batch.portions[index].poured_mg + mg <= batch.portions[index].target_mg
+    and batch.portions.sum(portion => portion.poured_mg) + mg <= batch.container_mg
+    and supply.remaining_mg.get(batch.portions[index].ingredient.pigment) is some(left)
+    and mg <= left
+}
+
+pub spec fn is_mixed(batch: Batch) -> Bool {
+  batch.portions.sum(portion => portion.poured_mg) <= batch.container_mg
+    and every portion in batch.portions {
+      tolerance = portion.ingredient.tolerance_mg
+      portion.target_mg - tolerance <= portion.poured_mg <= portion.target_mg + tolerance
+    }
+}
+
+// Returns what would keep the batch from reaching its targets, even if every dose were exact.
+pub fn obstacle(batch: Batch, supply: Supply) -> Obstacle? {
+  claim (result is none) == fits(batch, supply)
+
+  total_mg = batch.poured_mg() + batch.portions.sum(portion => portion.lacking_mg())
+  if total_mg > batch.container_mg { return :no_room(total_mg, batch.container_mg) }
+
+  for portion in batch.portions {
+    if not portion.is_short() { continue }
+    if supply_obstacle(portion, portion.lacking_mg(), supply) is some(found) { return found }
+  }
+
+  none
+}
+
+fn supply_obstacle(portion: Portion, needed_mg: Int, supply: Supply) -> Obstacle? {
+  pigment = portion.ingredient.pigment
+  remaining_mg = supply.remaining_mg.get(pigment) else return :no_canister(pigment)
+  if remaining_mg < needed_mg { return :low_canister(pigment, needed_mg, remaining_mg) }
+
+  // Otherwise the pigment could be left short by less than the dispenser can pour.
+  tolerance_mg = portion.ingredient.tolerance_mg
+  if tolerance_mg < supply.min_dose_mg {
+    return :too_fine(pigment, tolerance_mg, supply.min_dose_mg)
+  }
+
+  none
+}
+
+// Pigments are poured in the recipe's order.
+pub fn next_step(batch: Batch, supply: Supply) -> Step {
+  claim (result is :done) == is_mixed(batch)
+  claim if result is :dose(index, mg) { is_safe_dose(batch, supply, index, mg) }
+  claim if result is :overshot(index) {
+    index < batch.portions.size and batch.portions[index].is_over()
+  }
+
+  // It doesn't give up on a batch that fits.
+  claim if fits(batch, supply) { result is not :blocked(_) }
+
+  if batch.room_mg() < 0 {
+    return :blocked(:no_room(batch.poured_mg(), batch.container_mg))
+  }
+
+  if batch.portions.find_where(portion => portion.is_over()) is some(index) {
+    return :overshot(index)
+  }
+
+  index = batch.portions.find_where(portion => portion.is_short()) else return :done
+  portion = batch.portions[index]
+  mg = dose_size(portion.lacking_mg(), supply.min_dose_mg)
+  if supply_obstacle(portion, mg, supply) is some(found) { return :blocked(found) }
+  if mg > batch.room_mg() {
+    return :blocked(:no_room(batch.poured_mg() + mg, batch.container_mg))
+  }
+
+  :dose(index, mg)
+}
+
+// Half of what's lacking, so that even a dose that comes out double doesn't pass the target.
+fn dose_size(lacking_mg: Int, min_dose_mg: PositiveMg) -> Int {
+  claim result == min_dose_mg or (result > min_dose_mg and 2 * result <= lacking_mg)
+  claim 2 * result + 1 >= lacking_mg
+
+  max(lacking_mg / 2, min_dose_mg)
+}
