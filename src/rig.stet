@@ -1,0 +1,85 @@
+// The dispenser and the scale together, and how to get a reading that can be trusted.
+import tasks
+import ./dispenser { Dispenser, Status }
+import ./recipe { Mg }
+import ./scale { Scale, Weight }
+
+// A scale can still call its old reading stable as the pigment lands, so one sample isn't enough.
+const samples_to_settle = 3
+const sample_interval = 500ms
+
+pub data Rig { dispenser: Dispenser, scale: Scale, noise_mg: Mg, patience: Duration }
+
+pub data Sample { status: Status, weight: Weight }
+
+// Why there is no reading to go by.
+pub type Trouble =
+  | dispenser_failed(Text)
+  | scale_failed(Text)
+  | still_pouring
+  | still_moving
+  | interrupted
+
+pub fn Rig.sample(self) -> Sample {
+  status = @dispenser.status() catch e { fail Trouble.dispenser_failed(e.operator_message()) }
+  weight = @scale.read() catch e { fail Trouble.scale_failed(e.operator_message()) }
+  Sample { status, weight }
+}
+
+// Whether nothing was pouring or moving in the last few of these consecutive samples.
+fn is_at_rest(samples: [Sample], noise_mg: Mg) -> Bool {
+  claim result
+    == (samples.size >= 3 and every i in samples.size - 3..samples.size {
+      samples[i].weight.is_stable
+        and not samples[i].status.is_busy
+        and every j in samples.size - 3..samples.size {
+          samples[i].weight.mg - samples[j].weight.mg <= noise_mg
+        }
+    })
+
+  recent = samples.last_items(samples_to_settle)
+  recent.size == samples_to_settle
+    and recent.all(sample => sample.weight.is_stable and not sample.status.is_busy)
+    and recent.all(a => recent.all(b => a.weight.mg - b.weight.mg <= noise_mg))
+}
+
+// Waits until the dispenser is idle and the scale has settled, and returns the last sample.
+pub fn Rig.settle(self) -> Sample {
+  claim if succeeds { result.weight.is_stable and not result.status.is_busy }
+  claim if succeeds { last Scale.read returned weight and weight == result.weight }
+  claim if succeeds {
+    last Dispenser.status returned status and identical(status, result.status)
+  }
+
+  var recent = List<Sample>(), highest: Int? = none
+  var deadline = Clock.monotonic() + @patience
+  loop {
+    sample = @sample() catch trouble {
+      recent.clear()
+      pause(deadline, trouble)
+      continue
+    }
+
+    if recent.size == samples_to_settle { _ = recent.remove(0) }
+    recent.push(sample)
+    if is_at_rest(recent, @noise_mg) { return sample }
+
+    // A large dose takes as long as it takes, provided that the pigment keeps arriving.
+    if sample.status.is_busy and (highest is not some(mg) or sample.weight.mg > mg) {
+      highest = sample.weight.mg
+      deadline = Clock.monotonic() + @patience
+    }
+
+    pause(deadline, if sample.status.is_busy { :still_pouring } else { :still_moving })
+  }
+}
+
+// Waits for the next sample, or fails with `trouble` if the time is up.
+fn pause(deadline: MonotonicTime, trouble: Trouble) {
+  if Clock.monotonic() >= deadline { fail trouble }
+  wait(sample_interval)
+}
+
+fn wait(time: Duration) {
+  if tasks.sleep(time) is not :woke { fail Trouble.interrupted }
+}

@@ -1,0 +1,16 @@
+// The scale's HTTP API.
+import json { Json }
+import web
+import ./batch { Reading }
+
+pub type Scale { api: web.Client }
+
+pub data Weight { mg: Reading, is_stable: Bool }
+
+pub Weight is Json { is_stable as "stable" }
+
+pub fn at(url: Url) -> Scale {
+  Scale { api: web.Client { site: web.site(url), timeout: 5s } }
+}
+
+pub fn Scale.read(self) -> Weight { @api.get_json<Weight>("/reading") }
