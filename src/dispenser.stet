@@ -19,3 +19,19 @@ pub fn at(url: Url) -> Dispenser {
 }
 
 pub fn Dispenser.status(self) -> Status { @api.get_json<Status>("/status") }
+
+data Dose is Json { pigment: Text, mg: PositiveMg }
+
+// `finished` only says that the pour is over, and not how much came out. After `unanswered`, all,
+// some or none of the dose may have been poured, or may be still to come.
+pub type Reply = finished | unanswered(reason: Text)
+
+pub fn Dispenser.dose(self, pigment: Str, mg: PositiveMg) -> Reply {
+  body = json.encode(Dose { pigment, mg })
+  call = web.Request { method: "POST", body: :json(body), effect: :once, timeout: 30s }
+  match @api.send("/doses", call) {
+    :response(response) if response.status == 200 => :finished
+    :response(response) => :unanswered("HTTP status {response.status}")
+    other => :unanswered(other.describe())
+  }
+}

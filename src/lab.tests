@@ -2,7 +2,22 @@
 import json
 import server/scenarios { FakeResponse, PeerRequest, Peers }
 
+const mg_per_ms = 10
+const scale_lag = 400ms     // the scale shows how things were this long ago
+const wobble_time = 1500ms  // and after a pour it's wrong for this long
+
+// What the dispenser does with one dose.
+pub data Conduct { percent: Int = 100, extra_mg: Int = 0 }
+
+pub data Pour { pigment: Text, asked_mg: Int, mg: Int, begins: Moment }
+
+fn Pour.ends(self) -> Moment { @begins + 1ms * (@mg / mg_per_ms + 1) }
+
 pub shared type Lab {
+  pub usual: Conduct = Conduct {},
+  pub mishaps: Map<Int, Conduct> = Map(),  // by the number of the dose, from 1
+  pub pours: List<Pour> = [],
+  pub is_weighed: Bool = false,
   pub canisters: Map<Text, Int> =
     Map.of_pairs([("white", 200_000), ("green", 50_000), ("black", 10_000)]),
   pub min_dose_mg: Int = 10,
@@ -12,23 +27,53 @@ pub shared type Lab {
 pub Lab is Peers {
   fn respond(edit self, request: PeerRequest) -> FakeResponse {
     match (request.peer[..], request.route) {
-      ("dispenser", ["GET", "status"]) => @status()
-      ("scale", ["GET", "reading"]) => @reading()
+      ("dispenser", ["GET", "status"]) => @status(request.at)
+      ("dispenser", ["POST", "doses"]) =>
+        @dose(request.text_at("pigment"), request.int_at("mg"), request.at)
+      ("scale", ["GET", "reading"]) => @reading(request.at)
       else => FakeResponse { status: 404 }
     }
   }
 }
 
-fn Lab.status(self) -> FakeResponse {
+fn Lab.status(self, now: Moment) -> FakeResponse {
   FakeResponse {
     body: json.object()
-      .put("busy", false)
+      .put("busy", @pours.any(pour => pour.begins <= now < pour.ends()))
       .put("min_dose_mg", @min_dose_mg)
       .put("remaining_mg", @canisters)
       .finish(),
   }
 }
 
-fn Lab.reading(self) -> FakeResponse {
-  FakeResponse { body: json.object().put("mg", @offset_mg).put("stable", true).finish() }
+fn Lab.dose(edit self, pigment: Str, asked_mg: Int, now: Moment) -> FakeResponse {
+  // No dose is sent until the scale has settled and been read.
+  expect @is_weighed
+  @is_weighed = false
+
+  edit left = @canisters.get(pigment) else panic("only a loaded pigment is dosed")
+  expect @min_dose_mg <= asked_mg <= left
+
+  conduct = @mishaps.get(@pours.size + 1) else @usual
+  mg = min(asked_mg * conduct.percent / 100 + conduct.extra_mg, left)
+  left -= mg
+  pour = Pour { pigment, asked_mg, mg, begins: now }
+  @pours.push(pour)
+  FakeResponse { delay_ms: (pour.ends() - now).ms() }
+}
+
+fn Lab.reading(edit self, now: Moment) -> FakeResponse {
+  seen = now - scale_lag
+  var mg = @offset_mg, is_stable = true
+  for pour in @pours {
+    if pour.begins > seen or pour.mg == 0 { continue }
+    mg += min((seen - pour.begins).ms() * mg_per_ms, pour.mg)
+    if seen < pour.ends() + wobble_time {
+      mg += 37
+      is_stable = false
+    }
+  }
+
+  if is_stable and @pours.all(pour => pour.ends() <= seen) { @is_weighed = true }
+  FakeResponse { body: json.object().put("mg", mg).put("stable", is_stable).finish() }
 }

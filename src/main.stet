@@ -5,10 +5,12 @@ import cli
 import client
 import error
 import io
+import printf
 import settings
 import system
 import ./dispenser
-import ./mixing
+import ./batch { Batch }
+import ./mixing { Stop }
 import ./recipe { Mg, Recipe }
 import ./report
 import ./rig { Rig }
@@ -23,10 +25,17 @@ data Options {
 
 Options is cli.Cli { recipe as "RECIPE" }
 
-table Exit    | code: u8 {
-  mixed       | 0
-  bad_input   | 2
-  not_started | 3
+table Exit    | code: u8 | verdict: Str {
+  mixed       | 0        | "mixed"
+  unfinished  | 1        | "NOT FINISHED"
+  bad_input   | 2        | "not started"
+  not_started | 3        | "not started"
+  uncertain   | 4        | "NOT FINISHED, and the container may hold more or less than this"
+}
+
+table exit_for(stop: Stop) -> Exit {
+  :blocked(_) or :overshot(_)                 => :unfinished
+  :unanswered(_, _, _) or :unweighed(_, _, _) => :uncertain
 }
 
 fn report_error(exit: Exit, message: Str) -> u8 {
@@ -47,12 +56,22 @@ fn connect(options: Options) -> Rig {
   }
 }
 
+fn print_batch(wanted: Recipe, batch: Batch, exit: Exit) {
+  Console.print("{printf.replace_control_chars(wanted.name)}: {exit.verdict}")
+  Console.print(report.contents(batch).trim_end())
+}
+
 fn mix(devices: Rig, wanted: Recipe) -> u8 {
-  _ = mixing.start(devices, wanted) catch refusal {
+  var run = mixing.start(devices, wanted) catch refusal {
     return report_error(:not_started, "nothing was poured: {report.refusal(refusal)}")
   }
 
-  Console.print("{wanted.name} can be mixed")
+  run.finish(devices) catch stop {
+    print_batch(wanted, run.batch, exit_for(stop))
+    return report_error(exit_for(stop), report.stop(stop, run.batch))
+  }
+
+  print_batch(wanted, run.batch, :mixed)
   Exit.mixed.code
 }
 

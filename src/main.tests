@@ -1,6 +1,6 @@
 // These tests run the real main against fake devices, on a simulated network and clock.
 import server/scenarios { CommandResult, Peers, peer_address, run_command, set_peer, write_file }
-import ./lab { Lab }
+import ./lab { Conduct, Lab }
 
 with scenarios
 with Peers = Lab {}
@@ -19,15 +19,32 @@ fn in_lab(story: fn()) {
 fn expect_refusal(reason: Str) {
   expect run_command("sage.json")
     == CommandResult { exit_code: 3, stderr: "dispense: nothing was poured: {reason}\n" }
+  expect Peers.pours.is_empty()
+}
+
+fn last_line(text: Str) -> Text { text.lines().last() else panic("there is a line") }
+
+fn really_poured(pigment: Str) -> Int {
+  Peers.pours.filter(pour => pour.pigment == pigment).sum(pour => pour.mg)
+}
+
+// Returns a column of the printed table, in the row with this name.
+fn printed(run: CommandResult, name: Str, column: Int) -> Int {
+  line =
+    run.stdout.lines().first_where(line => line.starts_with("{name} ")) else panic("no such row")
+  line.words().list()[column].to_int() else panic("that column has numbers")
+}
+
+// The printed recipe is what the container really holds.
+fn expect_true_record(run: CommandResult) {
+  for pigment in ["white", "green", "black"] {
+    expect printed(run, pigment, 3) == really_poured(pigment)
+  }
+
+  expect printed(run, "total", 3) == Peers.pours.sum(pour => pour.mg)
 }
 
 // ## Before the first dose
-
-test "a recipe that fits is accepted" {
-  in_lab(() => {
-    expect run_command("sage.json") == CommandResult { stdout: "Sage 12 can be mixed\n" }
-  })
-}
 
 test "a recipe that can't be read is reported" {
   in_lab(() => {
@@ -83,5 +100,46 @@ test "a recipe that can't be made is refused" {
 
     write_file("sage.json", sage.replace("150000", "99999"))
     expect_refusal("the batch takes 100000 mg, but the container holds 99999 mg")
+  })
+}
+
+// ## Dosing
+
+test "a batch is mixed, and its actual recipe is printed" {
+  in_lab(() => {
+    run = run_command("sage.json")
+    expect run.exit_code == 0
+    expect run.stdout == """
+      Sage 12: mixed
+      pigment  recipe mg  target mg  poured mg  off by
+      white        80000      80000      79843    -157
+      green        16000      16000      15968     -32
+      black         4000       4000       3984     -16
+      total       100000     100000      99795    -205
+
+      """
+    expect run.stderr.starts_with("white: asked for 40000 mg, weighed 40000 mg\n")
+    expect_true_record(run)
+  })
+}
+
+test "a dispenser that pours from half to double what it's asked still meets the targets" {
+  in_lab(() => {
+    Peers.usual = Conduct { percent: each(50, 130, 200) }
+    run = run_command("sage.json")
+    expect run.exit_code == 0 and printed(run, "total", 2) == 100_000
+    expect_true_record(run)
+  })
+}
+
+test "a dose that overfills the container ends the batch" {
+  in_lab(() => {
+    Peers.mishaps[1] = Conduct { percent: 400 }
+    run = run_command("sage.json")
+    expect run.exit_code == 1 and run.stdout.starts_with("Sage 12: NOT FINISHED\n")
+    expect last_line(run.stderr)
+      == "dispense: the batch can't be saved: the batch takes 160000 mg, but the container holds 150000 mg"
+    expect Peers.pours.size == 1
+    expect_true_record(run)
   })
 }

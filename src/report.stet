@@ -1,7 +1,41 @@
 // The words that the user sees.
-import ./mixing { Refusal }
+import unicode
+import ./batch { Batch }
+import ./mixing { Refusal, Stop }
 import ./plan { Obstacle }
 import ./rig { Trouble }
+
+// The actual recipe, beside the one that was asked for.
+pub fn contents(batch: Batch) -> Text {
+  var rows: List<List<Text>> = [["pigment", "recipe mg", "target mg", "poured mg", "off by"]]
+  for portion in batch.portions {
+    ingredient = portion.ingredient
+    rows.push(row(ingredient.pigment, ingredient.mg, portion.target_mg, portion.poured_mg))
+  }
+
+  if batch.unexplained_mg != 0 { rows.push(["unexplained", "", "", "{batch.unexplained_mg}"]) }
+
+  recipe_mg = batch.portions.sum(portion => portion.ingredient.mg)
+  target_mg = batch.portions.sum(portion => portion.target_mg)
+  rows.push(row("total", recipe_mg, target_mg, batch.gain_mg()))
+  unicode.format_table(rows, [:left, :right, :right, :right, :right])
+}
+
+fn row(name: Str, recipe_mg: Int, target_mg: Int, poured_mg: Int) -> List<Text> {
+  off_mg = poured_mg - target_mg
+  sign = if off_mg > 0 { "+" } else { "" }
+  [name, "{recipe_mg}", "{target_mg}", "{poured_mg}", "{sign}{off_mg}"]
+}
+
+pub fn stop(reason: Stop, batch: Batch) -> Text {
+  match reason {
+    :blocked(found) => "the batch can't be saved: {obstacle(found)}"
+    :overshot(index) =>
+      "the batch can't be saved: {batch.portions[index].ingredient.pigment} overshot"
+    :unanswered(pigment, mg, why) => "a dose of {mg} mg of {pigment} went unanswered: {why}"
+    :unweighed(pigment, mg, found) => "a dose of {mg} mg of {pigment} couldn't be weighed, and isn't in the record: {trouble(found)}"
+  }
+}
 
 pub fn refusal(reason: Refusal) -> Text {
   match reason {
