@@ -7,7 +7,14 @@ const scale_lag = 400ms     // the scale shows how things were this long ago
 const wobble_time = 1500ms  // and after a pour it's wrong for this long
 
 // What the dispenser does with one dose.
-pub data Conduct { percent: Int = 100, extra_mg: Int = 0 }
+pub data Conduct {
+  percent: Int = 100,
+  extra_mg: Int = 0,
+  begins_after: Duration = 0s,
+  answer: Answer = :when_done,
+}
+
+pub type Answer = when_done | too_late | hang_up | status(Int)
 
 pub data Pour { pigment: Text, asked_mg: Int, mg: Int, begins: Moment }
 
@@ -57,9 +64,14 @@ fn Lab.dose(edit self, pigment: Str, asked_mg: Int, now: Moment) -> FakeResponse
   conduct = @mishaps.get(@pours.size + 1) else @usual
   mg = min(asked_mg * conduct.percent / 100 + conduct.extra_mg, left)
   left -= mg
-  pour = Pour { pigment, asked_mg, mg, begins: now }
+  pour = Pour { pigment, asked_mg, mg, begins: now + conduct.begins_after }
   @pours.push(pour)
-  FakeResponse { delay_ms: (pour.ends() - now).ms() }
+  match conduct.answer {
+    :when_done => FakeResponse { delay_ms: (pour.ends() - now).ms() }
+    :too_late => FakeResponse { delay_ms: 600_000 }
+    :hang_up => FakeResponse { status: 0 }
+    :status(status) => FakeResponse { status }
+  }
 }
 
 fn Lab.reading(edit self, now: Moment) -> FakeResponse {

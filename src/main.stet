@@ -21,6 +21,7 @@ data Options {
   recipe: cli.File,
   noise: Mg = 2,            // how many milligrams the scale may flicker by at rest
   patience: Duration = 2m,  // how long to wait for a settled reading
+  grace: Duration = 10s,    // how late the dispenser may begin a dose that went unanswered
 }
 
 Options is cli.Cli { recipe as "RECIPE" }
@@ -34,8 +35,8 @@ table Exit    | code: u8 | verdict: Str {
 }
 
 table exit_for(stop: Stop) -> Exit {
-  :blocked(_) or :overshot(_)                 => :unfinished
-  :unanswered(_, _, _) or :unweighed(_, _, _) => :uncertain
+  :blocked(_) or :overshot(_) or :stalled(_, _) => :unfinished
+  :unweighed(_, _, _)                           => :uncertain
 }
 
 fn report_error(exit: Exit, message: Str) -> u8 {
@@ -53,6 +54,7 @@ fn connect(options: Options) -> Rig {
     scale: scale.at(scale_url),
     noise_mg: options.noise,
     patience: options.patience,
+    grace: options.grace,
   }
 }
 

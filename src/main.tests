@@ -1,6 +1,9 @@
 // These tests run the real main against fake devices, on a simulated network and clock.
-import server/scenarios { CommandResult, Peers, peer_address, run_command, set_peer, write_file }
-import ./lab { Conduct, Lab }
+import server/scenarios {
+  CommandResult, HostProcess, Peers, becomes_true, peer_address, run_command, set_peer,
+  start_command, write_file,
+}
+import ./lab { Answer, Conduct, Lab }
 
 with scenarios
 with Peers = Lab {}
@@ -20,6 +23,13 @@ fn expect_refusal(reason: Str) {
   expect run_command("sage.json")
     == CommandResult { exit_code: 3, stderr: "dispense: nothing was poured: {reason}\n" }
   expect Peers.pours.is_empty()
+}
+
+fn wait_for_dose(number: Int) { expect becomes_true(10m, () => Peers.pours.size == number) }
+
+fn outcome(process: HostProcess) -> CommandResult {
+  exit_code = process.wait_for_exit(1h) else panic("a run ends")
+  CommandResult { exit_code, stdout: process.stdout(), stderr: process.stderr() }
 }
 
 fn last_line(text: Str) -> Text { text.lines().last() else panic("there is a line") }
@@ -141,5 +151,76 @@ test "a dose that overfills the container ends the batch" {
       == "dispense: the batch can't be saved: the batch takes 160000 mg, but the container holds 150000 mg"
     expect Peers.pours.size == 1
     expect_true_record(run)
+  })
+}
+
+// ## Unanswered doses
+
+test "after an unanswered dose, the next one goes by what the scale found" {
+  in_lab(() => {
+    percent = each(0, 40, 100)
+    answer: Answer = each(:too_late, :hang_up, :status(500), :status(429), :status(202))
+    Peers.mishaps[1] = Conduct { percent, answer, begins_after: each(0s, 9s) }
+    run = run_command("sage.json")
+    expect run.exit_code == 0
+    expect run.stderr.starts_with("white: a dose of 40000 mg went unanswered (")
+    expect Peers.pours[1].asked_mg == (80_000 - 400 * percent) / 2
+    expect_true_record(run)
+  })
+}
+
+test "--grace allows for a dispenser that begins later still" {
+  in_lab(() => {
+    Peers.mishaps[1] = Conduct { answer: :hang_up, begins_after: 59s }
+    run = run_command("sage.json --grace 1m")
+    expect run.exit_code == 0 and Peers.pours[1].asked_mg == 20_000
+    expect_true_record(run)
+  })
+}
+
+test "five doses in a row that pour nothing end the batch, and four don't" {
+  in_lab(() => {
+    for dose in [2, 3, 4, 5, 7, 8, 9, 10, 11] { Peers.mishaps[dose] = Conduct { percent: 0 } }
+    run = run_command("sage.json")
+    expect run.exit_code == 1 and Peers.pours.size == 11
+    expect last_line(run.stderr)
+      == "dispense: 5 doses of white in a row poured nothing, though the dispenser says that the last one was done"
+    expect_true_record(run)
+  })
+}
+
+test "a dispenser that refuses every dose is reported" {
+  in_lab(() => {
+    Peers.usual = Conduct { percent: 0, answer: :status(409) }
+    run = run_command("sage.json")
+    expect run.exit_code == 1
+    expect last_line(run.stderr).ends_with("and the last went unanswered (HTTP status 409)")
+  })
+}
+
+test "an unanswered dose that can't be weighed is never repeated" {
+  in_lab(() => {
+    Peers.mishaps[2] = Conduct { answer: :too_late }
+    process = start_command("sage.json")
+    wait_for_dose(2)
+    set_peer("scale", :down)
+    run = outcome(process)
+    expect run.exit_code == 4 and Peers.pours.size == 2
+    expect run.stdout.contains("may hold more or less") and printed(run, "white", 3) == 40_000
+    expect last_line(run.stderr).starts_with(
+      "dispense: a dose of 20000 mg of white couldn't be weighed, and isn't in the record: can't read the scale: "
+    )
+  })
+}
+
+test "a dose that was on its way when a run was killed keeps the next run from starting" {
+  in_lab(() => {
+    Peers.mishaps[1] = Conduct { begins_after: 9s }
+    killed = start_command("sage.json")
+    wait_for_dose(1)
+    killed.signal(:kill)
+    run = run_command("sage.json")
+    expect run.exit_code == 3 and run.stderr.contains("the scale shows 40000 mg")
+    expect Peers.pours.size == 1
   })
 }

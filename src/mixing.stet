@@ -1,11 +1,15 @@
 // Takes a recipe from an empty container to a finished batch.
 import system
 import ./batch { Batch }
+import ./dispenser { Reply }
 import ./plan { Obstacle, Supply }
 import ./recipe { PositiveMg, Recipe }
 import ./rig { Rig, Trouble }
 
-pub data Run { batch: Batch, supply: Supply }
+// After this many doses in a row that pour nothing, the nozzle or the network is taken for broken.
+pub const max_dry_doses = 5
+
+pub data Run { batch: Batch, supply: Supply, dry_doses: Int = 0 }
 
 // Why a batch wasn't started.
 pub type Refusal = no_reading(Trouble) | not_empty(mg: Int) | impossible(Obstacle)
@@ -14,7 +18,7 @@ pub type Refusal = no_reading(Trouble) | not_empty(mg: Int) | impossible(Obstacl
 pub type Stop =
   | blocked(Obstacle)
   | overshot(index: Size)
-  | unanswered(pigment: Text, mg: Int, reason: Text)
+  | stalled(pigment: Text, last_reply: Reply)
   | unweighed(pigment: Text, mg: Int, Trouble)
 
 // Checks that the recipe can be made, and weighs the empty container. It pours nothing.
@@ -23,6 +27,7 @@ pub fn start(devices: Rig, wanted: Recipe) -> Run {
 
   sample = {
     _ = devices.sample()  // A wrong address is reported at once, and not when patience runs out.
+    devices.wait_for_late_dose()  // An earlier run may have been killed with a dose on its way.
     devices.settle()
   } catch trouble {
     fail Refusal.no_reading(trouble)
@@ -54,12 +59,23 @@ fn Run.dose(edit self, devices: Rig, index: Size, mg: PositiveMg) {
   proved require plan.is_safe_dose(@batch, @supply, index, mg)
 
   pigment = copy @batch.portions[index].ingredient.pigment
-  if devices.dispenser.dose(pigment, mg) is :unanswered(reason) {
-    fail Stop.unanswered(pigment, mg, reason)
+  reply = devices.dispenser.dose(pigment, mg)
+  shown = system.unquoted_line(pigment)
+  if reply is :unanswered(reason) {
+    Log.line("{shown}: a dose of {mg} mg went unanswered ({system.unquoted_line(reason)})")
   }
 
-  sample = devices.settle() catch trouble { fail Stop.unweighed(pigment, mg, trouble) }
+  sample = {
+    if reply is :unanswered(_) { devices.wait_for_late_dose() }
+    devices.settle()
+  } catch trouble {
+    fail Stop.unweighed(pigment, mg, trouble)
+  }
+
   poured_mg = @batch.record_dose(index, sample.weight.mg)
   @supply = sample.status.supply()
-  Log.line("{system.unquoted_line(pigment)}: asked for {mg} mg, weighed {poured_mg} mg")
+  Log.line("{shown}: asked for {mg} mg, weighed {poured_mg} mg")
+
+  @dry_doses = if poured_mg == 0 { @dry_doses + 1 } else { 0 }
+  if @dry_doses >= max_dry_doses { fail Stop.stalled(pigment, reply) }
 }

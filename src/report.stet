@@ -32,7 +32,14 @@ pub fn stop(reason: Stop, batch: Batch) -> Text {
     :blocked(found) => "the batch can't be saved: {obstacle(found)}"
     :overshot(index) =>
       "the batch can't be saved: {batch.portions[index].ingredient.pigment} overshot"
-    :unanswered(pigment, mg, why) => "a dose of {mg} mg of {pigment} went unanswered: {why}"
+    :stalled(pigment, last_reply) => {
+      ending = match last_reply {
+        :finished => "though the dispenser says that the last one was done"
+        :unanswered(why) => "and the last went unanswered ({why})"
+      }
+
+      "{mixing.max_dry_doses} doses of {pigment} in a row poured nothing, {ending}"
+    }
     :unweighed(pigment, mg, found) => "a dose of {mg} mg of {pigment} couldn't be weighed, and isn't in the record: {trouble(found)}"
   }
 }

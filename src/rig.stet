@@ -8,7 +8,13 @@ import ./scale { Scale, Weight }
 const samples_to_settle = 3
 const sample_interval = 500ms
 
-pub data Rig { dispenser: Dispenser, scale: Scale, noise_mg: Mg, patience: Duration }
+pub data Rig {
+  dispenser: Dispenser,
+  scale: Scale,
+  noise_mg: Mg,
+  patience: Duration,
+  grace: Duration,
+}
 
 pub data Sample { status: Status, weight: Weight }
 
@@ -73,6 +79,10 @@ pub fn Rig.settle(self) -> Sample {
     pause(deadline, if sample.status.is_busy { :still_pouring } else { :still_moving })
   }
 }
+
+// Waits until a dose that went unanswered has begun, if it ever will. Until then, an idle dispenser
+// and a still scale show nothing.
+pub fn Rig.wait_for_late_dose(self) { wait(@grace) }
 
 // Waits for the next sample, or fails with `trouble` if the time is up.
 fn pause(deadline: MonotonicTime, trouble: Trouble) {

@@ -27,6 +27,7 @@ fn settle_on(polls: [Poll]) -> Int {
     scale: scale.at("http://scale"),
     noise_mg: 2,
     patience: 5s,
+    grace: 10s,
   }
 
   script = polls.flat_map(poll => replies(poll))
