@@ -7,6 +7,15 @@ pub type Reading = Int where -max_mg <= it <= max_mg
 // The most that two readings can differ by.
 pub type Gain = Int where 0 <= it <= 2 * max_mg
 
+// How many times the recipe a batch is. It's an exact ratio, so rounding never builds up.
+pub data Factor { numerator: Gain, denominator: PositiveMg }
+
+pub fn Factor.times(self, mg: PositiveMg) -> Int {
+  claim result * @denominator <= mg * @numerator < (result + 1) * @denominator
+
+  mg * @numerator / @denominator
+}
+
 pub data Portion { ingredient: Ingredient, target_mg: Int, poured_mg: Gain = 0 }
 
 pub fn Portion.is_short(self) -> Bool { @poured_mg + @ingredient.tolerance_mg < @target_mg }
@@ -20,6 +29,7 @@ pub fn Portion.lacking_mg(self) -> Int {
 
 pub type Batch {
   pub readonly container_mg: PositiveMg,
+  pub readonly factor: Factor = Factor { numerator: 1, denominator: 1 },
   pub readonly portions: List<Portion>,
   pub readonly first_reading: Reading,
   pub readonly last_reading: Reading,
@@ -30,6 +40,9 @@ pub type Batch {
   // The recorded milligrams add up exactly to the measured gain.
   claim @portions.sum(portion => portion.poured_mg) + @unexplained_mg
     == @last_reading - @first_reading
+
+  // The targets are always in the recipe's proportions, rounded down to whole milligrams.
+  claim every portion in @portions { portion.target_mg == @factor.times(portion.ingredient.mg) }
 
 pub fn Batch.new(wanted: Recipe, reading: Reading) -> Batch {
   claim result.first_reading == reading and result.last_reading == reading
@@ -50,6 +63,8 @@ pub fn Batch.new(wanted: Recipe, reading: Reading) -> Batch {
 pub fn Batch.gain_mg(self) -> Int { @last_reading - @first_reading }
 
 pub fn Batch.poured_mg(self) -> Int { @portions.sum(portion => portion.poured_mg) }
+
+pub fn Batch.target_mg(self) -> Int { @portions.sum(portion => portion.target_mg) }
 
 pub fn Batch.room_mg(self) -> Int { @container_mg - @poured_mg() }
 
@@ -76,4 +91,26 @@ pub fn Batch.record_dose(edit self, index: Size, reading: Reading) -> Gain {
   @unexplained_mg = excess - poured
   @last_reading = reading
   poured
+}
+
+// The same paint, with new targets.
+pub fn Batch.rescaled(self, factor: Factor) -> Batch {
+  claim result.factor == factor and has_same_contents(result, self)
+
+  portions =
+    @portions.map(portion => Portion { ..portion, target_mg: factor.times(portion.ingredient.mg) })
+  Batch { ..self, factor, portions }
+}
+
+// Whether two batches differ only in their targets.
+pub spec fn has_same_contents(a: Batch, b: Batch) -> Bool {
+  a.container_mg == b.container_mg
+    and a.first_reading == b.first_reading
+    and a.last_reading == b.last_reading
+    and a.unexplained_mg == b.unexplained_mg
+    and a.portions.size == b.portions.size
+    and every at, portion in a.portions {
+      portion.ingredient == b.portions[at].ingredient
+        and portion.poured_mg == b.portions[at].poured_mg
+    }
 }

@@ -35,8 +35,8 @@ table Exit    | code: u8 | verdict: Str {
 }
 
 table exit_for(stop: Stop) -> Exit {
-  :blocked(_) or :overshot(_) or :stalled(_, _) => :unfinished
-  :unweighed(_, _, _)                           => :uncertain
+  :blocked(_) or :beyond_rescue(_, _) or :stalled(_, _) => :unfinished
+  :unweighed(_, _, _)                                   => :uncertain
 }
 
 fn report_error(exit: Exit, message: Str) -> u8 {
@@ -70,7 +70,7 @@ fn mix(devices: Rig, wanted: Recipe) -> u8 {
 
   run.finish(devices) catch stop {
     print_batch(wanted, run.batch, exit_for(stop))
-    return report_error(exit_for(stop), report.stop(stop, run.batch))
+    return report_error(exit_for(stop), report.stop(stop))
   }
 
   print_batch(wanted, run.batch, :mixed)

@@ -224,3 +224,62 @@ test "a dose that was on its way when a run was killed keeps the next run from s
     expect Peers.pours.size == 1
   })
 }
+
+// ## Rescues
+
+const first_black_dose = 19
+
+test "an overshoot enlarges the other pigments, even those that were finished" {
+  in_lab(() => {
+    Peers.mishaps[first_black_dose] = Conduct { percent: 250, answer: each(:when_done, :too_late) }
+    run = run_command("sage.json")
+    expect run.exit_code == 0
+    expect run.stderr.contains("black: overshot by 1000 mg, so the batch grows to 125000 mg\n")
+    expect run.stdout == """
+      Sage 12: mixed
+      pigment  recipe mg  target mg  poured mg  off by
+      white        80000     100000      99842    -158
+      green        16000      20000      19968     -32
+      black         4000       5000       5000       0
+      total       100000     125000     124810    -190
+
+      """
+    expect_true_record(run)
+  })
+}
+
+test "an overshoot during a rescue is rescued too" {
+  in_lab(() => {
+    Peers.mishaps[1] = Conduct { percent: 220 }
+    Peers.mishaps[2] = Conduct { percent: 250 }
+    run = run_command("sage.json")
+    expect run.exit_code == 0 and run.stderr.count("overshot") == 2
+    expect printed(run, "total", 2) == 137_500
+    expect_true_record(run)
+  })
+}
+
+test "a rescue that doesn't fit the container isn't begun" {
+  in_lab(() => {
+    Peers.mishaps[first_black_dose] = Conduct { percent: 350 }
+    run = run_command("sage.json")
+    expect run.exit_code == 1 and Peers.pours.size == first_black_dose
+    expect last_line(run.stderr)
+      == "dispense: the batch can't be saved: black overshot by 3000 mg, and to make up for that the batch takes 174520 mg, but the container holds 150000 mg"
+    expect printed(run, "total", 2) == 100_000
+    expect_true_record(run)
+  })
+}
+
+test "a rescue that needs more pigment than is left isn't begun" {
+  in_lab(() => {
+    Peers.canisters["green"] = 17_000
+    Peers.mishaps[first_black_dose] = Conduct { percent: 250 }
+    run = run_command("sage.json")
+    expect run.exit_code == 1 and Peers.pours.size == first_black_dose
+    expect last_line(run.stderr).ends_with(
+      "to make up for that it takes 3952 mg of green, but the dispenser has 1032 mg left"
+    )
+    expect_true_record(run)
+  })
+}

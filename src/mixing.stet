@@ -1,6 +1,6 @@
 // Takes a recipe from an empty container to a finished batch.
 import system
-import ./batch { Batch }
+import ./batch { Batch, Portion }
 import ./dispenser { Reply }
 import ./plan { Obstacle, Supply }
 import ./recipe { PositiveMg, Recipe }
@@ -17,7 +17,7 @@ pub type Refusal = no_reading(Trouble) | not_empty(mg: Int) | impossible(Obstacl
 // Why a batch that was started wasn't finished.
 pub type Stop =
   | blocked(Obstacle)
-  | overshot(index: Size)
+  | beyond_rescue(Portion, Obstacle)
   | stalled(pigment: Text, last_reply: Reply)
   | unweighed(pigment: Text, mg: Int, Trouble)
 
@@ -49,10 +49,23 @@ pub fn Run.finish(edit self, devices: Rig) {
     match plan.next_step(@batch, @supply) {
       :done => return
       :blocked(obstacle) => fail Stop.blocked(obstacle)
-      :overshot(index) => fail Stop.overshot(index)
+      :overshot(index) => @rescue(index)
       :dose(index, mg) => @dose(devices, index, mg)
     }
   }
+}
+
+fn Run.rescue(edit self, index: Size) {
+  require index < @batch.portions.size and @batch.portions[index].is_over()
+
+  portion = copy @batch.portions[index]
+  @batch = plan.rescue(@batch, @supply, index) catch obstacle {
+    fail Stop.beyond_rescue(portion, obstacle)
+  }
+
+  pigment = system.unquoted_line(portion.ingredient.pigment)
+  over_mg = portion.poured_mg - portion.target_mg
+  Log.line("{pigment}: overshot by {over_mg} mg, so the batch grows to {@batch.target_mg()} mg")
 }
 
 fn Run.dose(edit self, devices: Rig, index: Size, mg: PositiveMg) {

@@ -1,5 +1,5 @@
 // Decides what to do next with a batch. Nothing here talks to a device.
-import ./batch { Batch, Portion }
+import ./batch { Batch, Factor, Portion, has_same_contents }
 import ./recipe { Mg, PositiveMg }
 
 // What the dispenser can pour. `remaining_mg` has an entry for each canister.
@@ -116,4 +116,72 @@ fn dose_size(lacking_mg: Int, min_dose_mg: PositiveMg) -> Int {
   claim 2 * result + 1 >= lacking_mg
 
   max(lacking_mg / 2, min_dose_mg)
+}
+
+// Enlarges the batch around a pigment that overshot. If there isn't room or pigment to make that
+// one exact, it's left at the top of its tolerance. Fails with what stands in the way of that.
+pub fn rescue(batch: Batch, supply: Supply, index: Size) -> Batch fails Obstacle {
+  require index < batch.portions.size and batch.portions[index].is_over()
+  claim if succeeds { fits(result, supply) and has_same_contents(result, batch) }
+
+  // It cures the overshoot, and lowers no target, which could put another pigment over.
+  claim if succeeds {
+    not result.portions[index].is_over() and not result.portions[index].is_short()
+  }
+
+  claim if succeeds {
+    every at, portion in result.portions { portion.target_mg >= batch.portions[at].target_mg }
+  }
+
+  // It only gives up if the smallest enlargement doesn't fit.
+  claim if fails {
+    not fits(batch.rescaled(smallest_factor(batch.portions[index])), supply)
+  }
+
+  portion = batch.portions[index]
+  exact =
+    batch.rescaled(Factor { numerator: portion.poured_mg, denominator: portion.ingredient.mg })
+  proof targets_grow(batch, index, exact)
+  if obstacle(exact, supply) is none { return exact }
+
+  smallest = batch.rescaled(smallest_factor(portion))
+  proof targets_grow(batch, index, smallest)
+  if obstacle(smallest, supply) is some(found) { fail found }
+  smallest
+}
+
+fn smallest_factor(portion: Portion) -> Factor {
+  require portion.poured_mg > portion.ingredient.tolerance_mg
+  claim result.numerator * portion.ingredient.mg
+    == (portion.poured_mg - portion.ingredient.tolerance_mg) * result.denominator
+
+  ingredient = portion.ingredient
+  Factor { numerator: portion.poured_mg - ingredient.tolerance_mg, denominator: ingredient.mg }
+}
+
+// If one target grows then the factor did, and so no other target shrinks.
+proof fn targets_grow(batch: Batch, index: Size, larger: Batch) {
+  require has_same_contents(larger, batch) and index < batch.portions.size
+  require larger.portions[index].target_mg > batch.portions[index].target_mg
+  claim every at, portion in larger.portions { portion.target_mg >= batch.portions[at].target_mg }
+
+  prove every at in 0..batch.portions.size {
+    larger.portions[at].target_mg >= batch.portions[at].target_mg
+  } by {
+    factors_keep_their_order(
+      batch.factor,
+      larger.factor,
+      batch.portions[index].ingredient.mg,
+      batch.portions[at].ingredient.mg,
+    )
+  }
+}
+
+proof fn factors_keep_their_order(a: Factor, b: Factor, grown_mg: PositiveMg, mg: PositiveMg) {
+  require b.times(grown_mg) > a.times(grown_mg)
+  claim b.times(mg) >= a.times(mg)
+
+  prove grown_mg * a.numerator * b.denominator < grown_mg * b.numerator * a.denominator
+  prove a.numerator * b.denominator < b.numerator * a.denominator
+  prove a.times(mg) * b.denominator <= mg * b.numerator
 }

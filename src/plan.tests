@@ -53,3 +53,69 @@ test "a recipe needs a canister for each pigment, and a dispenser that's fine en
     == :no_canister("white")
   expect obstacle(holding(0, 0), supply(min_dose_mg: 11)) == :too_fine("blue", 10, 11)
 }
+
+// ## Rescues
+
+fn targets(batch: Batch) -> List<Int> { batch.portions.map(portion => portion.target_mg) }
+
+test "a rescue makes the overshoot exact, and enlarges the others to match" {
+  rescued = rescue(holding(9000, 1200), supply(), blue)
+  expect targets(rescued) == [10_800, 1200]
+  expect next_step(rescued, supply()) == :dose(white, 900)
+}
+
+test "a rescue falls back on the tolerance, and then gives up, as the room runs out" {
+  expect targets(rescue(holding(9000, 1200, 12_000), supply(), blue)) == [10_800, 1200]
+  expect targets(rescue(holding(9000, 1200, 11_999), supply(), blue)) == [10_710, 1190]
+  expect targets(rescue(holding(9000, 1200, 11_910), supply(), blue)) == [10_710, 1190]
+  expect rescue(holding(9000, 1200, 11_909), supply(), blue) fails :no_room(11_910, 11_909)
+}
+
+test "a rescue falls back on the tolerance, and then gives up, as the pigment runs out" {
+  batch = holding(9000, 1200)
+  expect targets(rescue(batch, supply(1800, 0), blue)) == [10_800, 1200]
+  expect targets(rescue(batch, supply(1710, 0), blue)) == [10_710, 1190]
+  expect rescue(batch, supply(1709, 0), blue) fails :low_canister("white", 1710, 1709)
+}
+
+test "a second rescue is worked out from the recipe, and not from rounded targets" {
+  var batch = rescue(holding(9100, 0), supply(), white)
+  expect targets(batch) == [9100, 1011]
+
+  _ = batch.record_dose(blue, 9100 + 2000)
+  expect targets(rescue(batch, supply(), blue)) == [18_000, 2000]
+}
+
+test "the largest overshoot of the smallest ingredient is refused without overflowing" {
+  ingredients: List<recipe.Ingredient> = [
+    recipe.Ingredient { pigment: "white", mg: 999_999_998, tolerance_mg: 1 },
+    recipe.Ingredient { pigment: "blue", mg: 2, tolerance_mg: 1 },
+  ]
+  var batch = Batch.new(recipe.Recipe { name: "Vat", container_mg: 1_000_000_000, ingredients }, 0)
+  _ = batch.record_dose(blue, 1_000_000_000)
+  expect rescue(batch, supply(), blue) fails :no_room(_, _)
+}
+
+type Stock = Int where 0 <= it <= 20_000
+
+test "with exact doses, a rescue that was accepted is finished" (
+  white_left: Stock,
+  blue_left: Stock,
+  overshoot: Stock,
+  is_blue: Bool,
+) {
+  var batch = if is_blue {
+    holding(8990, 1011 + overshoot / 10)
+  } else {
+    holding(9051 + overshoot / 2, 0)
+  }
+
+  var left = supply(white_left, blue_left)
+  batch = rescue(batch, left, if is_blue { blue } else { white }) catch _ { return }
+  while next_step(batch, left) is :dose(index, mg) {
+    _ = batch.record_dose(index, batch.last_reading + mg)
+    left.remaining_mg.get_or_insert(batch.portions[index].ingredient.pigment, 0) -= mg
+  }
+
+  expect next_step(batch, left) == :done
+}

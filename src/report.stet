@@ -16,8 +16,7 @@ pub fn contents(batch: Batch) -> Text {
   if batch.unexplained_mg != 0 { rows.push(["unexplained", "", "", "{batch.unexplained_mg}"]) }
 
   recipe_mg = batch.portions.sum(portion => portion.ingredient.mg)
-  target_mg = batch.portions.sum(portion => portion.target_mg)
-  rows.push(row("total", recipe_mg, target_mg, batch.gain_mg()))
+  rows.push(row("total", recipe_mg, batch.target_mg(), batch.gain_mg()))
   unicode.format_table(rows, [:left, :right, :right, :right, :right])
 }
 
@@ -27,11 +26,14 @@ fn row(name: Str, recipe_mg: Int, target_mg: Int, poured_mg: Int) -> List<Text> 
   [name, "{recipe_mg}", "{target_mg}", "{poured_mg}", "{sign}{off_mg}"]
 }
 
-pub fn stop(reason: Stop, batch: Batch) -> Text {
+pub fn stop(reason: Stop) -> Text {
   match reason {
     :blocked(found) => "the batch can't be saved: {obstacle(found)}"
-    :overshot(index) =>
-      "the batch can't be saved: {batch.portions[index].ingredient.pigment} overshot"
+    :beyond_rescue(portion, found) => {
+      overshoot =
+        "{portion.ingredient.pigment} overshot by {portion.poured_mg - portion.target_mg} mg"
+      "the batch can't be saved: {overshoot}, and to make up for that {obstacle(found)}"
+    }
     :stalled(pigment, last_reply) => {
       ending = match last_reply {
         :finished => "though the dispenser says that the last one was done"
