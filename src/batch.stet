@@ -93,6 +93,15 @@ pub fn Batch.record_dose(edit self, index: Size, reading: Reading) -> Gain {
   poured
 }
 
+// Records a settled reading whose gain can't be put down to any one pigment.
+pub fn Batch.record_unexplained(edit self, reading: Reading) {
+  claim @last_reading == reading and @first_reading == old @first_reading
+  claim @portions == old @portions
+
+  @unexplained_mg += reading - @last_reading
+  @last_reading = reading
+}
+
 // The same paint, with new targets.
 pub fn Batch.rescaled(self, factor: Factor) -> Batch {
   claim result.factor == factor and has_same_contents(result, self)

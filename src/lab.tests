@@ -28,7 +28,9 @@ pub shared type Lab {
   pub canisters: Map<Text, Int> =
     Map.of_pairs([("white", 200_000), ("green", 50_000), ("black", 10_000)]),
   pub min_dose_mg: Int = 10,
-  pub offset_mg: Int = 0,  // what the scale shows beyond the pigment
+  pub offset_mg: Int = 0,   // what the scale shows beyond the pigment
+  pub flicker_mg: Int = 0,  // added to every other reading
+  pub readings: Int = 0,
 }
 
 pub Lab is Peers {
@@ -76,7 +78,8 @@ fn Lab.dose(edit self, pigment: Str, asked_mg: Int, now: Moment) -> FakeResponse
 
 fn Lab.reading(edit self, now: Moment) -> FakeResponse {
   seen = now - scale_lag
-  var mg = @offset_mg, is_stable = true
+  @readings += 1
+  var mg = @offset_mg + @flicker_mg * (@readings % 2), is_stable = true
   for pour in @pours {
     if pour.begins > seen or pour.mg == 0 { continue }
     mg += min((seen - pour.begins).ms() * mg_per_ms, pour.mg)

@@ -35,8 +35,8 @@ table Exit    | code: u8 | verdict: Str {
 }
 
 table exit_for(stop: Stop) -> Exit {
-  :blocked(_) or :beyond_rescue(_, _) or :stalled(_, _) => :unfinished
-  :unweighed(_, _, _)                                   => :uncertain
+  :blocked(_) or :beyond_rescue(_, _) or :stalled(_, _)       => :unfinished
+  :unweighed(_, _, _) or :weight_fell(_) or :stray_pour(_, _) => :uncertain
 }
 
 fn report_error(exit: Exit, message: Str) -> u8 {

@@ -1,7 +1,7 @@
 // These tests run the real main against fake devices, on a simulated network and clock.
 import server/scenarios {
   CommandResult, HostProcess, Peers, becomes_true, peer_address, run_command, set_peer,
-  start_command, write_file,
+  start_command, wait, write_file,
 }
 import ./lab { Answer, Conduct, Lab }
 
@@ -280,6 +280,68 @@ test "a rescue that needs more pigment than is left isn't begun" {
     expect last_line(run.stderr).ends_with(
       "to make up for that it takes 3952 mg of green, but the dispenser has 1032 mg left"
     )
+    expect_true_record(run)
+  })
+}
+
+// ## Disturbances
+
+test "a scale that flickers within --noise doesn't stop the batch" {
+  in_lab(() => {
+    Peers.flicker_mg = each(-5, 5)
+    for dose in [2, 3, 12] { Peers.mishaps[dose] = Conduct { percent: 0 } }
+    expect run_command("sage.json").stderr.contains("the scale doesn't settle")
+
+    run = run_command("sage.json --noise 5")
+    expect run.exit_code == 0 and not run.stdout.contains("unexplained")
+    expect ["white", "green", "black"].sum(name => printed(run, name, 3))
+      == printed(run, "total", 3)
+  })
+}
+
+test "a container that's lifted off ends the batch" {
+  in_lab(() => {
+    process = start_command("sage.json")
+    wait_for_dose(2)
+    Peers.offset_mg = -70_000
+    run = outcome(process)
+    expect run.exit_code == 4 and Peers.pours.size == 2
+    expect last_line(run.stderr).contains("the weight fell by 50000 mg")
+    expect printed(run, "white", 3) == 40_000 and printed(run, "unexplained", 1) == -50_000
+    expect printed(run, "total", 3) == -10_000
+  })
+}
+
+test "pigment that we didn't ask for isn't recorded as ours" {
+  in_lab(() => {
+    process = start_command("sage.json")
+    wait_for_dose(2)
+    Peers.canisters["black"] = 9500
+    Peers.offset_mg = 500
+    run = outcome(process)
+    expect run.exit_code == 4 and Peers.pours.size == 2
+    expect last_line(run.stderr).contains("black was poured during a dose of white")
+    expect printed(run, "white", 3) == 40_000 and printed(run, "unexplained", 1) == 20_500
+    expect printed(run, "total", 3) == 60_500
+  })
+}
+
+test "a canister may be refilled during a batch" {
+  in_lab(() => {
+    process = start_command("sage.json")
+    wait_for_dose(2)
+    Peers.canisters["black"] = 90_000
+    expect outcome(process).exit_code == 0
+  })
+}
+
+test "a second run leaves the batch that's under way alone" {
+  in_lab(() => {
+    first = start_command("sage.json")
+    wait(each(1ms, 100ms, 1s, 12s, 1m))
+    second = start_command("sage.json")
+    run = outcome(first)
+    expect run.exit_code == 0 and outcome(second).exit_code == 3
     expect_true_record(run)
   })
 }

@@ -3,8 +3,8 @@ import system
 import ./batch { Batch, Portion }
 import ./dispenser { Reply }
 import ./plan { Obstacle, Supply }
-import ./recipe { PositiveMg, Recipe }
-import ./rig { Rig, Trouble }
+import ./recipe { Mg, PositiveMg, Recipe }
+import ./rig { Rig, Sample, Trouble }
 
 // After this many doses in a row that pour nothing, the nozzle or the network is taken for broken.
 pub const max_dry_doses = 5
@@ -20,6 +20,8 @@ pub type Stop =
   | beyond_rescue(Portion, Obstacle)
   | stalled(pigment: Text, last_reply: Reply)
   | unweighed(pigment: Text, mg: Int, Trouble)
+  | weight_fell(mg: Int)
+  | stray_pour(dosed: Text, other: Text)
 
 // Checks that the recipe can be made, and weighs the empty container. It pours nothing.
 pub fn start(devices: Rig, wanted: Recipe) -> Run {
@@ -85,10 +87,26 @@ fn Run.dose(edit self, devices: Rig, index: Size, mg: PositiveMg) {
     fail Stop.unweighed(pigment, mg, trouble)
   }
 
-  poured_mg = @batch.record_dose(index, sample.weight.mg)
-  @supply = sample.status.supply()
+  poured_mg = @record(index, sample, devices.noise_mg)
   Log.line("{shown}: asked for {mg} mg, weighed {poured_mg} mg")
 
   @dry_doses = if poured_mg == 0 { @dry_doses + 1 } else { 0 }
   if @dry_doses >= max_dry_doses { fail Stop.stalled(pigment, reply) }
+}
+
+// Records the sample that followed a dose, and returns what the dose poured. It fails if something
+// other than the dose changed the weight, since the amounts can't be told apart after that.
+fn Run.record(edit self, index: Size, sample: Sample, noise_mg: Mg) -> Int {
+  require index < @batch.portions.size
+
+  pigment = copy @batch.portions[index].ingredient.pigment
+  earlier = replace(edit @supply, sample.status.supply())
+  if @supply.other_pigment_used(earlier, pigment) is some(other) {
+    @batch.record_unexplained(sample.weight.mg)
+    fail Stop.stray_pour(pigment, other)
+  }
+
+  poured_mg = @batch.record_dose(index, sample.weight.mg)
+  if @batch.unexplained_mg < -noise_mg { fail Stop.weight_fell(-@batch.unexplained_mg) }
+  poured_mg
 }

@@ -5,6 +5,17 @@ import ./recipe { Mg, PositiveMg }
 // What the dispenser can pour. `remaining_mg` has an entry for each canister.
 pub data Supply { min_dose_mg: PositiveMg, remaining_mg: Map<Text, Mg> }
 
+// Returns a pigment other than `dosed` whose canister has gone down since `earlier`.
+pub fn Supply.other_pigment_used(self, earlier: Supply, dosed: Str) -> Text? {
+  for pigment, remaining_mg in @remaining_mg {
+    if pigment != dosed and earlier.remaining_mg.get(pigment) is some(had) and remaining_mg < had {
+      return pigment
+    }
+  }
+
+  none
+}
+
 // Why a batch can't be finished.
 pub type Obstacle =
   | no_room(total_mg: Int, container_mg: Int)

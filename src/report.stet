@@ -43,6 +43,9 @@ pub fn stop(reason: Stop) -> Text {
       "{mixing.max_dry_doses} doses of {pigment} in a row poured nothing, {ending}"
     }
     :unweighed(pigment, mg, found) => "a dose of {mg} mg of {pigment} couldn't be weighed, and isn't in the record: {trouble(found)}"
+    :weight_fell(mg) => "the weight fell by {mg} mg, so the container was moved or has spilled"
+    :stray_pour(dosed, other) =>
+      "{other} was poured during a dose of {dosed}, and the scale can't tell them apart"
   }
 }
 
