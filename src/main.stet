@@ -7,6 +7,7 @@ import error
 import io
 import printf
 import settings
+import sockets
 import system
 import ./dispenser
 import ./batch { Batch }
@@ -35,8 +36,8 @@ table Exit    | code: u8 | verdict: Str {
 }
 
 table exit_for(stop: Stop) -> Exit {
-  :blocked(_) or :beyond_rescue(_, _) or :stalled(_, _)       => :unfinished
-  :unweighed(_, _, _) or :weight_fell(_) or :stray_pour(_, _) => :uncertain
+  :blocked(_) or :beyond_rescue(_, _) or :stalled(_, _) or :interrupted => :unfinished
+  :unweighed(_, _, _) or :weight_fell(_) or :stray_pour(_, _)           => :uncertain
 }
 
 fn report_error(exit: Exit, message: Str) -> u8 {
@@ -84,6 +85,11 @@ fn main() -> u8 {
     return report_error(:bad_input, "can't read the recipe: {e}")
   }
 
-  // The client would otherwise log every failed poll.
-  with Http = client.new_pool(quiet: true) { mix(devices, wanted) }
+  (exit_code, received) = sockets.until_signal([:int, :term, :hup], forever, () => {
+    // The client would otherwise log every failed poll.
+    with Http = client.new_pool(quiet: true) { mix(devices, wanted) }
+  })
+
+  if received is some(signal) { Signals.exit_with_signal(signal) }
+  exit_code
 }

@@ -345,3 +345,45 @@ test "a second run leaves the batch that's under way alone" {
     expect_true_record(run)
   })
 }
+
+// ## Interruptions
+
+test "Ctrl-C weighs the dose that's under way, and prints what's in the container" {
+  in_lab(() => {
+    Peers.mishaps[2] = Conduct { percent: 70, answer: each(:when_done, :too_late) }
+    process = start_command("sage.json")
+    wait_for_dose(2)
+    process.signal(:int)
+    run = outcome(process)
+    expect run.exit_code == 130 and Peers.pours.size == 2
+    expect run.stdout.starts_with("Sage 12: NOT FINISHED\n")
+    expect last_line(run.stderr) == "dispense: the run was interrupted"
+    expect_true_record(run)
+  })
+}
+
+test "Ctrl-C before the first dose pours nothing" {
+  in_lab(() => {
+    process = start_command("sage.json")
+    wait(5s)
+    process.signal(:int)
+    expect outcome(process) == CommandResult {
+      exit_code: 130,
+      stderr: "dispense: nothing was poured: the run was interrupted\n",
+    }
+
+    expect Peers.pours.is_empty()
+  })
+}
+
+test "a second Ctrl-C ends the run at once" {
+  in_lab(() => {
+    Peers.mishaps[1] = Conduct { answer: :too_late }
+    process = start_command("sage.json")
+    wait_for_dose(1)
+    process.signal(:int)
+    wait(1s)
+    process.signal(:int)
+    expect process.wait_for_exit(1s) == 130
+  })
+}

@@ -1,5 +1,6 @@
 // Takes a recipe from an empty container to a finished batch.
 import system
+import tasks
 import ./batch { Batch, Portion }
 import ./dispenser { Reply }
 import ./plan { Obstacle, Supply }
@@ -22,6 +23,7 @@ pub type Stop =
   | unweighed(pigment: Text, mg: Int, Trouble)
   | weight_fell(mg: Int)
   | stray_pour(dosed: Text, other: Text)
+  | interrupted
 
 // Checks that the recipe can be made, and weighs the empty container. It pours nothing.
 pub fn start(devices: Rig, wanted: Recipe) -> Run {
@@ -52,7 +54,12 @@ pub fn Run.finish(edit self, devices: Rig) {
       :done => return
       :blocked(obstacle) => fail Stop.blocked(obstacle)
       :overshot(index) => @rescue(index)
-      :dose(index, mg) => @dose(devices, index, mg)
+      :dose(index, mg) => {
+        if tasks.is_canceled() { fail Stop.interrupted }
+
+        // A dose that has been sent is weighed even after Ctrl-C, so that the record is complete.
+        tasks.uncanceled(forever, () => @dose(devices, index, mg))
+      }
     }
   }
 }

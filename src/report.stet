@@ -46,6 +46,7 @@ pub fn stop(reason: Stop) -> Text {
     :weight_fell(mg) => "the weight fell by {mg} mg, so the container was moved or has spilled"
     :stray_pour(dosed, other) =>
       "{other} was poured during a dose of {dosed}, and the scale can't tell them apart"
+    :interrupted => trouble(:interrupted)
   }
 }
 
