@@ -27,6 +27,9 @@ data Dose is Json { pigment: Text, mg: PositiveMg }
 pub type Reply = finished | unanswered(reason: Text)
 
 pub fn Dispenser.dose(self, pigment: Str, mg: PositiveMg) -> Reply {
+  // The HTTP client never repeats it.
+  claim web.Http.send.calls.size <= 1
+
   body = json.encode(Dose { pigment, mg })
   call = web.Request { method: "POST", body: :json(body), effect: :once, timeout: 30s }
   match @api.send("/doses", call) {

@@ -12,10 +12,34 @@ import system
 import ./dispenser
 import ./batch { Batch }
 import ./mixing { Stop }
+import ./plan
 import ./recipe { Mg, Recipe }
 import ./report
 import ./rig { Rig }
 import ./scale
+
+// No dose is sent until the scale has settled and been read since every earlier dose.
+claim before dispenser.Dispenser.dose(_, _, _) {
+  rig.Rig.settle returned _
+    and after dispenser.Dispenser.dose(_, _, _) returned _ { rig.Rig.settle returned _ }
+}
+
+// The scale isn't trusted while an unanswered dose may still begin.
+claim before rig.Rig.settle(_) {
+  after dispenser.Dispenser.dose(_, _, _) returned :unanswered(_) {
+    rig.Rig.wait_for_late_dose returned _
+  }
+}
+
+// Nothing else talks to the devices, and only the checked paths pour or change the targets.
+claim never uses network except [
+  dispenser.Dispenser.dose,
+  dispenser.Dispenser.status,
+  scale.Scale.read,
+]
+
+claim never uses dispenser.Dispenser.dose except [mixing.Run.dose]
+claim never uses batch.Batch.rescaled except [plan.rescue]
 
 // Mixes a batch of paint, with the devices at DISPENSER_URL and SCALE_URL.
 data Options {
@@ -60,6 +84,9 @@ fn connect(options: Options) -> Rig {
 }
 
 fn print_batch(wanted: Recipe, batch: Batch, exit: Exit) {
+  // A batch is only called mixed if it is, and its pigments alone then add up to the gain.
+  proved require if exit is :mixed { plan.is_mixed(batch) and batch.unexplained_mg == 0 }
+
   Console.print("{printf.replace_control_chars(wanted.name)}: {exit.verdict}")
   Console.print(report.contents(batch).trim_end())
 }

@@ -27,7 +27,15 @@ pub type Stop =
 
 // Checks that the recipe can be made, and weighs the empty container. It pours nothing.
 pub fn start(devices: Rig, wanted: Recipe) -> Run {
-  claim if succeeds { plan.fits(result.batch, result.supply) }
+  claim if succeeds {
+    plan.fits(result.batch, result.supply) and result.batch.unexplained_mg == 0
+  }
+
+  claim if succeeds {
+    last Rig.settle returned settled
+      and result.batch.first_reading == settled.weight.mg
+      and result.batch.last_reading == settled.weight.mg
+  }
 
   sample = {
     _ = devices.sample()  // A wrong address is reported at once, and not when patience runs out.
@@ -47,9 +55,16 @@ pub fn start(devices: Rig, wanted: Recipe) -> Run {
 
 // Doses until the batch is mixed. If it fails, the batch has all that was weighed until then.
 pub fn Run.finish(edit self, devices: Rig) {
-  claim if succeeds { plan.is_mixed(@batch) }
+  proved require @batch.unexplained_mg == 0
+  claim if succeeds { plan.is_mixed(@batch) and @batch.unexplained_mg == 0 }
+  claim @batch.first_reading == old @batch.first_reading
 
   loop {
+    // Only a dose that poured nothing leaves a dip, and its pigment is then still short.
+    invariant @batch.unexplained_mg == 0
+      or (@batch.portions.any(portion => portion.is_short())
+        and not @batch.portions.any(portion => portion.is_over()))
+
     match plan.next_step(@batch, @supply) {
       :done => return
       :blocked(obstacle) => fail Stop.blocked(obstacle)
@@ -79,6 +94,12 @@ fn Run.rescue(edit self, index: Size) {
 
 fn Run.dose(edit self, devices: Rig, index: Size, mg: PositiveMg) {
   proved require plan.is_safe_dose(@batch, @supply, index, mg)
+  claim before dispenser.Dispenser.dose(_, asked, asked_mg) {
+    asked == (old @batch).portions[index].ingredient.pigment and asked_mg == mg
+  }
+
+  // Every settled reading goes in the record, even one that stops the batch.
+  claim every Rig.settle(_) returned settled { @batch.last_reading == settled.weight.mg }
 
   pigment = copy @batch.portions[index].ingredient.pigment
   reply = devices.dispenser.dose(pigment, mg)

@@ -95,6 +95,10 @@ fn supply_obstacle(portion: Portion, needed_mg: Int, supply: Supply) -> Obstacle
 pub fn next_step(batch: Batch, supply: Supply) -> Step {
   claim (result is :done) == is_mixed(batch)
   claim if result is :dose(index, mg) { is_safe_dose(batch, supply, index, mg) }
+  claim if result is :dose(index, _) {
+    batch.portions[index].is_short() and not batch.portions.any(portion => portion.is_over())
+  }
+
   claim if result is :overshot(index) {
     index < batch.portions.size and batch.portions[index].is_over()
   }
