@@ -1,7 +1,7 @@
 // These tests run the real main against fake devices, on a simulated network and clock.
 import server/scenarios {
   CommandResult, HostProcess, Peers, becomes_true, peer_address, run_command, set_peer,
-  start_command, wait, write_file,
+  set_peer_deadline, start_command, wait, write_file,
 }
 import ./lab { Answer, Conduct, Lab }
 
@@ -385,5 +385,88 @@ test "a second Ctrl-C ends the run at once" {
     wait(1s)
     process.signal(:int)
     expect process.wait_for_exit(1s) == 130
+  })
+}
+
+// ## Whatever fails
+
+// Judged from what was really poured: some multiple of the recipe, of at least one, is within each
+// pigment's tolerance. Targets are rounded down, which allows just under 1 mg more on the low side.
+fn expect_sage() {
+  parts = [("white", 80_000, 200), ("green", 16_000, 50), ("black", 4000, 20)]
+  for (high, high_mg, high_tolerance) in parts {
+    most = really_poured(high) + high_tolerance + 1
+    expect most > high_mg
+    for (low, low_mg, low_tolerance) in parts {
+      expect (really_poured(low) - low_tolerance) * high_mg < most * low_mg
+    }
+  }
+
+  expect Peers.pours.sum(pour => pour.mg) <= 150_000
+}
+
+type DoseNumber = Int where 1 <= it <= 30
+type Percent = Int where 0 <= it <= 400
+type Seconds = Int where 0 <= it <= 9
+
+test "however the doses come out, the record is true, and a mixed batch is the right color" (
+  mishaps: List<(DoseNumber, Percent, u8, Seconds?)>,
+) {
+  set_time_limit(120s)
+  in_lab(() => {
+    for (dose, percent, extra_mg, lateness) in mishaps {
+      conduct = Conduct { percent, extra_mg }
+      Peers.mishaps[dose] = if lateness is some(seconds) {
+        Conduct { ..conduct, answer: :hang_up, begins_after: 1s * seconds }
+      } else {
+        conduct
+      }
+    }
+
+    run = run_command("sage.json")
+    expect_true_record(run)
+    if run.exit_code == 0 { return expect_sage() }
+
+    // The lab has plenty of pigment, so these are the only ways to fail.
+    reason = last_line(run.stderr)
+    is_stalled = Peers.pours.last_items(5).count(pour => pour.mg == 0) == 5
+    expect run.exit_code == 1
+    expect reason.contains(if is_stalled { "poured nothing" } else { "the container holds 150000" })
+  })
+}
+
+// Wide tolerances make this five doses, so that each gets every kind of fault.
+const rough = `
+  {"name": "Rough", "container_mg": 150000, "ingredients": [
+  {"pigment": "white", "mg": 8000, "tolerance_mg": 2000},
+  {"pigment": "green", "mg": 1600, "tolerance_mg": 400},
+  {"pigment": "black", "mg": 400, "tolerance_mg": 200}]}
+  `
+
+test "whatever the network does, and if the run is killed and begun again, nothing is poured twice" {
+  set_time_limit(120s)
+  in_lab(() => {
+    write_file("rough.json", rough)
+    set_peer_deadline("dispenser", 10s)
+    run = simulate(() => run_command("rough.json"))
+    if run.exit_code is 0 | 1 { expect_true_record(run) }
+    if run.exit_code == 0 { expect Peers.pours.size == 5 }
+    if run.exit_code is 2 | 3 { expect Peers.pours.is_empty() }
+
+    // A killed run's dose may still be on its way. It's the first run's if it begins within the
+    // 10 s that the dispenser is allowed.
+    deadline = Clock.now() + 10s
+    again = run_command("rough.json")
+    earlier_mg = Peers.pours.filter(pour => pour.begins <= deadline).sum(pour => pour.mg)
+    if earlier_mg == 0 {
+      expect again.exit_code == 0 and Peers.pours.size == 5
+      expect_true_record(again)
+    } else {
+      expect again.exit_code == 3 and again.stderr.contains("the scale shows {earlier_mg} mg")
+    }
+
+    // The dispenser is exact here, so a dose that was repeated or skipped would show.
+    doses = Peers.pours.map(pour => pour.mg)
+    expect [4000, 2000, 800, 400, 200].first_items(doses.size) == doses
   })
 }
