@@ -1,0 +1,50 @@
+#!/usr/bin/env python3
+# Runs the built command, $PROGRAM, against the practice rig over real sockets.
+import json
+import os
+import pathlib
+import subprocess
+import sys
+
+sys.dont_write_bytecode = True
+sys.path.insert(0, str(pathlib.Path(__file__).resolve().parent.parent / "examples"))
+from practice_rig import Rig
+
+TONNE = 1_000_000_000
+port = int(os.environ["PORT"])
+
+
+def dispense(rig, container_mg, ingredients):
+    keys = ("pigment", "mg", "tolerance_mg")
+    ingredients = [dict(zip(keys, ingredient)) for ingredient in ingredients]
+    recipe = {"name": "Trial", "container_mg": container_mg, "ingredients": ingredients}
+    pathlib.Path("recipe.json").write_text(json.dumps(recipe))
+    url = f"http://127.0.0.1:{rig.server_port}"
+    return subprocess.run(
+        [os.environ["PROGRAM"], "recipe.json", "--grace", "200ms"],
+        env={**os.environ, "DISPENSER_URL": url, "SCALE_URL": url},
+        capture_output=True,
+        text=True,
+        timeout=120,
+    )
+
+
+# The largest container, with an unanswered dose and a rescue.
+rig = Rig(port, {"white": TONNE, "black": TONNE})
+ingredients = [("white", 900_000_000, 200_000_000), ("black", 9_090_910, 100_000)]
+run = dispense(rig, TONNE, ingredients)
+assert run.returncode == 0, run
+assert "went unanswered" in run.stderr and "black: overshot" in run.stderr, run
+printed = {line.split()[0]: int(line.split()[3]) for line in run.stdout.splitlines()[2:]}
+assert printed == {**rig.poured, "total": sum(rig.poured.values())}, (run, rig.poured)
+
+# A second run finds the container full, and adds nothing.
+doses = rig.doses
+run = dispense(rig, TONNE, ingredients)
+assert run.returncode == 3 and "zero it" in run.stderr and rig.doses == doses, run
+
+# A very long recipe is checked to its last line before anything is poured.
+pigments = [f"pigment {n}" for n in range(100_000)]
+rig = Rig(port + 1, dict.fromkeys(pigments[:-1], 100))
+run = dispense(rig, TONNE, [(pigment, 100, 10) for pigment in pigments])
+assert run.returncode == 3 and "no canister of pigment 99999" in run.stderr and rig.doses == 0, run
