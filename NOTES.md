@@ -9,6 +9,8 @@
   number of milligrams when the batch is enlarged, which errs on the strict side.
 - **Should a stopped batch be resumed?** The spec doesn't ask for it, so nothing is saved, and a run
   only starts on an empty container.
+- **Can two people share a rig?** The devices have no lock. A second run refuses once the first has
+  begun to pour, but two that start at the same instant can both go ahead.
 
 ## Rules that must always hold
 1. An unanswered dose is never repeated before the scale has settled and been read.
@@ -18,3 +20,23 @@
    holds.
 5. A batch is only called mixed if every pigment is within its tolerance of the recipe, with all of
    them enlarged by the same factor.
+
+## Other rules
+- Pigments are poured in the recipe's order, and each is left alone once it's within its tolerance.
+- A tolerance must be less than its ingredient, and at least the dispenser's smallest dose.
+- A recipe with an unknown field or a repeated pigment is refused.
+- A dose is unanswered unless it gets a 200 within 30 s. That includes a dose that's refused.
+- A run waits for `--grace` before its first weighing, in case a killed run's dose is on its way.
+- The container counts as empty if the scale shows zero, give or take `--noise`.
+- The scale has settled when three samples in a row, half a second apart, are stable and within
+  `--noise` of each other, with the dispenser idle. The last one is recorded.
+- Once a run is waiting for that, failed reads are tried again until `--patience` runs out. It starts
+  afresh whenever the dispenser is busy and the weight has grown.
+- A rescue makes the overshot pigment exact. If that doesn't fit, it enlarges the batch just enough
+  to leave that pigment at the top of its tolerance.
+- A recipe or a rescue fits if each short pigment can reach its full target. It doesn't count on
+  pigments ending at the bottom of their tolerances.
+- Five doses in a row that pour nothing stop the batch.
+- A dip of up to `--noise` below what has been poured is made up before any pigment is credited. A
+  deeper one stops the batch.
+- If another canister goes down during a dose, the batch stops, and that gain is `unexplained`.

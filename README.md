@@ -1,3 +1,80 @@
 # dispense
 
-A command that mixes a batch of paint with a networked pigment dispenser and scale.
+Mixes a batch of paint with a networked pigment dispenser and a scale. Each dose asks for half of
+what a pigment still lacks, and only the scale says what was poured. If a pigment overshoots, the
+others are enlarged to match. It prints the actual recipe, or why the batch can't be saved.
+
+## Running it
+
+Put an empty container on the scale, zero the scale, and give the command a recipe, with the devices'
+addresses in `DISPENSER_URL` and `SCALE_URL`. This tries it on a pretend rig, in about a minute:
+
+    stet build
+    python3 examples/practice_rig.py 8700 &
+    sleep 1
+    export DISPENSER_URL=http://127.0.0.1:8700 SCALE_URL=http://127.0.0.1:8700
+    tmp/main examples/sage.json
+
+Each dose is logged on standard error. The pretend rig loses one reply and pours too much black, so
+standard output gets:
+
+    Sage 12: mixed
+    pigment  recipe mg  target mg  poured mg  off by
+    white        80000      88000      87873    -127
+    green        16000      17600      17574     -26
+    black         4000       4400       4400       0
+    total       100000     110000     109847    -153
+
+A recipe such as [examples/sage.json](examples/sage.json) has a `name`, the `container_mg` that the
+container can hold, and `ingredients`, each with a `pigment`, its `mg` and a `tolerance_mg`. Weights
+are whole milligrams, up to a tonne.
+
+| Option | Default | Meaning |
+|-|-|-|
+| `--grace TIME` | 10s | How late the dispenser may begin a dose that went unanswered |
+| `--patience TIME` | 2m | How long to wait for a settled reading |
+| `--noise N` | 2 | How many milligrams the scale may flicker by at rest |
+
+| Exit code | Meaning |
+|-|-|
+| 0 | The batch is mixed. |
+| 1 | It can't be finished. The table says what's in the container. |
+| 2 | The command line, an address or the recipe is wrong. |
+| 3 | Nothing was poured: a device isn't ready, the container isn't empty, or the recipe doesn't fit. |
+| 4 | It was stopped, and what's in the container isn't known. The table has what was weighed. |
+
+Ctrl-C stops once the current dose has been weighed, and prints the table. A second one quits at
+once. Neither stops a pour that has begun.
+
+## What the devices have to do
+
+| Device | Request | Reply |
+|-|-|-|
+| Dispenser | `GET /status` | `{"busy": false, "min_dose_mg": 10, "remaining_mg": {"white": 200000}}` |
+| Dispenser | `POST /doses` with `{"pigment": "white", "mg": 500}` | 200, once the pour is over |
+| Scale | `GET /reading` | `{"mg": 500, "stable": true}` |
+
+The dispenser has to be `busy` while it pours, and a canister's `remaining_mg` may only fall when
+that pigment is poured. The scale has to notice a pour within a second of its end.
+
+## What's proved
+
+- No dose is sent until the scale has been read, stable and with the dispenser idle, since every
+  earlier dose of the run. The HTTP client never sends a dose a second time.
+- The recorded milligrams add up exactly to the measured gain. In a mixed batch they all belong to
+  pigments. A stopped one may have an `unexplained` amount too.
+- A rescue is only attempted if the container and the canisters allow it, and only refused if its
+  smallest enlargement doesn't fit. It keeps the recipe's proportions, and lowers no target.
+- No dose asks for more than its pigment lacks, the container has room for, or the canister holds.
+- A batch is only called mixed if it fits the container and each pigment is within its tolerance of
+  its target. The targets are the recipe times one factor, rounded down to whole milligrams.
+
+## What's only tested
+
+- Reading the recipe and the devices' replies, keeping the canisters' levels up to date for the rules
+  above, and printing the table.
+- That settling takes three agreeing samples, and that an unanswered dose gets the whole of `--grace`.
+- That doses shrink and batches get finished, and the handling of stalls, disturbances and Ctrl-C.
+
+The tests run the whole command against fake devices, with partial and late pours, lost requests and
+replies, and kills. It hasn't been tried on real hardware.
