@@ -195,8 +195,4 @@ proof fn targets_grow(batch: Batch, index: Size, larger: Batch) {
 proof fn factors_keep_their_order(a: Factor, b: Factor, grown_mg: PositiveMg, mg: PositiveMg) {
   require b.times(grown_mg) > a.times(grown_mg)
   claim b.times(mg) >= a.times(mg)
-
-  prove grown_mg * a.numerator * b.denominator < grown_mg * b.numerator * a.denominator
-  prove a.numerator * b.denominator < b.numerator * a.denominator
-  prove a.times(mg) * b.denominator <= mg * b.numerator
 }
