@@ -3,8 +3,7 @@ import json
 import server/scenarios { FakeResponse, PeerRequest, Peers }
 
 const mg_per_ms = 10
-const scale_lag = 400ms     // the scale shows how things were this long ago
-const wobble_time = 1500ms  // and after a pour it's wrong for this long
+const wobble_time = 1500ms  // the scale is wrong for this long after a pour
 
 // What the dispenser does with one dose.
 pub data Conduct {
@@ -28,8 +27,9 @@ pub shared type Lab {
   pub canisters: Map<Text, Int> =
     Map.of_pairs([("white", 200_000), ("green", 50_000), ("black", 10_000)]),
   pub min_dose_mg: Int = 10,
-  pub offset_mg: Int = 0,   // what the scale shows beyond the pigment
-  pub flicker_mg: Int = 0,  // added to every other reading
+  pub scale_lag: Duration = 400ms,  // the scale shows how things were this long ago
+  pub offset_mg: Int = 0,           // what the scale shows beyond the pigment
+  pub flicker_mg: Int = 0,          // added to every other reading
   pub readings: Int = 0,
 }
 
@@ -77,7 +77,7 @@ fn Lab.dose(edit self, pigment: Str, asked_mg: Int, now: Moment) -> FakeResponse
 }
 
 fn Lab.reading(edit self, now: Moment) -> FakeResponse {
-  seen = now - scale_lag
+  seen = now - @scale_lag
   @readings += 1
   var mg = @offset_mg + @flicker_mg * (@readings % 2), is_stable = true
   for pour in @pours {

@@ -142,6 +142,15 @@ test "a dispenser that pours from half to double what it's asked still meets the
   })
 }
 
+test "a scale may take a whole second to notice a pour" {
+  in_lab(() => {
+    Peers.scale_lag = 1s
+    run = run_command("sage.json")
+    expect run.exit_code == 0 and printed(run, "total", 3) == 99_795
+    expect_true_record(run)
+  })
+}
+
 test "a dose that overfills the container ends the batch" {
   in_lab(() => {
     Peers.mishaps[1] = Conduct { percent: 400 }

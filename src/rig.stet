@@ -27,21 +27,31 @@ pub type Trouble =
   | interrupted
 
 pub fn Rig.sample(self) -> Sample {
+  claim if succeeds { last Scale.read returned weight and weight == result.weight }
+  claim if succeeds {
+    last Dispenser.status returned status and identical(status, result.status)
+  }
+
+  // An idle dispenser only vouches for a weight that's read afterward.
+  claim before Scale.read(_) { Dispenser.status returned _ }
+
   status = @dispenser.status() catch e { fail Trouble.dispenser_failed(e.operator_message()) }
   weight = @scale.read() catch e { fail Trouble.scale_failed(e.operator_message()) }
   Sample { status, weight }
 }
 
+// Whether nothing was pouring or moving in any of these samples, and their weights agree.
+spec fn show_rest(samples: [Sample], noise_mg: Int) -> Bool {
+  every sample in samples {
+    sample.weight.is_stable
+      and not sample.status.is_busy
+      and every other in samples { sample.weight.mg - other.weight.mg <= noise_mg }
+  }
+}
+
 // Whether nothing was pouring or moving in the last few of these consecutive samples.
 fn is_at_rest(samples: [Sample], noise_mg: Mg) -> Bool {
-  claim result
-    == (samples.size >= 3 and every i in samples.size - 3..samples.size {
-      samples[i].weight.is_stable
-        and not samples[i].status.is_busy
-        and every j in samples.size - 3..samples.size {
-          samples[i].weight.mg - samples[j].weight.mg <= noise_mg
-        }
-    })
+  claim result == (samples.size >= 3 and show_rest(samples[samples.size - 3..], noise_mg))
 
   recent = samples.last_items(samples_to_settle)
   recent.size == samples_to_settle
@@ -52,6 +62,25 @@ fn is_at_rest(samples: [Sample], noise_mg: Mg) -> Bool {
 // Waits until the dispenser is idle and the scale has settled, and returns the last sample.
 pub fn Rig.settle(self) -> Sample {
   claim if succeeds { result.weight.is_stable and not result.status.is_busy }
+
+  // It took three samples in a row that show rest, with no failed one between them.
+  claim if succeeds {
+    polls = Rig.sample.calls
+    polls.size >= 3
+      and polls[polls.size - 3].result is some(first)
+      and polls[polls.size - 2].result is some(second)
+      and polls[polls.size - 1].result is some(third)
+      and show_rest([first, second, third], @noise_mg)
+      and identical(result, third)
+  }
+
+  // Samples are at least half a second apart, which gives the scale time to notice a pour.
+  claim before Rig.sample(_) {
+    after Rig.sample(_) returned _ {
+      any wait(time) returned _ { time >= 500ms }
+    }
+  }
+
   claim if succeeds { last Scale.read returned weight and weight == result.weight }
   claim if succeeds {
     last Dispenser.status returned status and identical(status, result.status)
@@ -60,6 +89,12 @@ pub fn Rig.settle(self) -> Sample {
   var recent = List<Sample>(), highest: Int? = none
   var deadline = Clock.monotonic() + @patience
   loop {
+    invariant recent.size <= 3 and recent.size <= Rig.sample.calls.size
+    invariant every at, kept in recent {
+      Rig.sample.calls[Rig.sample.calls.size - recent.size + at].result is some(taken)
+        and identical(taken, kept)
+    }
+
     sample = @sample() catch trouble {
       recent.clear()
       pause(deadline, trouble)
@@ -82,7 +117,11 @@ pub fn Rig.settle(self) -> Sample {
 
 // Waits until a dose that went unanswered has begun, if it ever will. Until then, an idle dispenser
 // and a still scale show nothing.
-pub fn Rig.wait_for_late_dose(self) { wait(@grace) }
+pub fn Rig.wait_for_late_dose(self) {
+  claim if succeeds { wait(@grace) returned _ }
+
+  wait(@grace)
+}
 
 // Waits for the next sample, or fails with `trouble` if the time is up.
 fn pause(deadline: MonotonicTime, trouble: Trouble) {

@@ -1,3 +1,4 @@
+import tasks
 import web
 
 const idle = `{"busy": false, "min_dose_mg": 5, "remaining_mg": {}}`
@@ -20,19 +21,21 @@ fn replies(poll: Poll) -> List<web.SendResult> {
   }
 }
 
-// Returns the settled weight, having checked that it took all of the polls to get there.
-fn settle_on(polls: [Poll]) -> Int {
-  devices = Rig {
+fn devices() -> Rig {
+  Rig {
     dispenser: dispenser.at("http://dispenser"),
     scale: scale.at("http://scale"),
     noise_mg: 2,
     patience: 5s,
     grace: 10s,
   }
+}
 
+// Returns the settled weight, having checked that it took all of the polls to get there.
+fn settle_on(polls: [Poll]) -> Int {
   script = polls.flat_map(poll => replies(poll))
   var http = web.FakeHttp { replies: script }
-  mg = with Http = edit http { devices.settle().weight.mg }
+  mg = with Http = edit http { devices().settle().weight.mg }
   expect http.sent.size == script.size
   mg
 }
@@ -67,4 +70,18 @@ test "patience runs out, with the reason" {
 test "a long pour is waited for while the weight grows" {
   polls = List.filled_by(40, i => Poll.pouring(i * 100)) + List.filled(3, Poll.stable(4000))
   expect settle_on(polls) == 4000
+}
+
+test "settling takes a second, and the wait for a late dose takes all of the grace" {
+  began = Clock.monotonic()
+  _ = settle_on(List.filled(3, Poll.stable(7)))
+  settled = Clock.monotonic()
+  expect settled - began >= 1s
+
+  devices().wait_for_late_dose()
+  expect Clock.monotonic() - settled >= 10s
+}
+
+test "a wait that's cut short doesn't count" {
+  expect tasks.limit_waits(9s, () => devices().wait_for_late_dose()) fails :interrupted
 }
