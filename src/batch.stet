@@ -77,13 +77,7 @@ pub fn Batch.record_dose(edit self, index: Size, reading: Reading) -> Gain {
   claim @unexplained_mg <= 0 and (result == 0 or @unexplained_mg == 0)
 
   // Only the pigment that was dosed is credited.
-  claim @portions.size == old @portions.size
-  claim every at, portion in @portions {
-    earlier = (old @portions)[at]
-    portion.ingredient == earlier.ingredient
-      and portion.target_mg == earlier.target_mg
-      and portion.poured_mg == earlier.poured_mg + if at == index { result } else { 0 }
-  }
+  claim is_credited(@portions, old @portions, index, result)
 
   excess = reading - @first_reading - @poured_mg()
   poured = max(excess, 0)
@@ -91,6 +85,15 @@ pub fn Batch.record_dose(edit self, index: Size, reading: Reading) -> Gain {
   @unexplained_mg = excess - poured
   @last_reading = reading
   poured
+}
+
+// Whether the portion at `index` has gained `mg` since `earlier`, and nothing else has changed.
+pub spec fn is_credited(portions: [Portion], earlier: [Portion], index: Int, mg: Int) -> Bool {
+  portions.size == earlier.size and every at, portion in portions {
+    portion.ingredient == earlier[at].ingredient
+      and portion.target_mg == earlier[at].target_mg
+      and portion.poured_mg == earlier[at].poured_mg + if at == index { mg } else { 0 }
+  }
 }
 
 // Records a settled reading whose gain can't be put down to any one pigment.

@@ -30,6 +30,16 @@ pub fn Dispenser.dose(self, pigment: Str, mg: PositiveMg) -> Reply {
   // The HTTP client never repeats it.
   claim web.Http.send.calls.size <= 1
 
+  // The request is for this pigment and this amount.
+  claim before web.Client.send(_, _, request) {
+    request.body is :json(sent) and sent == json.encode(Dose { pigment, mg })
+  }
+
+  // Anything but a 200 counts as unanswered.
+  claim (result is :finished) == any web.Client.send(_, _, _) returned answer {
+    answer is :response(response) and response.status == 200
+  }
+
   body = json.encode(Dose { pigment, mg })
   call = web.Request { method: "POST", body: :json(body), effect: :once, timeout: 30s }
   match @api.send("/doses", call) {

@@ -31,6 +31,16 @@ claim before rig.Rig.settle(_) {
   }
 }
 
+// A gain is credited to the pigment that was last sent, by the settled reading that followed it.
+claim before batch.Batch.record_dose(current, index, reading) {
+  last dispenser.Dispenser.dose(_, pigment, _) returned _
+    and current.portions.get(index) is some(portion)
+    and portion.ingredient.pigment == pigment
+    and last rig.Rig.settle returned settled
+    and reading == settled.weight.mg
+    and after dispenser.Dispenser.dose(_, _, _) returned _ { rig.Rig.settle returned _ }
+}
+
 // Nothing else talks to the devices, and only the checked paths pour or change the targets.
 claim never uses network except [
   dispenser.Dispenser.dose,

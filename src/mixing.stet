@@ -1,7 +1,7 @@
 // Takes a recipe from an empty container to a finished batch.
 import system
 import tasks
-import ./batch { Batch, Portion }
+import ./batch { Batch, Portion, is_credited }
 import ./dispenser { Reply }
 import ./plan { Obstacle, Supply }
 import ./recipe { Mg, PositiveMg, Recipe }
@@ -98,8 +98,15 @@ fn Run.dose(edit self, devices: Rig, index: Size, mg: PositiveMg) {
     asked == (old @batch).portions[index].ingredient.pigment and asked_mg == mg
   }
 
+  // One dose is sent, and its pigment is the only one that's credited.
+  claim dispenser.Dispenser.dose.calls.size == 1
+  claim every at, portion in old @batch.portions {
+    at == index or @batch.portions.get(at) == portion
+  }
+
   // Every settled reading goes in the record, even one that stops the batch.
   claim every Rig.settle(_) returned settled { @batch.last_reading == settled.weight.mg }
+  claim if succeeds { Rig.settle returned _ }
 
   pigment = copy @batch.portions[index].ingredient.pigment
   reply = devices.dispenser.dose(pigment, mg)
@@ -126,6 +133,18 @@ fn Run.dose(edit self, devices: Rig, index: Size, mg: PositiveMg) {
 // other than the dose changed the weight, since the amounts can't be told apart after that.
 fn Run.record(edit self, index: Size, sample: Sample, noise_mg: Mg) -> Int {
   require index < @batch.portions.size
+
+  // It's only credited if no other canister has gone down.
+  claim (fails :stray_pour(_, _)) == plan.has_other_fallen(
+    sample.status.remaining_mg,
+    old @supply.remaining_mg,
+    (old @batch).portions[index].ingredient.pigment,
+  )
+  claim if fails :stray_pour(_, _) { @batch.portions == old @batch.portions }
+  claim if succeeds {
+    is_credited(@batch.portions, old @batch.portions, index, result)
+      and -noise_mg <= @batch.unexplained_mg <= 0
+  }
 
   pigment = copy @batch.portions[index].ingredient.pigment
   earlier = replace(edit @supply, sample.status.supply())

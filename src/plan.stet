@@ -5,8 +5,16 @@ import ./recipe { Mg, PositiveMg }
 // What the dispenser can pour. `remaining_mg` has an entry for each canister.
 pub data Supply { min_dose_mg: PositiveMg, remaining_mg: Map<Text, Mg> }
 
+pub spec fn has_other_fallen(levels: Map<Text, Mg>, earlier: Map<Text, Mg>, dosed: Str) -> Bool {
+  any pigment, left in levels {
+    pigment != dosed and earlier.get(pigment) is some(had) and left < had
+  }
+}
+
 // Returns a pigment other than `dosed` whose canister has gone down since `earlier`.
 pub fn Supply.other_pigment_used(self, earlier: Supply, dosed: Str) -> Text? {
+  claim (result is not none) == has_other_fallen(@remaining_mg, earlier.remaining_mg, dosed)
+
   for pigment, remaining_mg in @remaining_mg {
     if pigment != dosed and earlier.remaining_mg.get(pigment) is some(had) and remaining_mg < had {
       return pigment
