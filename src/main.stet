@@ -41,6 +41,27 @@ claim before batch.Batch.record_dose(current, index, reading) {
     and after dispenser.Dispenser.dose(_, _, _) returned _ { rig.Rig.settle returned _ }
 }
 
+// The run begins with the weight and the canisters of the latest settled sample, and each rescue
+// and each dose is judged by those.
+claim before mixing.Run.finish(run, _) {
+  last rig.Rig.settle returned settled and mixing.agree_with(run.batch, run.supply, settled)
+}
+
+claim before plan.rescue(current, supply, _) {
+  last rig.Rig.settle returned settled and mixing.agree_with(current, supply, settled)
+}
+
+claim before mixing.Run.dose(run, _, _, _) {
+  last rig.Rig.settle returned settled and mixing.agree_with(run.batch, run.supply, settled)
+}
+
+// The harm, in the dispenser's own words: it's never asked for what it said that it can't pour.
+claim before dispenser.Dispenser.dose(_, pigment, mg) {
+  last rig.Rig.settle returned settled
+    and settled.status.remaining_mg.get(pigment) is some(left)
+    and settled.status.min_dose_mg <= mg <= left
+}
+
 // Nothing else talks to the devices, and only the checked paths pour or change the targets.
 claim never uses network except [
   dispenser.Dispenser.dose,

@@ -1,7 +1,7 @@
 // Takes a recipe from an empty container to a finished batch.
 import system
 import tasks
-import ./batch { Batch, Portion, is_credited }
+import ./batch { Batch, Portion, has_same_contents, is_credited }
 import ./dispenser { Reply }
 import ./plan { Obstacle, Supply }
 import ./recipe { Mg, PositiveMg, Recipe }
@@ -11,6 +11,22 @@ import ./rig { Rig, Sample, Trouble }
 pub const max_dry_doses = 5
 
 pub data Run { batch: Batch, supply: Supply, dry_doses: Int = 0 }
+
+// Whether a batch and a supply say what the devices said in this sample.
+pub spec fn agree_with(batch: Batch, supply: Supply, sample: Sample) -> Bool {
+  batch.last_reading == sample.weight.mg
+    and supply.min_dose_mg == sample.status.min_dose_mg
+    and identical(supply.remaining_mg, sample.status.remaining_mg)
+}
+
+// Whether they agree with the latest settled sample, or are as they began if there has been none.
+spec fn is_up_to_date(batch: Batch, supply: Supply, began: Run) -> Bool {
+  if Rig.settle called {
+    last Rig.settle returned settled and agree_with(batch, supply, settled)
+  } else {
+    batch.last_reading == began.batch.last_reading and identical(supply, began.supply)
+  }
+}
 
 // Why a batch wasn't started.
 pub type Refusal = no_reading(Trouble) | not_empty(mg: Int) | impossible(Obstacle)
@@ -34,7 +50,7 @@ pub fn start(devices: Rig, wanted: Recipe) -> Run {
   claim if succeeds {
     last Rig.settle returned settled
       and result.batch.first_reading == settled.weight.mg
-      and result.batch.last_reading == settled.weight.mg
+      and agree_with(result.batch, result.supply, settled)
   }
 
   sample = {
@@ -59,7 +75,16 @@ pub fn Run.finish(edit self, devices: Rig) {
   claim if succeeds { plan.is_mixed(@batch) and @batch.unexplained_mg == 0 }
   claim @batch.first_reading == old @batch.first_reading
 
+  // No decision goes by an older weight, or older canister levels, than the devices last gave.
+  claim before plan.rescue(current, supply, _) { is_up_to_date(current, supply, old self) }
+  claim before Run.dose(run, _, _, _) { is_up_to_date(run.batch, run.supply, old self) }
+  claim before plan.rescue(_, _, _) {
+    after dispenser.Dispenser.dose(_, _, _) returned _ { Rig.settle returned _ }
+  }
+
   loop {
+    invariant is_up_to_date(@batch, @supply, old self)
+
     // Only a dose that poured nothing leaves a dip, and its pigment is then still short.
     invariant @batch.unexplained_mg == 0
       or (@batch.portions.any(portion => portion.is_short())
@@ -81,6 +106,10 @@ pub fn Run.finish(edit self, devices: Rig) {
 
 fn Run.rescue(edit self, index: Size) {
   require index < @batch.portions.size and @batch.portions[index].is_over()
+
+  // The targets only change to ones that fit.
+  claim identical(@supply, old @supply) and has_same_contents(@batch, old @batch)
+  claim if succeeds { plan.fits(@batch, @supply) } else { @batch == old @batch }
 
   portion = copy @batch.portions[index]
   @batch = plan.rescue(@batch, @supply, index) catch obstacle {
@@ -105,8 +134,10 @@ fn Run.dose(edit self, devices: Rig, index: Size, mg: PositiveMg) {
   }
 
   // Every settled reading goes in the record, even one that stops the batch.
-  claim every Rig.settle(_) returned settled { @batch.last_reading == settled.weight.mg }
-  claim if succeeds { Rig.settle returned _ }
+  claim every Rig.settle(_) returned settled { agree_with(@batch, @supply, settled) }
+  claim if succeeds {
+    last Rig.settle returned settled and agree_with(@batch, @supply, settled)
+  }
 
   pigment = copy @batch.portions[index].ingredient.pigment
   reply = devices.dispenser.dose(pigment, mg)
