@@ -44,10 +44,21 @@ pub type Batch {
   // The targets are always in the recipe's proportions, rounded down to whole milligrams.
   claim every portion in @portions { portion.target_mg == @factor.times(portion.ingredient.mg) }
 
+// Whether a batch has the recipe's container and ingredients, and aims for at least its amounts.
+pub spec fn is_batch_of(batch: Batch, wanted: Recipe) -> Bool {
+  batch.container_mg == wanted.container_mg
+    and batch.portions.size == wanted.ingredients.size
+    and every at, portion in batch.portions {
+      portion.ingredient == wanted.ingredients[at] and portion.target_mg >= portion.ingredient.mg
+    }
+}
+
 pub fn Batch.new(wanted: Recipe, reading: Reading) -> Batch {
   claim result.first_reading == reading and result.last_reading == reading
-  claim result.container_mg == wanted.container_mg and result.unexplained_mg == 0
-  claim result.portions.map(portion => portion.ingredient) == wanted.ingredients
+  claim is_batch_of(result, wanted) and result.unexplained_mg == 0
+  claim every portion in result.portions {
+    portion.target_mg == portion.ingredient.mg and portion.poured_mg == 0
+  }
 
   Batch {
     container_mg: wanted.container_mg,
@@ -112,6 +123,16 @@ pub fn Batch.rescaled(self, factor: Factor) -> Batch {
   portions =
     @portions.map(portion => Portion { ..portion, target_mg: factor.times(portion.ingredient.mg) })
   Batch { ..self, factor, portions }
+}
+
+// Whether a batch has the container and the ingredients that it had, and no lower targets.
+pub spec fn continues(batch: Batch, earlier: Batch) -> Bool {
+  batch.container_mg == earlier.container_mg
+    and batch.portions.size == earlier.portions.size
+    and every at, portion in batch.portions {
+      portion.ingredient == earlier.portions[at].ingredient
+        and portion.target_mg >= earlier.portions[at].target_mg
+    }
 }
 
 // Whether two batches differ only in their targets.

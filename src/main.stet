@@ -10,7 +10,7 @@ import settings
 import sockets
 import system
 import ./dispenser
-import ./batch { Batch }
+import ./batch { Batch, is_batch_of }
 import ./mixing { Stop }
 import ./plan
 import ./recipe { Mg, Recipe }
@@ -20,8 +20,7 @@ import ./scale
 
 // No dose is sent until the scale has settled and been read since every earlier dose.
 claim before dispenser.Dispenser.dose(_, _, _) {
-  rig.Rig.settle returned _
-    and after dispenser.Dispenser.dose(_, _, _) returned _ { rig.Rig.settle returned _ }
+  rig.Rig.settle returned _ and mixing.is_every_dose_weighed()
 }
 
 // The scale isn't trusted while an unanswered dose may still begin.
@@ -38,7 +37,7 @@ claim before batch.Batch.record_dose(current, index, reading) {
     and portion.ingredient.pigment == pigment
     and last rig.Rig.settle returned settled
     and reading == settled.weight.mg
-    and after dispenser.Dispenser.dose(_, _, _) returned _ { rig.Rig.settle returned _ }
+    and mixing.is_every_dose_weighed()
 }
 
 // The run begins with the weight and the canisters of the latest settled sample, and each rescue
@@ -115,6 +114,8 @@ fn connect(options: Options) -> Rig {
 }
 
 fn print_batch(wanted: Recipe, batch: Batch, exit: Exit) {
+  proved require is_batch_of(batch, wanted)
+
   // A batch is only called mixed if it is, and its pigments alone then add up to the gain.
   proved require if exit is :mixed { plan.is_mixed(batch) and batch.unexplained_mg == 0 }
 
@@ -122,7 +123,15 @@ fn print_batch(wanted: Recipe, batch: Batch, exit: Exit) {
   Console.print(report.contents(batch).trim_end())
 }
 
+// Whether a batch was printed with this verdict.
+spec fn was_printed(verdict: Exit) -> Bool {
+  any print_batch(_, _, exit) returned _ { exit == verdict }
+}
+
 fn mix(devices: Rig, wanted: Recipe) -> u8 {
+  claim before print_batch(printed, _, _) { printed == wanted }
+  claim (result == 0) == was_printed(:mixed)
+
   var run = mixing.start(devices, wanted) catch refusal {
     return report_error(:not_started, "nothing was poured: {report.refusal(refusal)}")
   }
@@ -137,6 +146,13 @@ fn mix(devices: Rig, wanted: Recipe) -> u8 {
 }
 
 fn main() -> u8 {
+  // Apart from --help, exit code 0 means that the recipe that was read has been mixed.
+  claim not cli.read<Options> returned _ or (result == 0) == was_printed(:mixed)
+  claim before print_batch(printed, _, _) { last read_recipe returned wanted and printed == wanted }
+
+  // Exit codes 2 and 3 mean that no dose was sent.
+  claim if result is 2 | 3 { dispenser.Dispenser.dose never called }
+
   options = cli.read<Options>("dispense") catch e { return cli.report(e) }
   devices = connect(options) catch e { return io.report(Exit.bad_input.code, "dispense: {e}") }
   wanted = read_recipe(options.recipe) catch e {

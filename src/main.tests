@@ -78,6 +78,27 @@ test "the devices' addresses are required" {
   })
 }
 
+test "the scale's address is required too" {
+  scenarios.run(
+    main,
+    autostart: false,
+    settings: ["DISPENSER_URL={peer_address("dispenser")}"],
+    () => {
+      expect run_command("sage.json")
+        == CommandResult { exit_code: 2, stderr: "dispense: SCALE_URL isn't set\n" }
+    },
+  )
+}
+
+test "a wrong command line exits with 2, and only --help exits with 0 without mixing" {
+  in_lab(() => {
+    wrong = each("", "sage.json sage.json", "sage.json --noise -1", "sage.json --grace -1s")
+    expect run_command(wrong).exit_code == 2
+    expect run_command("sage.json --help").exit_code == 0
+    expect Peers.pours.is_empty()
+  })
+}
+
 test "a device that's off is reported at once" {
   in_lab(() => {
     device = each("dispenser", "scale")

@@ -1,7 +1,7 @@
 // Takes a recipe from an empty container to a finished batch.
 import system
 import tasks
-import ./batch { Batch, Portion, has_same_contents, is_credited }
+import ./batch { Batch, Portion, continues, has_same_contents, is_batch_of, is_credited }
 import ./dispenser { Reply }
 import ./plan { Obstacle, Supply }
 import ./recipe { Mg, PositiveMg, Recipe }
@@ -28,6 +28,10 @@ spec fn is_up_to_date(batch: Batch, supply: Supply, began: Run) -> Bool {
   }
 }
 
+pub spec fn is_every_dose_weighed() -> Bool {
+  after dispenser.Dispenser.dose(_, _, _) returned _ { Rig.settle returned _ }
+}
+
 // Why a batch wasn't started.
 pub type Refusal = no_reading(Trouble) | not_empty(mg: Int) | impossible(Obstacle)
 
@@ -43,6 +47,10 @@ pub type Stop =
 
 // Checks that the recipe can be made, and weighs the empty container. It pours nothing.
 pub fn start(devices: Rig, wanted: Recipe) -> Run {
+  claim if succeeds {
+    is_batch_of(result.batch, wanted) and result.batch.first_reading.abs() <= devices.noise_mg
+  }
+
   claim if succeeds {
     plan.fits(result.batch, result.supply) and result.batch.unexplained_mg == 0
   }
@@ -73,17 +81,19 @@ pub fn start(devices: Rig, wanted: Recipe) -> Run {
 pub fn Run.finish(edit self, devices: Rig) {
   proved require @batch.unexplained_mg == 0
   claim if succeeds { plan.is_mixed(@batch) and @batch.unexplained_mg == 0 }
-  claim @batch.first_reading == old @batch.first_reading
+  claim @batch.first_reading == old @batch.first_reading and continues(@batch, old @batch)
 
   // No decision goes by an older weight, or older canister levels, than the devices last gave.
   claim before plan.rescue(current, supply, _) { is_up_to_date(current, supply, old self) }
   claim before Run.dose(run, _, _, _) { is_up_to_date(run.batch, run.supply, old self) }
-  claim before plan.rescue(_, _, _) {
-    after dispenser.Dispenser.dose(_, _, _) returned _ { Rig.settle returned _ }
-  }
+
+  // Neither a rescue nor another dose comes between a dose and its weighing.
+  claim before plan.rescue(_, _, _) { is_every_dose_weighed() }
+  claim before dispenser.Dispenser.dose(_, _, _) { is_every_dose_weighed() }
 
   loop {
     invariant is_up_to_date(@batch, @supply, old self)
+    invariant continues(@batch, old @batch)
 
     // Only a dose that poured nothing leaves a dip, and its pigment is then still short.
     invariant @batch.unexplained_mg == 0
@@ -109,6 +119,7 @@ fn Run.rescue(edit self, index: Size) {
 
   // The targets only change to ones that fit.
   claim identical(@supply, old @supply) and has_same_contents(@batch, old @batch)
+  claim continues(@batch, old @batch)
   claim if succeeds { plan.fits(@batch, @supply) } else { @batch == old @batch }
 
   portion = copy @batch.portions[index]
@@ -125,6 +136,11 @@ fn Run.dose(edit self, devices: Rig, index: Size, mg: PositiveMg) {
   proved require plan.is_safe_dose(@batch, @supply, index, mg)
   claim before dispenser.Dispenser.dose(_, asked, asked_mg) {
     asked == (old @batch).portions[index].ingredient.pigment and asked_mg == mg
+  }
+
+  claim @batch.first_reading == old @batch.first_reading and continues(@batch, old @batch)
+  claim if succeeds {
+    @batch.unexplained_mg == 0 or @batch.portions == old @batch.portions
   }
 
   // One dose is sent, and its pigment is the only one that's credited.
@@ -175,6 +191,7 @@ fn Run.record(edit self, index: Size, sample: Sample, noise_mg: Mg) -> Int {
   claim if succeeds {
     is_credited(@batch.portions, old @batch.portions, index, result)
       and -noise_mg <= @batch.unexplained_mg <= 0
+      and (result == 0 or @batch.unexplained_mg == 0)
   }
 
   pigment = copy @batch.portions[index].ingredient.pigment
