@@ -132,6 +132,19 @@ fn mix(devices: Rig, wanted: Recipe) -> u8 {
   claim before print_batch(printed, _, _) { printed == wanted }
   claim (result == 0) == was_printed(:mixed)
 
+  // The printed gain is from the empty container's weight. Unless it's called uncertain, it runs to
+  // a settled reading that followed every dose.
+  claim before print_batch(_, current, _) {
+    last mixing.start returned began and current.first_reading == began.batch.first_reading
+  }
+
+  claim before print_batch(_, current, exit) {
+    exit is :uncertain
+      or (mixing.is_every_dose_weighed()
+        and last Rig.settle returned settled
+        and current.last_reading == settled.weight.mg)
+  }
+
   var run = mixing.start(devices, wanted) catch refusal {
     return report_error(:not_started, "nothing was poured: {report.refusal(refusal)}")
   }

@@ -83,6 +83,11 @@ pub fn Run.finish(edit self, devices: Rig) {
   claim if succeeds { plan.is_mixed(@batch) and @batch.unexplained_mg == 0 }
   claim @batch.first_reading == old @batch.first_reading and continues(@batch, old @batch)
 
+  // However it ends, unless a dose couldn't be weighed, the record is complete.
+  claim if not (fails :unweighed(_, _, _)) {
+    is_every_dose_weighed() and is_up_to_date(@batch, @supply, old self)
+  }
+
   // No decision goes by an older weight, or older canister levels, than the devices last gave.
   claim before plan.rescue(current, supply, _) { is_up_to_date(current, supply, old self) }
   claim before Run.dose(run, _, _, _) { is_up_to_date(run.batch, run.supply, old self) }
@@ -151,8 +156,10 @@ fn Run.dose(edit self, devices: Rig, index: Size, mg: PositiveMg) {
 
   // Every settled reading goes in the record, even one that stops the batch.
   claim every Rig.settle(_) returned settled { agree_with(@batch, @supply, settled) }
-  claim if succeeds {
-    last Rig.settle returned settled and agree_with(@batch, @supply, settled)
+  claim if not (fails :unweighed(_, _, _)) {
+    is_every_dose_weighed()
+      and last Rig.settle returned settled
+      and agree_with(@batch, @supply, settled)
   }
 
   pigment = copy @batch.portions[index].ingredient.pigment
