@@ -18,9 +18,17 @@ pub fn Factor.times(self, mg: PositiveMg) -> Int {
 
 pub data Portion { ingredient: Ingredient, target_mg: Int, poured_mg: Gain = 0 }
 
-pub fn Portion.is_short(self) -> Bool { @poured_mg + @ingredient.tolerance_mg < @target_mg }
+pub fn Portion.is_short(self) -> Bool {
+  claim result == (@target_mg - @poured_mg > @ingredient.tolerance_mg)
 
-pub fn Portion.is_over(self) -> Bool { @poured_mg - @ingredient.tolerance_mg > @target_mg }
+  @poured_mg + @ingredient.tolerance_mg < @target_mg
+}
+
+pub fn Portion.is_over(self) -> Bool {
+  claim result == (@poured_mg - @target_mg > @ingredient.tolerance_mg)
+
+  @poured_mg - @ingredient.tolerance_mg > @target_mg
+}
 
 // What is still to be poured. A portion that's within its tolerance is left alone.
 pub fn Portion.lacking_mg(self) -> Int {
@@ -84,7 +92,7 @@ pub fn Batch.room_mg(self) -> Int { @container_mg - @poured_mg() }
 pub fn Batch.record_dose(edit self, index: Size, reading: Reading) -> Gain {
   require index < @portions.size
   claim @last_reading == reading and @first_reading == old @first_reading
-  claim result == max(reading - @first_reading - (old self).poured_mg(), 0)
+  claim result == max(reading - old @last_reading + old @unexplained_mg, 0)
   claim @unexplained_mg <= 0 and (result == 0 or @unexplained_mg == 0)
 
   // Only the pigment that was dosed is credited.

@@ -70,6 +70,18 @@ pub spec fn is_mixed(batch: Batch) -> Bool {
     }
 }
 
+// The harm would be paint of the wrong color. Whatever its targets became, a mixed batch has no two
+// pigments out of the recipe's ratio by more than their tolerances, and a milligram of rounding.
+pub proof fn mixed_paint_has_the_right_color(batch: Batch, a: Size, b: Size) {
+  require is_mixed(batch) and a < batch.portions.size and b < batch.portions.size
+  claim is_in_ratio(batch.portions[a], batch.portions[b])
+}
+
+spec fn is_in_ratio(a: Portion, b: Portion) -> Bool {
+  (a.poured_mg - a.ingredient.tolerance_mg) * b.ingredient.mg
+    < (b.poured_mg + b.ingredient.tolerance_mg + 1) * a.ingredient.mg
+}
+
 // Returns what would keep the batch from reaching its targets, even if every dose were exact.
 pub fn obstacle(batch: Batch, supply: Supply) -> Obstacle? {
   claim (result is none) == fits(batch, supply)
@@ -105,6 +117,12 @@ pub fn next_step(batch: Batch, supply: Supply) -> Step {
   claim if result is :dose(index, mg) { is_safe_dose(batch, supply, index, mg) }
   claim if result is :dose(index, _) {
     batch.portions[index].is_short() and not batch.portions.any(portion => portion.is_over())
+  }
+
+  // It's for the first pigment that's short, and for half of what that lacks, if it can be.
+  claim if result is :dose(index, mg) {
+    mg == max(lack(batch.portions[index]) / 2, supply.min_dose_mg)
+      and every at in 0..index { lack(batch.portions[at]) == 0 }
   }
 
   claim if result is :overshot(index) {
