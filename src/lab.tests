@@ -9,6 +9,7 @@ const wobble_time = 1500ms  // the scale is wrong for this long after a pour
 pub data Conduct {
   percent: Int = 100,
   extra_mg: Int = 0,
+  wasted_mg: Int = 0,  // leaves the canister, but misses the container
   begins_after: Duration = 0s,
   answer: Answer = :when_done,
 }
@@ -65,7 +66,7 @@ fn Lab.dose(edit self, pigment: Str, asked_mg: Int, now: Moment) -> FakeResponse
 
   conduct = @mishaps.get(@pours.size + 1) else @usual
   mg = min(asked_mg * conduct.percent / 100 + conduct.extra_mg, left)
-  left -= mg
+  left = max(left - mg - conduct.wasted_mg, 0)
   pour = Pour { pigment, asked_mg, mg, begins: now + conduct.begins_after }
   @pours.push(pour)
   match conduct.answer {

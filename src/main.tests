@@ -314,6 +314,57 @@ test "a rescue that needs more pigment than is left isn't begun" {
   })
 }
 
+// ## Low canisters
+
+test "a rescue may empty a canister, and isn't begun if that's a milligram short" {
+  in_lab(() => {
+    (green_mg, exit_code, target_mg) =
+      each((20_000, 0, 20_000), (19_999, 0, 19_920), (19_920, 0, 19_920), (19_919, 1, 16_000))
+    Peers.canisters["green"] = green_mg
+    Peers.mishaps[first_black_dose] = Conduct { percent: 250 }
+    run = run_command("sage.json")
+    expect run.exit_code == exit_code and printed(run, "green", 2) == target_mg
+    expect_true_record(run)
+  })
+}
+
+test "a rescue counts on a canister that was refilled during the dose that overshot" {
+  in_lab(() => {
+    Peers.canisters["green"] = 16_000
+    Peers.mishaps[first_black_dose] = Conduct { percent: 250 }
+    process = start_command("sage.json")
+    wait_for_dose(first_black_dose)
+    Peers.canisters["green"] = 4032
+    run = outcome(process)
+    expect run.exit_code == 0 and printed(run, "green", 2) == 20_000
+    expect_true_record(run)
+  })
+}
+
+test "a rescue doesn't count on a canister that was taken out during the dose that overshot" {
+  in_lab(() => {
+    Peers.mishaps[first_black_dose] = Conduct { percent: 250 }
+    process = start_command("sage.json")
+    wait_for_dose(first_black_dose)
+    _ = Peers.canisters.swap_remove("green")
+    run = outcome(process)
+    expect run.exit_code == 1 and Peers.pours.size == first_black_dose
+    expect last_line(run.stderr).ends_with("for that the dispenser has no canister of green")
+    expect_true_record(run)
+  })
+}
+
+test "a canister that runs low before its pigment is done ends the batch" {
+  in_lab(() => {
+    Peers.mishaps[1] = Conduct { wasted_mg: 140_001, answer: each(:when_done, :too_late) }
+    run = run_command("sage.json")
+    expect run.exit_code == 1 and Peers.pours.size == 1
+    expect last_line(run.stderr)
+      == "dispense: the batch can't be saved: it takes 20000 mg of white, but the dispenser has 19999 mg left"
+    expect_true_record(run)
+  })
+}
+
 // ## Disturbances
 
 test "a scale that flickers within --noise doesn't stop the batch" {
