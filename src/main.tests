@@ -1,9 +1,11 @@
 // These tests run the real main against fake devices, on a simulated network and clock.
+import json
 import server/scenarios {
   CommandResult, HostProcess, Peers, becomes_true, peer_address, run_command, set_peer,
   set_peer_deadline, start_command, wait, write_file,
 }
 import ./lab { Answer, Conduct, Lab }
+import ./model { Pigment, Trial }
 
 with scenarios
 with Peers = Lab {}
@@ -514,6 +516,95 @@ test "however the doses come out, the record is true, and a mixed batch is the r
     expect run.exit_code == 1
     expect reason.contains(if is_stalled { "poured nothing" } else { "the container holds 150000" })
   })
+}
+
+// ## Against a model
+
+fn recipe_file(trial: Trial) -> Text {
+  ingredients = trial.pigments.map(pigment => {
+    json.object()
+      .put("pigment", pigment.name)
+      .put("mg", pigment.mg)
+      .put("tolerance_mg", pigment.tolerance_mg)
+      .finish()
+  })
+
+  `{"name": "Trial", "container_mg": `
+    + "{trial.container_mg}, \"ingredients\": [{ingredients.join(", ")}]\}"
+}
+
+// Runs a trial, and expects the model's doses, table and exit code.
+fn expect_forecast(trial: Trial) {
+  write_file("trial.json", recipe_file(trial))
+  Peers.canisters = Map.of(trial.pigments, pigment => (pigment.name, pigment.canister_mg))
+  Peers.min_dose_mg = trial.min_dose_mg
+  Peers.mishaps = trial.mishaps
+  run = run_command("trial.json")
+
+  expected = model.forecast(trial)
+  expect Peers.pours.map(pour => (pour.pigment, pour.asked_mg)) == expected.doses
+  expect run.exit_code == expected.exit_code
+  expect run.stdout.is_empty() == (run.exit_code == 3)
+  if run.exit_code == 3 { return }
+
+  expect run.stdout.starts_with("Trial: mixed\n") == (run.exit_code == 0)
+  for i, pigment in trial.pigments {
+    expect printed(run, pigment.name, 1) == pigment.mg
+    expect printed(run, pigment.name, 2) == expected.targets[i]
+    expect printed(run, pigment.name, 3) == really_poured(pigment.name)
+    expect printed(run, pigment.name, 4) == expected.poured[i] - expected.targets[i]
+  }
+
+  expect printed(run, "total", 3) == Peers.pours.sum(pour => pour.mg)
+}
+
+// An ingredient's tolerance is `slack` above the smallest dose, and its amount is `mg` above that.
+data Share { mg: u8, slack: Few, spare: Spare }
+type Few = Int where 0 <= it <= 9
+type Spare = Int where -1 <= it <= 150  // percent, beyond what the recipe takes
+
+type Slip = exact | dry | part(Few) | over(Few) | wasteful(u8)
+type Shares = List<Share> where 1 <= it.size <= 4
+
+fn with_spare(mg: Int, spare: Spare) -> Int {
+  if spare < 0 { mg - 1 } else { mg + mg * spare / 100 }
+}
+
+fn conduct_for(slip: Slip) -> Conduct {
+  match slip {
+    :exact => Conduct {}
+    :dry => Conduct { percent: 0 }
+    :part(tenths) => Conduct { percent: 10 * tenths }
+    :over(steps) => Conduct { percent: 220 + 20 * steps, extra_mg: 10 }
+    :wasteful(mg) => Conduct { wasted_mg: mg }
+  }
+}
+
+test "with any recipe, and little pigment or room to spare, a run does what the model does" (
+  shares: Shares,
+  room: Spare,
+  fineness: Few,
+  slips: List<(Slip, Seconds?)>,
+) {
+  set_time_limit(120s)
+  min_dose_mg = fineness + 1
+  pigments = List.filled_by(shares.size, i => {
+    tolerance_mg = min_dose_mg + shares[i].slack
+    mg = tolerance_mg + 1 + 10 * Int(shares[i].mg)
+    Pigment { name: "p{i}", mg, tolerance_mg, canister_mg: with_spare(mg, shares[i].spare) }
+  })
+
+  var mishaps = Map<Int, Conduct>()
+  for i, (slip, lateness) in slips {
+    mishaps[i + 1] = if lateness is some(seconds) {
+      Conduct { ..conduct_for(slip), answer: :hang_up, begins_after: 1s * seconds }
+    } else {
+      conduct_for(slip)
+    }
+  }
+
+  container_mg = with_spare(pigments.sum(pigment => pigment.mg), room)
+  in_lab(() => expect_forecast(Trial { pigments, container_mg, min_dose_mg, mishaps }))
 }
 
 // Wide tolerances make this five doses, so that each gets every kind of fault.
