@@ -1,5 +1,6 @@
 // These tests run the real main against fake devices, on a simulated network and clock.
 import json
+import sim
 import server/scenarios {
   CommandResult, HostProcess, Peers, becomes_true, peer_address, run_command, set_peer,
   set_peer_deadline, start_command, wait, write_file,
@@ -615,12 +616,11 @@ const rough = `
   {"pigment": "black", "mg": 400, "tolerance_mg": 200}]}
   `
 
-test "whatever the network does, and if the run is killed and begun again, nothing is poured twice" {
-  set_time_limit(120s)
+fn expect_nothing_poured_twice(run_with_faults: fn() -> CommandResult) {
   in_lab(() => {
     write_file("rough.json", rough)
     set_peer_deadline("dispenser", 10s)
-    run = simulate(() => run_command("rough.json"))
+    run = run_with_faults()
     if run.exit_code is 0 | 1 { expect_true_record(run) }
     if run.exit_code == 0 { expect Peers.pours.size == 5 }
     if run.exit_code is 2 | 3 { expect Peers.pours.is_empty() }
@@ -641,4 +641,25 @@ test "whatever the network does, and if the run is killed and begun again, nothi
     doses = Peers.pours.map(pour => pour.mg)
     expect [4000, 2000, 800, 400, 200].first_items(doses.size) == doses
   })
+}
+
+// One simulation has too few runs for all of this story's faults, so two tests share them.
+const message_faults: [sim.FaultKind] = [
+  :lost_request,
+  :lost_reply,
+  :late_request,
+  :silence,
+  :cut_short,
+]
+
+test "whichever message is lost, late or cut short, nothing is poured twice" {
+  set_time_limit(120s)
+  expect_nothing_poured_twice(() => simulate(only: message_faults, () => run_command("rough.json")))
+}
+
+test "whatever else fails, and if the run is killed and begun again, nothing is poured twice" {
+  set_time_limit(120s)
+  expect_nothing_poured_twice(
+    () => simulate(except: message_faults, () => run_command("rough.json"))
+  )
 }
