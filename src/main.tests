@@ -663,3 +663,44 @@ test "whatever else fails, and if the run is killed and begun again, nothing is 
     () => simulate(except: message_faults, () => run_command("rough.json"))
   )
 }
+
+// This story is short enough for every kind of fault in one test.
+const gray = `
+  {"name": "Gray", "container_mg": 12600, "ingredients": [
+  {"pigment": "white", "mg": 8000, "tolerance_mg": 2000},
+  {"pigment": "black", "mg": 400, "tolerance_mg": 200}]}
+  `
+
+test "whatever fails around an unanswered overshoot, a rescue that only just fits is kept to" {
+  set_time_limit(120s)
+  in_lab(() => {
+    write_file("gray.json", gray)
+    set_peer_deadline("dispenser", 10s)
+    Peers.canisters["black"] = 600
+    Peers.mishaps[1] = Conduct { percent: 300, answer: :hang_up }
+    run = simulate(() => run_command("gray.json"))
+
+    doses = Peers.pours.map(pour => pour.mg)
+    expect [12_000, 300, 150].first_items(doses.size) == doses
+    match run.exit_code {
+      0 => {
+        expect run.stdout == """
+          Gray: mixed
+          pigment  recipe mg  target mg  poured mg  off by
+          white         8000      12000      12000       0
+          black          400        600        450    -150
+          total         8400      12600      12450    -150
+
+          """
+        expect doses.size == 3
+      }
+      2 | 3 => expect doses.is_empty()
+      // Only the last dose may be missing from the record.
+      4 => expect printed(run, "total", 3) == doses.sum()
+        or printed(run, "total", 3) == doses.first_items(doses.size - 1).sum()
+      // SIGTERM is handled like Ctrl-C.
+      143 => if not doses.is_empty() { expect printed(run, "total", 3) == doses.sum() }
+      else => expect run.exit_code == 137  // It was killed.
+    }
+  })
+}
