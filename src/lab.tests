@@ -28,6 +28,7 @@ pub shared type Lab {
   pub canisters: Map<Text, Int> =
     Map.of_pairs([("white", 200_000), ("green", 50_000), ("black", 10_000)]),
   pub min_dose_mg: Int = 10,
+  pub is_jammed: Bool = false,      // the dispenser stays busy
   pub scale_lag: Duration = 400ms,  // the scale shows how things were this long ago
   pub offset_mg: Int = 0,           // what the scale shows beyond the pigment
   pub flicker_mg: Int = 0,          // added to every other reading
@@ -49,7 +50,7 @@ pub Lab is Peers {
 fn Lab.status(self, now: Moment) -> FakeResponse {
   FakeResponse {
     body: json.object()
-      .put("busy", @pours.any(pour => pour.begins <= now < pour.ends()))
+      .put("busy", @is_jammed or @pours.any(pour => pour.begins <= now < pour.ends()))
       .put("min_dose_mg", @min_dose_mg)
       .put("remaining_mg", @canisters)
       .finish(),

@@ -175,6 +175,17 @@ test "a scale may take a whole second to notice a pour" {
   })
 }
 
+test "a pigment's name reaches the dispenser as it is, and can't forge a line of the output" {
+  in_lab(() => {
+    name = "bl\"é\ntotal 1"
+    write_file("sage.json", sage.replace(`"black"`, json.encode(name)))
+    Peers.canisters[name] = 10_000
+    run = run_command("sage.json")
+    expect run.exit_code == 0 and really_poured(name) == 3984
+    expect run.stdout.lines().size == 6 and run.stderr.lines().size == Peers.pours.size
+  })
+}
+
 test "a dose that overfills the container ends the batch" {
   in_lab(() => {
     Peers.mishaps[1] = Conduct { percent: 400 }
@@ -243,6 +254,19 @@ test "an unanswered dose that can't be weighed is never repeated" {
     expect last_line(run.stderr).starts_with(
       "dispense: a dose of 20000 mg of white couldn't be weighed, and isn't in the record: can't read the scale: "
     )
+  })
+}
+
+test "a dispenser that stays busy gets no second dose, and --patience says how long to wait" {
+  in_lab(() => {
+    (option, patience) = each(("", 2m), ("--patience 20m", 20m))
+    process = start_command("sage.json {option}")
+    wait_for_dose(1)
+    Peers.is_jammed = true
+    run = outcome(process)
+    expect run.exit_code == 4 and Peers.pours.size == 1
+    expect last_line(run.stderr).ends_with("isn't in the record: the dispenser stays busy")
+    expect patience <= Clock.now() - Peers.pours[0].begins < patience + 10s
   })
 }
 
