@@ -83,6 +83,9 @@ pub fn Run.finish(edit self, devices: Rig) {
   claim if succeeds { plan.is_mixed(@batch) and @batch.unexplained_mg == 0 }
   claim @batch.first_reading == old @batch.first_reading and continues(@batch, old @batch)
 
+  // Only a rescue enlarges the batch.
+  claim plan.rescue returned _ or @batch.factor == old @batch.factor
+
   // However it ends, unless a dose couldn't be weighed, the record is complete.
   claim if not (fails :unweighed(_, _, _)) {
     is_every_dose_weighed() and is_up_to_date(@batch, @supply, old self)
@@ -99,6 +102,7 @@ pub fn Run.finish(edit self, devices: Rig) {
   loop {
     invariant is_up_to_date(@batch, @supply, old self)
     invariant continues(@batch, old @batch)
+    invariant plan.rescue returned _ or @batch.factor == old @batch.factor
 
     // Only a dose that poured nothing leaves a dip, and its pigment is then still short.
     invariant @batch.unexplained_mg == 0
@@ -126,6 +130,7 @@ fn Run.rescue(edit self, index: Size) {
   claim identical(@supply, old @supply) and has_same_contents(@batch, old @batch)
   claim continues(@batch, old @batch)
   claim if succeeds { plan.fits(@batch, @supply) } else { @batch == old @batch }
+  claim if succeeds { plan.rescue returned _ } else { plan.rescue failed _ }
 
   portion = copy @batch.portions[index]
   @batch = plan.rescue(@batch, @supply, index) catch obstacle {
@@ -144,6 +149,7 @@ fn Run.dose(edit self, devices: Rig, index: Size, mg: PositiveMg) {
   }
 
   claim @batch.first_reading == old @batch.first_reading and continues(@batch, old @batch)
+  claim @batch.factor == old @batch.factor
   claim if succeeds {
     @batch.unexplained_mg == 0 or @batch.portions == old @batch.portions
   }
