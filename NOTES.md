@@ -36,7 +36,11 @@
   to leave that pigment at the top of its tolerance.
 - A recipe or a rescue fits if each short pigment can reach its full target. It doesn't count on
   pigments ending at the bottom of their tolerances.
+- The canisters' levels are taken afresh at each weighing, so a refill or a removal counts from then.
+  If one runs low during a batch, dosing goes on until it can't supply the next dose.
 - Five doses in a row that pour nothing stop the batch.
 - A dip of up to `--noise` below what has been poured is made up before any pigment is credited. A
   deeper one stops the batch.
 - If another canister goes down during a dose, the batch stops, and that gain is `unexplained`.
+- SIGTERM and SIGHUP are handled like Ctrl-C. The run then ends by that signal, and not with one of
+  its exit codes.

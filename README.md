@@ -59,22 +59,43 @@ that pigment is poured. The scale has to notice a pour within a second of its en
 
 ## What's proved
 
-- No dose is sent until the scale has been read, stable and with the dispenser idle, since every
-  earlier dose of the run. The HTTP client never sends a dose a second time.
-- The recorded milligrams add up exactly to the measured gain. In a mixed batch they all belong to
-  pigments. A stopped one may have an `unexplained` amount too.
-- A rescue is only attempted if the container and the canisters allow it, and only refused if its
-  smallest enlargement doesn't fit. It keeps the recipe's proportions, and lowers no target.
-- No dose asks for more than its pigment lacks, the container has room for, or the canister holds.
-- A batch is only called mixed if it fits the container and each pigment is within its tolerance of
-  its target. The targets are the recipe times one factor, rounded down to whole milligrams.
+A *weighing* here is three samples in a row, each of the dispenser and then the scale, that are idle,
+stable and within `--noise` of each other. The last one counts.
+
+- No dose is sent until there has been a weighing since every earlier dose of the run. After any
+  answer but a 200, that weighing waits for `--grace` first. The HTTP client never sends a dose a
+  second time.
+- The recorded milligrams add up exactly to the gain since the empty container was weighed. In a
+  mixed batch they all belong to pigments. A stopped one may have an `unexplained` amount too. Unless
+  the verdict says that the container may hold more or less, every dose has been weighed.
+- A gain is only credited to the pigment that the request named, and not even to that one if another
+  canister went down.
+- Only a rescue enlarges the batch. It's only attempted if the container and the canisters allow it,
+  by the latest weighing, and only refused if its smallest enlargement doesn't fit. It keeps the
+  recipe's proportions, and lowers no target.
+- A dose asks for half of what the first short pigment lacks, or for the smallest dose if that's
+  more. By the latest weighing, it's never more than the pigment lacks, the container has room for,
+  or the canister holds.
+- A batch is only called mixed if it has the ingredients of the recipe that was read, fits that
+  recipe's container, and has each pigment within its tolerance of its target. The targets are the
+  recipe times one factor, rounded down to whole milligrams, and none is below the recipe. So no two
+  pigments are out of ratio by more than their tolerances and that rounding.
+- Exit code 0 means mixed, except after `--help`. Exit codes 2 and 3 mean that no dose was sent.
+
+The proofs stop at what the devices say. They can't show that the scale is right, or that a late dose
+begins within `--grace`, and they're about one run, so they don't cover two that share a rig.
 
 ## What's only tested
 
-- Reading the recipe and the devices' replies, keeping the canisters' levels up to date for the rules
-  above, and printing the table.
-- That settling takes three agreeing samples, and that an unanswered dose gets the whole of `--grace`.
-- That doses shrink and batches get finished, and the handling of stalls, disturbances and Ctrl-C.
+- Reading the command line, the recipe and the devices' replies, and that each request goes to the
+  right address.
+- Turning the record into the printed table and messages, and which stops exit with 1 or with 4.
+- That a wait lasts as long as it should. Asking for `--grace`, and for half a second between samples,
+  is proved.
+- That batches get finished, that a rescue prefers to make the overshot pigment exact, and the
+  handling of stalls, a falling weight, `--patience` and Ctrl-C.
 
-The tests run the whole command against fake devices, with partial and late pours, lost requests and
-replies, and kills. It hasn't been tried on real hardware.
+The tests run the whole command against fake devices, with partial and late pours and low canisters.
+Runs of generated recipes are compared, dose by dose, with a plain model. `stet test --thorough` also
+tries every single fault that the simulator has for two short batches, such as a lost request or
+reply, an outage or a kill. It hasn't been tried on real hardware.
