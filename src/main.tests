@@ -198,6 +198,17 @@ test "a dose that overfills the container ends the batch" {
   })
 }
 
+test "a container with no room for half of what's lacking may still have room to finish" {
+  in_lab(() => {
+    write_file("sage.json", sage.replace("150000", "100000"))
+    Peers.mishaps[1] = Conduct { percent: 200, extra_mg: 50 }  // This is within white's tolerance.
+    run = run_command("sage.json")
+    expect run.exit_code == 0
+    expect really_poured("black") == 3980 and printed(run, "total", 3) == 99_998
+    expect_true_record(run)
+  })
+}
+
 // ## Unanswered doses
 
 test "after an unanswered dose, the next one goes by what the scale found" {
@@ -388,6 +399,17 @@ test "a canister that runs low before its pigment is done ends the batch" {
     expect run.exit_code == 1 and Peers.pours.size == 1
     expect last_line(run.stderr)
       == "dispense: the batch can't be saved: it takes 20000 mg of white, but the dispenser has 19999 mg left"
+    expect_true_record(run)
+  })
+}
+
+test "a canister without half of what's lacking may still have enough to finish" {
+  in_lab(() => {
+    Peers.canisters["white"] = 80_000
+    Peers.mishaps[1] = Conduct { wasted_mg: 200 }
+    run = run_command("sage.json")
+    expect run.exit_code == 0
+    expect really_poured("white") == 79_800
     expect_true_record(run)
   })
 }
