@@ -111,6 +111,17 @@ fn supply_obstacle(portion: Portion, needed_mg: Int, supply: Supply) -> Obstacle
   none
 }
 
+// Whether this is the first pigment that's short.
+spec fn is_next(batch: Batch, index: Int) -> Bool {
+  0 <= index < batch.portions.size
+    and lack(batch.portions[index]) > 0
+    and every at in 0..index { lack(batch.portions[at]) == 0 }
+}
+
+spec fn is_finished_by(portion: Portion, mg: Int) -> Bool {
+  (portion.poured_mg + mg - portion.target_mg).abs() <= portion.ingredient.tolerance_mg
+}
+
 // Pigments are poured in the recipe's order.
 pub fn next_step(batch: Batch, supply: Supply) -> Step {
   claim (result is :done) == is_mixed(batch)
@@ -131,6 +142,16 @@ pub fn next_step(batch: Batch, supply: Supply) -> Step {
 
   // It doesn't give up on a batch that fits.
   claim if fits(batch, supply) { result is not :blocked(_) }
+
+  // The harm would be good paint thrown away. It doesn't stop for want of room or pigment while
+  // there's any dose that would finish the pigment whose turn it is.
+  claim if result is :blocked(found) and found is not :too_fine(_, _, _) {
+    every index: Int, mg: Int {
+      not (is_safe_dose(batch, supply, index, mg)
+        and is_next(batch, index)
+        and is_finished_by(batch.portions[index], mg))
+    }
+  }
 
   if batch.room_mg() < 0 {
     return :blocked(:no_room(batch.poured_mg(), batch.container_mg))
