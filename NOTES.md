@@ -38,6 +38,8 @@
   pigments ending at the bottom of their tolerances.
 - The canisters' levels are taken afresh at each weighing, so a refill or a removal counts from then.
   If one runs low during a batch, dosing goes on until it can't supply the next dose.
+- If there isn't the room or the pigment for half of what's lacking, the dose is the least that
+  reaches the tolerance. If that doesn't fit either, the batch stops, and the reason goes by that dose.
 - Five doses in a row that pour nothing stop the batch.
 - A dip of up to `--noise` below what has been poured is made up before any pigment is credited. A
   deeper one stops the batch.

@@ -398,7 +398,7 @@ test "a canister that runs low before its pigment is done ends the batch" {
     run = run_command("sage.json")
     expect run.exit_code == 1 and Peers.pours.size == 1
     expect last_line(run.stderr)
-      == "dispense: the batch can't be saved: it takes 20000 mg of white, but the dispenser has 19999 mg left"
+      == "dispense: the batch can't be saved: it takes 39800 mg of white, but the dispenser has 19999 mg left"
     expect_true_record(run)
   })
 }

@@ -60,8 +60,11 @@ pub fn forecast(trial: Trial) -> Forecast {
       else return Forecast { exit_code: 0, doses, targets, poured: world.poured }
 
     pigment = trial.pigments[index]
-    asked = max(lacks[index] / 2, trial.min_dose_mg)
-    if asked > world.left[index] or world.poured.sum() + asked > trial.container_mg { break }
+    most = min(world.left[index], trial.container_mg - world.poured.sum())
+    sizes = [lacks[index] / 2, lacks[index] - pigment.tolerance_mg].map(
+      size => max(size, trial.min_dose_mg)
+    )
+    asked = sizes.first_where(size => size <= most) else break
 
     doses.push((pigment.name, asked))
     conduct = trial.mishaps.get(doses.size) else Conduct {}

@@ -130,10 +130,16 @@ pub fn next_step(batch: Batch, supply: Supply) -> Step {
     batch.portions[index].is_short() and not batch.portions.any(portion => portion.is_over())
   }
 
-  // It's for the first pigment that's short, and for half of what that lacks, if it can be.
+  // It's for the first pigment that's short, and for half of what that lacks, if it can be. If that
+  // doesn't fit, it's a smaller dose that finishes the pigment.
+  claim if result is :dose(index, _) { is_next(batch, index) }
   claim if result is :dose(index, mg) {
-    mg == max(lack(batch.portions[index]) / 2, supply.min_dose_mg)
-      and every at in 0..index { lack(batch.portions[at]) == 0 }
+    half_mg = max(lack(batch.portions[index]) / 2, supply.min_dose_mg)
+    if is_safe_dose(batch, supply, index, half_mg) {
+      mg == half_mg
+    } else {
+      mg < half_mg and is_finished_by(batch.portions[index], mg)
+    }
   }
 
   claim if result is :overshot(index) {
@@ -163,7 +169,7 @@ pub fn next_step(batch: Batch, supply: Supply) -> Step {
 
   index = batch.portions.find_where(portion => portion.is_short()) else return :done
   portion = batch.portions[index]
-  mg = dose_size(portion.lacking_mg(), supply.min_dose_mg)
+  mg = dose_size(portion, batch.room_mg(), supply)
   if supply_obstacle(portion, mg, supply) is some(found) { return :blocked(found) }
   if mg > batch.room_mg() {
     return :blocked(:no_room(batch.poured_mg() + mg, batch.container_mg))
@@ -173,11 +179,12 @@ pub fn next_step(batch: Batch, supply: Supply) -> Step {
 }
 
 // Half of what's lacking, so that even a dose that comes out double doesn't pass the target.
-fn dose_size(lacking_mg: Int, min_dose_mg: PositiveMg) -> Int {
-  claim result == min_dose_mg or (result > min_dose_mg and 2 * result <= lacking_mg)
-  claim 2 * result + 1 >= lacking_mg
-
-  max(lacking_mg / 2, min_dose_mg)
+// Without the room or the pigment for that, it's the least that reaches the tolerance, which may
+// still fit.
+fn dose_size(portion: Portion, room_mg: Int, supply: Supply) -> Int {
+  half_mg = max(portion.lacking_mg() / 2, supply.min_dose_mg)
+  if half_mg <= room_mg and supply_obstacle(portion, half_mg, supply) is none { return half_mg }
+  max(portion.lacking_mg() - portion.ingredient.tolerance_mg, supply.min_dose_mg)
 }
 
 // Enlarges the batch around a pigment that overshot. If there isn't room or pigment to make that

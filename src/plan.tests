@@ -32,9 +32,18 @@ test "the tolerance includes both of its ends" {
 
 test "a dose that the container or the canister can't take is not asked for" {
   expect next_step(holding(9000, 0), supply(blue_mg: 499))
-    == :blocked(:low_canister("blue", 500, 499))
+    == :blocked(:low_canister("blue", 990, 499))
   expect next_step(holding(9050, 950, container_mg: 10_000), supply())
-    == :blocked(:no_room(10_025, 10_000))
+    == :blocked(:no_room(10_040, 10_000))
+}
+
+test "if half doesn't fit, the least dose that reaches the tolerance is asked for" {
+  expect next_step(holding(8920, 0), supply(white_mg: 40)) == :dose(white, 40)
+  expect next_step(holding(8920, 0), supply(white_mg: each(30, 39))) == :dose(white, 30)
+  expect next_step(holding(8920, 0), supply(white_mg: 29))
+    == :blocked(:low_canister("white", 30, 29))
+  expect next_step(holding(8949, 0), supply(white_mg: 10)) == :dose(white, 10)
+  expect next_step(holding(8949, 0), supply(white_mg: 9)) == :blocked(:low_canister("white", 10, 9))
 }
 
 test "an overfull container isn't a finished batch" {
