@@ -32,6 +32,7 @@ pub shared type Lab {
   pub scale_lag: Duration = 400ms,  // the scale shows how things were this long ago
   pub offset_mg: Int = 0,           // what the scale shows beyond the pigment
   pub flicker_mg: Int = 0,          // added to every other reading
+  pub drift_mg: Int = 0,            // the scale creeps up by this much with each dose
   pub readings: Int = 0,
 }
 
@@ -81,7 +82,7 @@ fn Lab.dose(edit self, pigment: Str, asked_mg: Int, now: Moment) -> FakeResponse
 fn Lab.reading(edit self, now: Moment) -> FakeResponse {
   seen = now - @scale_lag
   @readings += 1
-  var mg = @offset_mg + @flicker_mg * (@readings % 2), is_stable = true
+  var mg = @offset_mg + @flicker_mg * (@readings % 2) + @drift_mg * @pours.size, is_stable = true
   for pour in @pours {
     if pour.begins > seen or pour.mg == 0 { continue }
     mg += min((seen - pour.begins).ms() * mg_per_ms, pour.mg)

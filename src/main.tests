@@ -429,6 +429,18 @@ test "a scale that flickers within --noise doesn't stop the batch" {
   })
 }
 
+test "a drifting scale doesn't pass for pigment from a blocked nozzle" {
+  in_lab(() => {
+    write_file("sage.json", sage.replace(`"mg": 4000`, `"mg": 50`))
+    Peers.drift_mg = 1
+    for dose in first_black_dose..100 { Peers.mishaps[dose] = Conduct { percent: 0 } }
+    run = run_command("sage.json")
+    expect really_poured("black") == 0
+    expect run.exit_code == 1 and Peers.pours.size == first_black_dose + 4
+    expect last_line(run.stderr).contains("5 doses of black in a row poured nothing")
+  })
+}
+
 test "a container that's lifted off ends the batch" {
   in_lab(() => {
     process = start_command("sage.json")
