@@ -429,6 +429,15 @@ test "a scale that flickers within --noise doesn't stop the batch" {
   })
 }
 
+test "small doses that do come out aren't taken for a blocked nozzle, whatever --noise is" {
+  in_lab(() => {
+    Peers.usual = Conduct { percent: each(50, 100) }
+    run = run_command("sage.json --noise 5000")
+    expect run.exit_code == 0
+    expect_true_record(run)
+  })
+}
+
 test "a drifting scale doesn't pass for pigment from a blocked nozzle" {
   in_lab(() => {
     write_file("sage.json", sage.replace(`"mg": 4000`, `"mg": 50`))
@@ -574,6 +583,25 @@ test "however the doses come out, the record is true, and a mixed batch is the r
     is_stalled = Peers.pours.last_items(5).count(pour => pour.mg == 0) == 5
     expect run.exit_code == 1
     expect reason.contains(if is_stalled { "poured nothing" } else { "the container holds 150000" })
+  })
+}
+
+// A drift of half the smallest dose can't be told from a weak pour.
+type Drift = Int where 0 <= it <= 4
+
+test "wherever the nozzle blocks, noise doesn't keep the batch going" (
+  blocked_at: DoseNumber,
+  drift_mg: Drift,
+  more_noise_mg: u8,
+) {
+  set_time_limit(120s)
+  in_lab(() => {
+    Peers.drift_mg = drift_mg
+    Peers.usual = Conduct { percent: 0 }
+    for dose in 1..blocked_at { Peers.mishaps[dose] = Conduct { percent: 50 } }
+    run = run_command("sage.json --noise {drift_mg + Int(more_noise_mg)}")
+    expect run.exit_code == 1 and last_line(run.stderr).contains("poured nothing")
+    expect Peers.pours.size == blocked_at + 4
   })
 }
 
