@@ -40,7 +40,8 @@
   If one runs low during a batch, dosing goes on until it can't supply the next dose.
 - If there isn't the room or the pigment for half of what's lacking, the dose is the least that
   reaches the tolerance. If that doesn't fit either, the batch stops, and the reason goes by that dose.
-- Five doses in a row that pour nothing stop the batch.
+- Five doses in a row that pour nothing stop the batch. A dose counts as that too if its gain is within
+  `--noise`, is under half of what was asked, and leaves the pigment short. The gain is still recorded.
 - A dip of up to `--noise` below what has been poured is made up before any pigment is credited. A
   deeper one stops the batch.
 - If another canister goes down during a dose, the batch stops, and that gain is `unexplained`.

@@ -185,8 +185,15 @@ fn Run.dose(edit self, devices: Rig, index: Size, mg: PositiveMg) {
   poured_mg = @record(index, sample, devices.noise_mg)
   Log.line("{shown}: asked for {mg} mg, weighed {poured_mg} mg")
 
-  @dry_doses = if poured_mg == 0 { @dry_doses + 1 } else { 0 }
+  is_stuck = is_dry(mg, poured_mg, devices.noise_mg) and @batch.portions[index].is_short()
+  @dry_doses = if is_stuck { @dry_doses + 1 } else { 0 }
   if @dry_doses >= max_dry_doses { fail Stop.stalled(pigment, reply) }
+}
+
+// A gain within the noise doesn't show that anything came out, unless the dose was about that
+// small.
+fn is_dry(asked_mg: PositiveMg, gain_mg: Int, noise_mg: Mg) -> Bool {
+  gain_mg == 0 or (gain_mg <= noise_mg and gain_mg < asked_mg / 2)
 }
 
 // Records the sample that followed a dose, and returns what the dose poured. It fails if something

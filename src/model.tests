@@ -71,7 +71,8 @@ pub fn forecast(trial: Trial) -> Forecast {
     mg = min(asked * conduct.percent / 100 + conduct.extra_mg, world.left[index])
     world.left[index] = max(world.left[index] - mg - conduct.wasted_mg, 0)
     world.poured[index] += mg
-    dry_doses = if mg == 0 { dry_doses + 1 } else { 0 }
+    is_dry = mg < (asked / 2).clamp(1, 3)  // --noise is 2.
+    dry_doses = if is_dry and world.lacks(targets)[index] > 0 { dry_doses + 1 } else { 0 }
 
     least = world.poured[index] - pigment.tolerance_mg
     if least > targets[index] {
