@@ -527,6 +527,19 @@ test "Ctrl-C before the first dose pours nothing" {
   })
 }
 
+test "Ctrl-C during the first read isn't blamed on the device" {
+  in_lab(() => {
+    set_peer(each("dispenser", "scale"), :slow(3s))
+    process = start_command("sage.json")
+    wait(1s)
+    process.signal(:int)
+    expect outcome(process) == CommandResult {
+      exit_code: 130,
+      stderr: "dispense: nothing was poured: the run was interrupted\n",
+    }
+  })
+}
+
 test "a second Ctrl-C ends the run at once" {
   in_lab(() => {
     Peers.mishaps[1] = Conduct { answer: :too_late }
