@@ -540,6 +540,24 @@ test "Ctrl-C during the first read isn't blamed on the device" {
   })
 }
 
+type HalfSeconds = Int where 1 <= it <= 120
+
+test "whenever a signal comes, it's given as the reason, and the record is true" (
+  moment: HalfSeconds,
+  is_ctrl_c: Bool,
+) {
+  in_lab(() => {
+    for device in ["dispenser", "scale"] { set_peer(device, :slow(2s)) }
+    process = start_command("sage.json")
+    wait(500ms * moment)
+    process.signal(if is_ctrl_c { :int } else { :term })
+    run = outcome(process)
+    expect run.exit_code == if is_ctrl_c { 130 } else { 143 }
+    expect last_line(run.stderr).ends_with(": the run was interrupted")
+    if not Peers.pours.is_empty() { expect_true_record(run) }
+  })
+}
+
 test "a second Ctrl-C ends the run at once" {
   in_lab(() => {
     Peers.mishaps[1] = Conduct { answer: :too_late }
