@@ -66,7 +66,8 @@ pub fn start(devices: Rig, wanted: Recipe) -> Run {
     devices.wait_for_late_dose()  // An earlier run may have been killed with a dose on its way.
     devices.settle()
   } catch trouble {
-    fail Refusal.no_reading(trouble)
+    // A read that was canceled fails as if its device hadn't answered.
+    fail Refusal.no_reading(if tasks.is_canceled() { :interrupted } else { trouble })
   }
 
   // Whatever is in the container would be missing from the record, and from the room that's left.
