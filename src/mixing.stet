@@ -84,6 +84,15 @@ pub fn Run.finish(edit self, devices: Rig) {
   claim if succeeds { plan.is_mixed(@batch) and @batch.unexplained_mg == 0 }
   claim @batch.first_reading == old @batch.first_reading and continues(@batch, old @batch)
 
+  // It follows the plan, in what it pours and in when it says that the batch can't be saved.
+  claim before Run.dose(_, _, index, mg) {
+    last plan.next_step returned step and step == :dose(index, mg)
+  }
+
+  claim before plan.next_step(current, supply) { is_up_to_date(current, supply, old self) }
+  claim if fails :blocked(_) { last plan.next_step returned :blocked(_) }
+  claim if fails :beyond_rescue(_, _) { plan.rescue failed _ }
+
   // Only a rescue enlarges the batch.
   claim plan.rescue returned _ or @batch.factor == old @batch.factor
 
@@ -155,10 +164,21 @@ fn Run.dose(edit self, devices: Rig, index: Size, mg: PositiveMg) {
     @batch.unexplained_mg == 0 or @batch.portions == old @batch.portions
   }
 
+  // Whether the batch can be saved is for the plan to say.
+  claim not (fails :blocked(_)) and not (fails :beyond_rescue(_, _))
+
   // One dose is sent, and its pigment is the only one that's credited.
   claim dispenser.Dispenser.dose.calls.size == 1
   claim every at, portion in old @batch.portions {
     at == index or @batch.portions.get(at) == portion
+  }
+
+  // If another canister has gone down since before the dose, it stops, and nothing is credited.
+  claim every Rig.settle(_) returned settled {
+    dosed = (old @batch).portions[index].ingredient.pigment
+    if plan.has_other_fallen(settled.status.remaining_mg, old @supply.remaining_mg, dosed) {
+      fails :stray_pour(_, _) and @batch.portions == old @batch.portions
+    }
   }
 
   // Every settled reading goes in the record, even one that stops the batch.
