@@ -18,7 +18,11 @@ pub fn at(url: Url) -> Dispenser {
   Dispenser { api: web.Client { site: web.site(url), timeout: 5s } }
 }
 
-pub fn Dispenser.status(self) -> Status { @api.get_json<Status>("/status") }
+pub fn Dispenser.status(self) -> Status {
+  claim never uses network except [web.Client.get_json]  // So it can't send a dose.
+
+  @api.get_json<Status>("/status")
+}
 
 data Dose is Json { pigment: Text, mg: PositiveMg }
 

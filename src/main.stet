@@ -101,6 +101,10 @@ fn report_error(exit: Exit, message: Str) -> u8 {
 fn read_recipe(file: cli.File) -> Recipe { recipe.parse(io.read(file.path())) }
 
 fn connect(options: Options) -> Rig {
+  claim if succeeds {
+    result.grace == options.grace and result.noise_mg == options.noise
+  }
+
   dispenser_url =
     settings.url("DISPENSER_URL") else fail error.bad_request("DISPENSER_URL isn't set")
   scale_url = settings.url("SCALE_URL") else fail error.bad_request("SCALE_URL isn't set")

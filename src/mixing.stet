@@ -61,6 +61,8 @@ pub fn start(devices: Rig, wanted: Recipe) -> Run {
       and agree_with(result.batch, result.supply, settled)
   }
 
+  claim before Rig.settle(_) { Rig.wait_for_late_dose returned _ }
+
   sample = {
     _ = devices.sample()  // A wrong address is reported at once, and not when patience runs out.
     devices.wait_for_late_dose()  // An earlier run may have been killed with a dose on its way.

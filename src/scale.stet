@@ -13,4 +13,8 @@ pub fn at(url: Url) -> Scale {
   Scale { api: web.Client { site: web.site(url), timeout: 5s } }
 }
 
-pub fn Scale.read(self) -> Weight { @api.get_json<Weight>("/reading") }
+pub fn Scale.read(self) -> Weight {
+  claim never uses network except [web.Client.get_json]  // So it can't send a dose.
+
+  @api.get_json<Weight>("/reading")
+}
