@@ -43,6 +43,9 @@ are whole milligrams, up to a tonne.
 | 3 | Nothing was poured: a device isn't ready, the container isn't empty, or the recipe doesn't fit. |
 | 4 | It was stopped, and what's in the container isn't known. The table has what was weighed. |
 
+If the table can't be written, the run ends with 101, or by SIGPIPE if its reader has gone, whether or
+not the batch was mixed. The log on standard error still has each dose.
+
 Ctrl-C stops once the current dose has been weighed, and prints the table. A second one quits at
 once. Neither stops a pour that has begun.
 
@@ -96,7 +99,7 @@ begins within `--grace`, and they're about one run, so they don't cover two that
 - That batches get finished, that a rescue prefers to make the overshot pigment exact, and the
   handling of stalls, a falling weight, `--patience` and Ctrl-C.
 
-The tests run the whole command against fake devices, with partial and late pours and low canisters.
-Runs of generated recipes are compared, dose by dose, with a plain model. `stet test --thorough` also
-tries every single fault that the simulator has for two short batches, such as a lost request or
-reply, an outage or a kill. It hasn't been tried on real hardware.
+The tests run the whole command against fake devices, with partial and late pours, low canisters and
+a drifting scale. Runs of generated recipes are compared, dose by dose, with a plain model. `stet
+test --thorough` also tries every single fault that the simulator has for two short batches, such as
+a lost request or reply, an outage or a kill. It hasn't been tried on real hardware.
