@@ -77,9 +77,9 @@ stable and within `--noise` of each other. The last one counts.
   by the latest weighing, and only refused if its smallest enlargement doesn't fit. It keeps the
   recipe's proportions, and lowers no target.
 - A dose asks for half of what the first short pigment lacks, or for the smallest dose if that's
-  more. If that doesn't fit, it asks for less, and the batch only stops for want of room or pigment
-  when no dose would bring that pigment within its tolerance. By the latest weighing, a dose is never
-  more than the pigment lacks, the container has room for, or the canister holds.
+  more. If there isn't the room or the pigment for that, it asks for less, provided that some dose
+  that fits would bring the pigment within its tolerance. By the latest weighing, it's never more
+  than the pigment lacks, the container has room for, or the canister holds.
 - A batch is only called mixed if it has the ingredients of the recipe that was read, fits that
   recipe's container, and has each pigment within its tolerance of its target. The targets are the
   recipe times one factor, rounded down to whole milligrams, and none is below the recipe. So no two
