@@ -1,26 +1,12 @@
 # Notes
 
 ## Open questions about the spec
-- **What do the devices' APIs look like?** The spec doesn't say, so README.md defines small ones.
-  Real devices will need changes in src/dispenser.stet and src/scale.stet.
-- **How late can an unanswered dose begin?** No reading can show that a dose is still on its way.
-  We assume that it begins within `--grace` (10 s) of the request ending, or never. A later one is
-  poured as well as its repeat, and may land after the batch has been called mixed.
-- **How close is close enough?** Each ingredient has a tolerance in the recipe. It stays the same
-  number of milligrams when the batch is enlarged, which errs on the strict side.
 - **Should a stopped batch be resumed?** The spec doesn't ask for it, so nothing is saved, and a run
   only starts on an empty container.
-- **Can two people share a rig?** We assume not. A second run only refuses if there's pigment on the
-  scale by its first weighing. So both go ahead if they start together, or while the first run's
-  opening dose is late or lost. Each then records the other's doses as its own, and one may still say
-  `mixed`. The cure is a lock in the dispenser, since a lock file would only cover one computer.
 - **Should a batch stop when a canister falls and the scale doesn't rise?** We go by the scale alone.
   So if it freezes, or the nozzle misses the container, five doses are sent, of up to two and a half
   times the target in all, and the run exits with 1 and says that they poured nothing. It could stop
   after the first, with 4, but only if the levels are measured, and not counted from the requests.
-- **Should a rescue count on the tolerances?** It's refused unless each short pigment can reach its
-  full target, so a few batches are given up that exact doses could have finished. Counting on the
-  bottom of each tolerance would save those, and waste more pigment on rescues that then fail.
 
 ## Rules that must always hold
 1. An unanswered dose is never repeated before the scale has settled and been read.
@@ -47,6 +33,7 @@
   to leave that pigment at the top of its tolerance.
 - A recipe or a rescue fits if each short pigment can reach its full target. It doesn't count on
   pigments ending at the bottom of their tolerances.
+- A tolerance stays the same number of milligrams when the batch is enlarged.
 - The canisters' levels are taken afresh at each weighing, so a refill or a removal counts from then.
   If one runs low during a batch, dosing goes on until it can't supply the next dose.
 - If there isn't the room or the pigment for half of what's lacking, the dose is the least that

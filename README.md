@@ -60,6 +60,15 @@ once. Neither stops a pour that has begun.
 The dispenser has to be `busy` while it pours, and a canister's `remaining_mg` may only fall when
 that pigment is poured. The scale has to notice a pour within a second of its end.
 
+## Limits
+
+- **A dose has to begin within `--grace` of its request ending, or never.** No reading can show that
+  one is still on its way. A later one is poured as well as its repeat, and may land after the batch
+  has been called mixed.
+- **Only one run may use a rig at a time.** Nothing locks it, and a second run only refuses if there's
+  pigment on the scale by its first weighing. Two that both go ahead can record each other's doses as
+  their own, and one may still say `mixed`.
+
 ## What's proved
 
 A *weighing* here is three samples in a row, each of the dispenser and then the scale, that are idle,
