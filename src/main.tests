@@ -22,6 +22,26 @@ fn in_lab(story: fn()) {
   scenarios.run(main, autostart: false, settings: variables, files: [("sage.json", sage)], story)
 }
 
+fn recipe_file(pigments: [Pigment], container_mg: Int) -> Text {
+  ingredients = pigments.map(pigment => {
+    json.object()
+      .put("pigment", pigment.name)
+      .put("mg", pigment.mg)
+      .put("tolerance_mg", pigment.tolerance_mg)
+      .finish()
+  })
+
+  `{"name": "Trial", "container_mg": `
+    + "{container_mg}, \"ingredients\": [{ingredients.join(", ")}]\}"
+}
+
+// Writes one.json, a recipe of one pigment. Its container and its canister each hold 10 g.
+fn prepare_one_pigment(name: Str, mg: Int, tolerance_mg: Int) {
+  pigment = Pigment { name, mg, tolerance_mg, canister_mg: 10_000 }
+  write_file("one.json", recipe_file([pigment], 10_000))
+  Peers.canisters[name] = pigment.canister_mg
+}
+
 fn expect_refusal(reason: Str) {
   expect run_command("sage.json")
     == CommandResult { exit_code: 3, stderr: "dispense: nothing was poured: {reason}\n" }
@@ -414,6 +434,15 @@ test "a canister without half of what's lacking may still have enough to finish"
   })
 }
 
+test "an unused canister that shows less than zero doesn't keep a batch from being mixed" {
+  in_lab(() => {
+    prepare_one_pigment("white", 800, 10)
+    Peers.canisters["red"] = -3
+    run = run_command("one.json")
+    expect run.exit_code == 0 and printed(run, "white", 3) == 797
+  })
+}
+
 // ## Disturbances
 
 test "a scale that flickers within --noise doesn't stop the batch" {
@@ -638,22 +667,9 @@ test "wherever the nozzle blocks, noise doesn't keep the batch going" (
 
 // ## Against a model
 
-fn recipe_file(trial: Trial) -> Text {
-  ingredients = trial.pigments.map(pigment => {
-    json.object()
-      .put("pigment", pigment.name)
-      .put("mg", pigment.mg)
-      .put("tolerance_mg", pigment.tolerance_mg)
-      .finish()
-  })
-
-  `{"name": "Trial", "container_mg": `
-    + "{trial.container_mg}, \"ingredients\": [{ingredients.join(", ")}]\}"
-}
-
 // Runs a trial, and expects the model's doses, table and exit code.
 fn expect_forecast(trial: Trial) {
-  write_file("trial.json", recipe_file(trial))
+  write_file("trial.json", recipe_file(trial.pigments, trial.container_mg))
   Peers.canisters = Map.of(trial.pigments, pigment => (pigment.name, pigment.canister_mg))
   Peers.min_dose_mg = trial.min_dose_mg
   Peers.mishaps = trial.mishaps
