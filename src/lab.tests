@@ -28,11 +28,12 @@ pub shared type Lab {
   pub canisters: Map<Text, Int> =
     Map.of_pairs([("white", 200_000), ("green", 50_000), ("black", 10_000)]),
   pub min_dose_mg: Int = 10,
-  pub is_jammed: Bool = false,      // the dispenser stays busy
+  pub sag_mg: Int = 0,  // an empty canister shows this far below zero, and more with each dose
+  pub is_jammed: Bool = false,  // the dispenser stays busy
   pub scale_lag: Duration = 400ms,  // the scale shows how things were this long ago
-  pub offset_mg: Int = 0,           // what the scale shows beyond the pigment
-  pub flicker_mg: Int = 0,          // added to every other reading
-  pub drift_mg: Int = 0,            // the scale creeps up by this much with each dose
+  pub offset_mg: Int = 0,  // what the scale shows beyond the pigment
+  pub flicker_mg: Int = 0,  // added to every other reading
+  pub drift_mg: Int = 0,  // the scale creeps up by this much with each dose
   pub readings: Int = 0,
 }
 
@@ -49,11 +50,13 @@ pub Lab is Peers {
 }
 
 fn Lab.status(self, now: Moment) -> FakeResponse {
+  empty_mg = -@sag_mg * (@pours.size + 1)
+  levels = @canisters.map((pigment, mg) => (pigment, if mg == 0 { empty_mg } else { mg }))
   FakeResponse {
     body: json.object()
       .put("busy", @is_jammed or @pours.any(pour => pour.begins <= now < pour.ends()))
       .put("min_dose_mg", @min_dose_mg)
-      .put("remaining_mg", @canisters)
+      .put("remaining_mg", Map.of_pairs(levels))
       .finish(),
   }
 }

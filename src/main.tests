@@ -146,6 +146,9 @@ test "a recipe that can't be made is refused" {
     Peers.canisters["black"] = 3999
     expect_refusal("it takes 4000 mg of black, but the dispenser has 3999 mg left")
 
+    Peers.canisters["black"] = Int.min_value()
+    expect_refusal("it takes 4000 mg of black, but the dispenser has 0 mg left")
+
     _ = Peers.canisters.swap_remove("black")
     expect_refusal("the dispenser has no canister of black")
 
@@ -671,6 +674,7 @@ test "wherever the nozzle blocks, noise doesn't keep the batch going" (
 fn expect_forecast(trial: Trial) {
   write_file("trial.json", recipe_file(trial.pigments, trial.container_mg))
   Peers.canisters = Map.of(trial.pigments, pigment => (pigment.name, pigment.canister_mg))
+  Peers.canisters["unused"] = 0
   Peers.min_dose_mg = trial.min_dose_mg
   Peers.mishaps = trial.mishaps
   run = run_command("trial.json")
@@ -719,6 +723,7 @@ test "with any recipe, and little pigment or room to spare, a run does what the 
   room: Spare,
   fineness: Few,
   slips: List<(Slip, Seconds?)>,
+  sag_mg: u32,
 ) {
   set_time_limit(120s)
   min_dose_mg = fineness + 1
@@ -738,7 +743,10 @@ test "with any recipe, and little pigment or room to spare, a run does what the 
   }
 
   container_mg = with_spare(pigments.sum(pigment => pigment.mg), room)
-  in_lab(() => expect_forecast(Trial { pigments, container_mg, min_dose_mg, mishaps }))
+  in_lab(() => {
+    Peers.sag_mg = sag_mg  // The model doesn't know of this, since it should change nothing.
+    expect_forecast(Trial { pigments, container_mg, min_dose_mg, mishaps })
+  })
 }
 
 // Wide tolerances make this five doses, so that each gets every kind of fault.
