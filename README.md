@@ -58,7 +58,8 @@ once. Neither stops a pour that has begun.
 | Scale | `GET /reading` | `{"mg": 500, "stable": true}` |
 
 The dispenser has to be `busy` while it pours, and a canister's `remaining_mg` may only fall when
-that pigment is poured. The scale has to notice a pour within a second of its end.
+that pigment is poured. A level below zero counts as zero. The scale has to notice a pour within a
+second of its end.
 
 ## Limits
 

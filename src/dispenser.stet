@@ -2,13 +2,15 @@
 import json { Json }
 import web
 import ./plan { Supply }
-import ./recipe { Mg, PositiveMg }
+import ./recipe { Mg, PositiveMg, max_mg }
 
 pub type Dispenser { api: web.Client }
 
 pub data Status { is_busy: Bool, min_dose_mg: PositiveMg, remaining_mg: Map<Text, Mg> }
 
-pub Status is Json { is_busy as "busy" }
+// The status as the dispenser sends it. An empty canister may show less than zero.
+data RawStatus is Json { busy: Bool, min_dose_mg: PositiveMg, remaining_mg: Map<Text, RawLevel> }
+type RawLevel = Int where it <= max_mg
 
 pub fn Status.supply(self) -> Supply {
   Supply { min_dose_mg: @min_dose_mg, remaining_mg: @remaining_mg }
@@ -21,7 +23,10 @@ pub fn at(url: Url) -> Dispenser {
 pub fn Dispenser.status(self) -> Status {
   claim never uses network except [web.Client.get_json]  // So it can't send a dose.
 
-  @api.get_json<Status>("/status")
+  raw = @api.get_json<RawStatus>("/status")
+  var remaining_mg = Map<Text, Mg>()
+  for pigment, level in raw.remaining_mg { remaining_mg[pigment] = max(level, 0) }
+  Status { is_busy: raw.busy, min_dose_mg: raw.min_dose_mg, remaining_mg }
 }
 
 data Dose is Json { pigment: Text, mg: PositiveMg }
