@@ -122,6 +122,14 @@ test "a wrong command line exits with 2, and only --help exits with 0 without mi
   })
 }
 
+test "a --patience under 2s is refused before anything is poured" {
+  in_lab(() => {
+    run = run_command("sage.json --patience 1s")
+    expect Peers.pours.is_empty()
+    expect run.exit_code == 2 and run.stderr.contains("--patience")
+  })
+}
+
 test "a device that's off is reported at once" {
   in_lab(() => {
     device = each("dispenser", "scale")
