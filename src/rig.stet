@@ -8,11 +8,14 @@ import ./scale { Scale, Weight }
 const samples_to_settle = 3
 const sample_interval = 500ms
 
+// The samples alone take a second, and the scale needs time to come to rest before them.
+pub type Patience = Duration where it >= 2s, "must be at least 2s"
+
 pub data Rig {
   dispenser: Dispenser,
   scale: Scale,
   noise_mg: Mg,
-  patience: Duration,
+  patience: Patience,
   grace: Duration,
 }
 
