@@ -15,7 +15,7 @@ import ./mixing { Stop }
 import ./plan
 import ./recipe { Mg, Recipe }
 import ./report
-import ./rig { Rig }
+import ./rig { Patience, Rig }
 import ./scale
 
 // No dose is sent until the scale has settled and been read since every earlier dose.
@@ -75,7 +75,7 @@ claim never uses batch.Batch.rescaled except [plan.rescue]
 data Options {
   recipe: cli.File,
   noise: Mg = 2,            // how many milligrams the scale may flicker by at rest
-  patience: Duration = 2m,  // how long to wait for a settled reading
+  patience: Patience = 2m,  // how long to wait for a settled reading, at least 2s
   grace: Duration = 10s,    // how late the dispenser may begin a dose that went unanswered
 }
 

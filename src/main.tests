@@ -124,7 +124,7 @@ test "a wrong command line exits with 2, and only --help exits with 0 without mi
 
 test "a --patience under 2s is refused before anything is poured" {
   in_lab(() => {
-    run = run_command("sage.json --patience 1s")
+    run = run_command("sage.json --patience {each("0s", "1s", "1999ms")}")
     expect Peers.pours.is_empty()
     expect run.exit_code == 2 and run.stderr.contains("--patience")
   })
