@@ -130,6 +130,19 @@ test "a --patience under 2s is refused before anything is poured" {
   })
 }
 
+test "a tolerance that the scale can't see is refused before anything is poured" {
+  in_lab(() => {
+    prepare_one_pigment("black", 100, 2)
+    Peers.min_dose_mg = 1
+    expect run_command("one.json --noise 20") == CommandResult {
+      exit_code: 2,
+      stderr: "dispense: black has a tolerance of 2 mg, which the scale can't see with a --noise of 20 mg\n",
+    }
+
+    expect Peers.pours.is_empty()
+  })
+}
+
 test "a device that's off is reported at once" {
   in_lab(() => {
     device = each("dispenser", "scale")
