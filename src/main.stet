@@ -61,6 +61,11 @@ claim before dispenser.Dispenser.dose(_, pigment, mg) {
     and settled.status.min_dose_mg <= mg <= left
 }
 
+// No batch is begun with a tolerance that's finer than the scale can see.
+claim before mixing.start(devices, wanted) {
+  every ingredient in wanted.ingredients { ingredient.tolerance_mg >= devices.noise_mg }
+}
+
 // Nothing else talks to the devices, and only the checked paths pour or change the targets.
 claim never uses network except [
   dispenser.Dispenser.dose,
