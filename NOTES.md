@@ -19,7 +19,8 @@
 
 ## Other rules
 - Pigments are poured in the recipe's order, and each is left alone once it's within its tolerance.
-- A tolerance must be less than its ingredient, and at least the dispenser's smallest dose.
+- A tolerance must be less than its ingredient, and at least `--noise` and the dispenser's smallest
+  dose.
 - A recipe with an unknown field or a repeated pigment is refused.
 - A dose is unanswered unless it gets a 200 within 30 s. That includes a dose that's refused.
 - A run waits for `--grace` before its first weighing, in case a killed run's dose is on its way.

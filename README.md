@@ -33,7 +33,7 @@ are whole milligrams, up to a tonne.
 |-|-|-|
 | `--grace TIME` | 10s | How late the dispenser may begin a dose that went unanswered |
 | `--patience TIME` | 2m | How long to wait for a settled reading. At least 2s |
-| `--noise N` | 2 | How many milligrams the scale may flicker by at rest |
+| `--noise N` | 2 | How many milligrams the scale may flicker by at rest. No tolerance may be less |
 
 | Exit code | Meaning |
 |-|-|

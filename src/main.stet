@@ -181,6 +181,10 @@ fn main() -> u8 {
     return report_error(:bad_input, "can't read the recipe: {e}")
   }
 
+  if wanted.first_finer_than(options.noise) is some(ingredient) {
+    return report_error(:bad_input, report.unseen_tolerance(ingredient, options.noise))
+  }
+
   (exit_code, received) = sockets.until_signal([:int, :term, :hup], forever, () => {
     // The client would otherwise log every failed poll.
     with Http = client.new_pool(quiet: true) { mix(devices, wanted) }

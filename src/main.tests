@@ -13,6 +13,9 @@ with Peers = Lab {}
 
 // 80 g of white, 16 g of green and 4 g of black, in a container that holds 150 g.
 const sage: [u8] = embed "../examples/sage.json"
+const sage_parts: List<Part> = [("white", 80_000, 200), ("green", 16_000, 50), ("black", 4000, 20)]
+
+type Part = (Text, Int, Int)  // a pigment, its milligrams and its tolerance
 
 fn in_lab(story: fn()) {
   variables: [Str] = [
@@ -22,24 +25,19 @@ fn in_lab(story: fn()) {
   scenarios.run(main, autostart: false, settings: variables, files: [("sage.json", sage)], story)
 }
 
-fn recipe_file(pigments: [Pigment], container_mg: Int) -> Text {
-  ingredients = pigments.map(pigment => {
-    json.object()
-      .put("pigment", pigment.name)
-      .put("mg", pigment.mg)
-      .put("tolerance_mg", pigment.tolerance_mg)
-      .finish()
+fn write_recipe(file: Str, container_mg: Int, parts: [Part]) {
+  ingredients = parts.map(((name, mg, tolerance_mg)) => {
+    json.object().put("pigment", name).put("mg", mg).put("tolerance_mg", tolerance_mg).finish()
   })
 
-  `{"name": "Trial", "container_mg": `
-    + "{container_mg}, \"ingredients\": [{ingredients.join(", ")}]\}"
+  heading = json.object().put("name", "Trial").put("container_mg", container_mg)
+  write_file(file, heading.raw_list("ingredients", ingredients).finish())
 }
 
 // Writes one.json, a recipe of one pigment. Its container and its canister each hold 10 g.
 fn prepare_one_pigment(name: Str, mg: Int, tolerance_mg: Int) {
-  pigment = Pigment { name, mg, tolerance_mg, canister_mg: 10_000 }
-  write_file("one.json", recipe_file([pigment], 10_000))
-  Peers.canisters[name] = pigment.canister_mg
+  write_recipe("one.json", 10_000, [(name, mg, tolerance_mg)])
+  Peers.canisters[name] = 10_000
 }
 
 fn expect_refusal(reason: Str) {
@@ -485,7 +483,10 @@ test "a scale that flickers within --noise doesn't stop the batch" {
 test "small doses that do come out aren't taken for a blocked nozzle, whatever --noise is" {
   in_lab(() => {
     Peers.usual = Conduct { percent: each(50, 100) }
-    run = run_command("sage.json --noise 5000")
+
+    // This is the most noise that black allows. At half strength, all of 83 mg comes in such gains.
+    write_file("sage.json", sage.replace(`"mg": 4000`, each(`"mg": 4000`, `"mg": 83`)))
+    run = run_command("sage.json --noise 20")
     expect run.exit_code == 0
     expect_true_record(run)
   })
@@ -628,11 +629,10 @@ test "a second Ctrl-C ends the run at once" {
 // Judged from what was really poured: some multiple of the recipe, of at least one, is within each
 // pigment's tolerance. Targets are rounded down, which allows just under 1 mg more on the low side.
 fn expect_sage() {
-  parts = [("white", 80_000, 200), ("green", 16_000, 50), ("black", 4000, 20)]
-  for (high, high_mg, high_tolerance) in parts {
+  for (high, high_mg, high_tolerance) in sage_parts {
     most = really_poured(high) + high_tolerance + 1
     expect most > high_mg
-    for (low, low_mg, low_tolerance) in parts {
+    for (low, low_mg, low_tolerance) in sage_parts {
       expect (really_poured(low) - low_tolerance) * high_mg < most * low_mg
     }
   }
@@ -683,7 +683,13 @@ test "wherever the nozzle blocks, noise doesn't keep the batch going" (
     Peers.drift_mg = drift_mg
     Peers.usual = Conduct { percent: 0 }
     for dose in 1..blocked_at { Peers.mishaps[dose] = Conduct { percent: 50 } }
-    run = run_command("sage.json --noise {drift_mg + Int(more_noise_mg)}")
+    noise_mg = drift_mg + Int(more_noise_mg)
+    write_recipe(
+      "wide.json",
+      150_000,
+      sage_parts.map(((name, mg, tolerance_mg)) => (name, mg, max(tolerance_mg, noise_mg))),
+    )
+    run = run_command("wide.json --noise {noise_mg}")
     expect run.exit_code == 1 and last_line(run.stderr).contains("poured nothing")
     expect Peers.pours.size == blocked_at + 4
   })
@@ -693,7 +699,8 @@ test "wherever the nozzle blocks, noise doesn't keep the batch going" (
 
 // Runs a trial, and expects the model's doses, table and exit code.
 fn expect_forecast(trial: Trial) {
-  write_file("trial.json", recipe_file(trial.pigments, trial.container_mg))
+  parts = trial.pigments.map(pigment => (pigment.name, pigment.mg, pigment.tolerance_mg))
+  write_recipe("trial.json", trial.container_mg, parts)
   Peers.canisters = Map.of(trial.pigments, pigment => (pigment.name, pigment.canister_mg))
   Peers.canisters["unused"] = 0
   Peers.min_dose_mg = trial.min_dose_mg
@@ -703,8 +710,8 @@ fn expect_forecast(trial: Trial) {
   expected = model.forecast(trial)
   expect Peers.pours.map(pour => (pour.pigment, pour.asked_mg)) == expected.doses
   expect run.exit_code == expected.exit_code
-  expect run.stdout.is_empty() == (run.exit_code == 3)
-  if run.exit_code == 3 { return }
+  expect run.stdout.is_empty() == (run.exit_code is 2 | 3)
+  if run.exit_code is 2 | 3 { return }
 
   expect run.stdout.starts_with("Trial: mixed\n") == (run.exit_code == 0)
   for i, pigment in trial.pigments {

@@ -1,6 +1,8 @@
 // What a run should do, worked out from README.md and NOTES.md. It shares no code with the program.
 import ./lab { Conduct }
 
+const noise_mg = 2
+
 pub data Pigment { name: Text, mg: Int, tolerance_mg: Int, canister_mg: Int }
 
 pub data Trial {
@@ -50,6 +52,10 @@ pub fn forecast(trial: Trial) -> Forecast {
 
   var targets = trial.pigments.map(pigment => pigment.mg)
   var doses = List<(Text, Int)>(), dry_doses = 0
+  if trial.pigments.any(pigment => pigment.tolerance_mg < noise_mg) {
+    return Forecast { exit_code: 2, doses, targets, poured: world.poured }
+  }
+
   if not world.can_reach(targets) {
     return Forecast { exit_code: 3, doses, targets, poured: world.poured }
   }
@@ -71,7 +77,7 @@ pub fn forecast(trial: Trial) -> Forecast {
     mg = min(asked * conduct.percent / 100 + conduct.extra_mg, world.left[index])
     world.left[index] = max(world.left[index] - mg - conduct.wasted_mg, 0)
     world.poured[index] += mg
-    is_dry = mg < (asked / 2).clamp(1, 3)  // --noise is 2.
+    is_dry = mg < (asked / 2).clamp(1, noise_mg + 1)
     dry_doses = if is_dry and world.lacks(targets)[index] > 0 { dry_doses + 1 } else { 0 }
 
     least = world.poured[index] - pigment.tolerance_mg

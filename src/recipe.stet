@@ -24,5 +24,12 @@ fn has_distinct_pigments(ingredients: [Ingredient]) -> Bool {
   Set.of(ingredients.map(ingredient => ingredient.pigment)).size == ingredients.size
 }
 
+// Returns the first ingredient whose tolerance is below the scale's noise.
+pub fn Recipe.first_finer_than(self, noise_mg: Mg) -> Ingredient? {
+  claim (result is none) == every ingredient in @ingredients { ingredient.tolerance_mg >= noise_mg }
+
+  @ingredients.first_where(ingredient => ingredient.tolerance_mg < noise_mg)
+}
+
 // An unknown field is refused, since it may be an instruction that we would ignore.
 pub fn parse(contents: [u8]) -> Recipe { json.decode_strict<Recipe>(contents) }

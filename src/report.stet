@@ -3,6 +3,7 @@ import unicode
 import ./batch { Batch }
 import ./mixing { Refusal, Stop }
 import ./plan { Obstacle }
+import ./recipe { Ingredient, Mg }
 import ./rig { Trouble }
 
 // The actual recipe, beside the one that was asked for.
@@ -56,6 +57,11 @@ pub fn refusal(reason: Refusal) -> Text {
     :not_empty(mg) => "the scale shows {mg} mg, so put an empty container on it and zero it"
     :impossible(found) => obstacle(found)
   }
+}
+
+pub fn unseen_tolerance(ingredient: Ingredient, noise_mg: Mg) -> Text {
+  tolerance = "{ingredient.pigment} has a tolerance of {ingredient.tolerance_mg} mg"
+  "{tolerance}, which the scale can't see with a --noise of {noise_mg} mg"
 }
 
 fn obstacle(found: Obstacle) -> Text {
