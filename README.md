@@ -29,6 +29,10 @@ A recipe such as [examples/sage.json](examples/sage.json) has a `name`, the `con
 container can hold, and `ingredients`, each with a `pigment`, its `mg` and a `tolerance_mg`. Weights
 are whole milligrams, up to a tonne.
 
+To check a recipe away from the rig, run it with no addresses set. Mistakes in the options and the
+recipe are reported first, so `DISPENSER_URL isn't set` means that none was found. Whether the batch
+fits the container and the canisters is only checked at the rig.
+
 | Option | Default | Meaning |
 |-|-|-|
 | `--grace TIME` | 10s | How late the dispenser may begin a dose that went unanswered |

@@ -176,7 +176,6 @@ fn main() -> u8 {
   claim if result is 2 | 3 { dispenser.Dispenser.dose never called }
 
   options = cli.read<Options>("dispense") catch e { return cli.report(e) }
-  devices = connect(options) catch e { return io.report(Exit.bad_input.code, "dispense: {e}") }
   wanted = read_recipe(options.recipe) catch e {
     return report_error(:bad_input, "can't read the recipe: {e}")
   }
@@ -185,6 +184,7 @@ fn main() -> u8 {
     return report_error(:bad_input, report.unseen_tolerance(ingredient, options.noise))
   }
 
+  devices = connect(options) catch e { return io.report(Exit.bad_input.code, "dispense: {e}") }
   (exit_code, received) = sockets.until_signal([:int, :term, :hup], forever, () => {
     // The client would otherwise log every failed poll.
     with Http = client.new_pool(quiet: true) { mix(devices, wanted) }

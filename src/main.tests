@@ -104,11 +104,37 @@ test "the scale's address is required too" {
     main,
     autostart: false,
     settings: ["DISPENSER_URL={peer_address("dispenser")}"],
+    files: [("sage.json", sage)],
     () => {
       expect run_command("sage.json")
         == CommandResult { exit_code: 2, stderr: "dispense: SCALE_URL isn't set\n" }
     },
   )
+}
+
+fn expect_bad_input(command: Str, reason: Str) {
+  run = run_command(command)
+  expect run.exit_code == 2 and run.stdout.is_empty() and run.stderr.contains(reason)
+}
+
+test "away from the rig, --patience is checked first, then the recipe, and then the addresses" {
+  scenarios.run(main, autostart: false, () => {
+    write_recipe("r.json", 1000, [("white", 800, 10)])
+    expect_bad_input("r.json --patience 1999ms", "--patience")
+    expect_bad_input("r.json --patience 2s --noise 10", "DISPENSER_URL")
+
+    write_recipe("r.json", 1000, [("white", 800, 20), ("black", 100, 2)])
+    expect_bad_input("r.json --noise 20", "black")
+    expect_bad_input("r.json --noise 21", "white")
+    expect_bad_input("r.json --noise 20 --patience 1s", "--patience")
+
+    write_recipe("r.json", 1000, [("black", 100, 1)])
+    expect_bad_input("r.json", "--noise")
+
+    write_recipe("r.json", 1000, [("black", 100, 100)])
+    expect_bad_input("r.json", "tolerance_mg must be less than mg")
+    expect_bad_input("missing.json", "no such file")
+  })
 }
 
 test "a wrong command line exits with 2, and only --help exits with 0 without mixing" {
