@@ -9,7 +9,8 @@ const wobble_time = 1500ms  // the scale is wrong for this long after a pour
 pub data Conduct {
   percent: Int = 100,
   extra_mg: Int = 0,
-  wasted_mg: Int = 0,  // leaves the canister, but misses the container
+  wasted_mg: Int = 0,   // leaves the canister, but misses the container
+  misread_mg: Int = 0,  // the scale gains this much, beyond what was poured
   begins_after: Duration = 0s,
   answer: Answer = :when_done,
 }
@@ -30,6 +31,7 @@ pub shared type Lab {
   pub min_dose_mg: Int = 10,
   pub sag_mg: Int = 0,  // an empty canister shows this far below zero, and more with each dose
   pub is_jammed: Bool = false,  // the dispenser stays busy
+  pub is_frozen: Bool = false,  // the scale stays at zero
   pub scale_lag: Duration = 400ms,  // the scale shows how things were this long ago
   pub offset_mg: Int = 0,  // what the scale shows beyond the pigment
   pub flicker_mg: Int = 0,  // added to every other reading
@@ -72,6 +74,7 @@ fn Lab.dose(edit self, pigment: Str, asked_mg: Int, now: Moment) -> FakeResponse
   conduct = @mishaps.get(@pours.size + 1) else @usual
   mg = min(asked_mg * conduct.percent / 100 + conduct.extra_mg, left)
   left = max(left - mg - conduct.wasted_mg, 0)
+  @offset_mg += conduct.misread_mg
   pour = Pour { pigment, asked_mg, mg, begins: now + conduct.begins_after }
   @pours.push(pour)
   match conduct.answer {
@@ -96,5 +99,6 @@ fn Lab.reading(edit self, now: Moment) -> FakeResponse {
   }
 
   if is_stable and @pours.all(pour => pour.ends() <= seen) { @is_weighed = true }
+  if @is_frozen { mg = 0 }
   FakeResponse { body: json.object().put("mg", mg).put("stable", is_stable).finish() }
 }

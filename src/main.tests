@@ -577,6 +577,53 @@ test "a second run leaves the batch that's under way alone" {
   })
 }
 
+// ## The scale against the canisters
+
+fn doses_sent() -> List<Int> { Peers.pours.map(pour => pour.asked_mg) }
+
+fn expect_disagreement(run: CommandResult, pigment: Str, credited_mg: Int, fallen_mg: Int) {
+  expect run.exit_code == 4 and run.stdout.contains("may hold more or less")
+  totals =
+    "the scale credits {credited_mg} mg to {pigment}, but its canister fell by {fallen_mg} mg"
+  expect last_line(run.stderr)
+    == "dispense: {totals} (if the dispenser only estimates its levels, use --scale-only)"
+}
+
+test "a frozen scale stops the batch after one dose" {
+  in_lab(() => {
+    prepare_one_pigment("white", 800, 10)
+    Peers.is_frozen = true
+    Peers.usual = Conduct { answer: each(:when_done, :hang_up) }
+    run = run_command("one.json")
+    expect doses_sent() == [400]
+    expect_disagreement(run, "white", 0, 400)
+    expect printed(run, "white", 3) == 0 and printed(run, "total", 3) == 0
+  })
+}
+
+test "an object that lands on the scale isn't recorded as pigment" {
+  in_lab(() => {
+    prepare_one_pigment("black", 4000, 20)
+    Peers.mishaps[1] = Conduct { misread_mg: 1500 }
+    run = run_command("one.json")
+    expect_disagreement(run, "black", 3500, 2000)
+    expect doses_sent() == [2000] and printed(run, "black", 3) == 0
+    expect printed(run, "unexplained", 1) == 3500 and printed(run, "total", 3) == 3500
+  })
+}
+
+test "a creeping scale stops the batch once its gains add up to too much" {
+  in_lab(() => {
+    prepare_one_pigment("black", 50, 10)
+    Peers.usual = Conduct { percent: 0 }
+    Peers.drift_mg = 5
+    run = run_command("one.json")
+    expect_disagreement(run, "black", 15, 0)
+    expect doses_sent() == [25, 22, 20] and printed(run, "black", 3) == 10
+    expect printed(run, "unexplained", 1) == 5 and printed(run, "total", 3) == 15
+  })
+}
+
 // ## Interruptions
 
 test "Ctrl-C weighs the dose that's under way, and prints what's in the container" {
