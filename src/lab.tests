@@ -9,8 +9,10 @@ const wobble_time = 1500ms  // the scale is wrong for this long after a pour
 pub data Conduct {
   percent: Int = 100,
   extra_mg: Int = 0,
-  wasted_mg: Int = 0,   // leaves the canister, but misses the container
-  misread_mg: Int = 0,  // the scale gains this much, beyond what was poured
+  wasted_mg: Int = 0,        // leaves the canister, but misses the container
+  misread_mg: Int = 0,       // the scale gains this much, beyond what was poured
+  refill_mg: Int = 0,        // is added to the canister meanwhile
+  is_removed: Bool = false,  // the canister is taken out afterward
   begins_after: Duration = 0s,
   answer: Answer = :when_done,
 }
@@ -73,7 +75,8 @@ fn Lab.dose(edit self, pigment: Str, asked_mg: Int, now: Moment) -> FakeResponse
 
   conduct = @mishaps.get(@pours.size + 1) else @usual
   mg = min(asked_mg * conduct.percent / 100 + conduct.extra_mg, left)
-  left = max(left - mg - conduct.wasted_mg, 0)
+  left = max(left - mg - conduct.wasted_mg, 0) + conduct.refill_mg
+  if conduct.is_removed { @canisters.swap_remove(pigment) }
   @offset_mg += conduct.misread_mg
   pour = Pour { pigment, asked_mg, mg, begins: now + conduct.begins_after }
   @pours.push(pour)

@@ -790,11 +790,25 @@ fn expect_forecast(trial: Trial) {
   for i, pigment in trial.pigments {
     expect printed(run, pigment.name, 1) == pigment.mg
     expect printed(run, pigment.name, 2) == expected.targets[i]
-    expect printed(run, pigment.name, 3) == really_poured(pigment.name)
+    expect printed(run, pigment.name, 3) == expected.poured[i]
     expect printed(run, pigment.name, 4) == expected.poured[i] - expected.targets[i]
   }
 
+  unexplained_mg = if run.stdout.contains("unexplained") {
+    printed(run, "unexplained", 1)
+  } else {
+    0
+  }
+
+  expect printed(run, "total", 3) == expected.weight_mg
+  expect expected.poured.sum() + unexplained_mg == expected.weight_mg
+
+  // With a sound scale, the table is also what was really poured.
+  if trial.mishaps.any((_, conduct) => conduct.misread_mg != 0) { return }
   expect printed(run, "total", 3) == Peers.pours.sum(pour => pour.mg)
+  if run.exit_code != 4 {
+    expect expected.poured == trial.pigments.map(pigment => really_poured(pigment.name))
+  }
 }
 
 // An ingredient's tolerance is `slack` above the smallest dose, and its amount is `mg` above that.
@@ -802,7 +816,17 @@ data Share { mg: u8, slack: Few, spare: Spare }
 type Few = Int where 0 <= it <= 9
 type Spare = Int where -1 <= it <= 150  // percent, beyond what the recipe takes
 
-type Slip = exact | dry | part(Few) | over(Few) | wasteful(u8)
+type Slip =
+  | exact
+  | dry
+  | part(Few)
+  | over(Few)
+  | wasteful(u8)
+  | misread(Misreading)
+  | refilled(u8)
+  | removed
+
+type Misreading = Int where -25 <= it <= 25  // to a little past the widest tolerance and the noise
 type Shares = List<Share> where 1 <= it.size <= 4
 
 fn with_spare(mg: Int, spare: Spare) -> Int {
@@ -816,6 +840,9 @@ fn conduct_for(slip: Slip) -> Conduct {
     :part(tenths) => Conduct { percent: 10 * tenths }
     :over(steps) => Conduct { percent: 220 + 20 * steps, extra_mg: 10 }
     :wasteful(mg) => Conduct { wasted_mg: mg }
+    :misread(mg) => Conduct { misread_mg: mg }
+    :refilled(mg) => Conduct { refill_mg: 5 * Int(mg) }
+    :removed => Conduct { is_removed: true }
   }
 }
 

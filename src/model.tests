@@ -16,10 +16,19 @@ pub data Forecast {
   exit_code: Int,
   doses: List<(Text, Int)>,  // what the dispenser is asked for
   targets: List<Int>,
-  poured: List<Int>,
+  poured: List<Int>,  // what the table credits to each pigment
+  weight_mg: Int,     // what the scale shows
 }
 
-data World { trial: Trial, left: List<Int>, poured: List<Int> }
+data World {
+  trial: Trial,
+  left: List<Int>,
+  targets: List<Int>,
+  poured: List<Int>,
+  gaps: List<Int>,  // what's been credited to each pigment, less what its canister fell by
+  weight_mg: Int = 0,
+  doses: List<(Text, Int)> = [],
+}
 
 // What each pigment lacks of its target, or 0 if it's within its tolerance or above it.
 fn World.lacks(self, targets: [Int]) -> List<Int> {
@@ -43,49 +52,68 @@ fn World.scaled_to(self, index: Int, mg: Int) -> List<Int> {
   @trial.pigments.map(pigment => pigment.mg * mg / @trial.pigments[index].mg)
 }
 
+// Sends a dose. Returns what it's credited with, or none if the scale can't be believed.
+fn World.dose(edit self, index: Int, asked: Int) -> Int? {
+  pigment = @trial.pigments[index]
+  @doses.push((pigment.name, asked))
+  conduct = @trial.mishaps.get(@doses.size) else Conduct {}
+  had = @left[index]
+  mg = min(asked * conduct.percent / 100 + conduct.extra_mg, had)
+  left = max(had - mg - conduct.wasted_mg, 0) + conduct.refill_mg
+  @left[index] = if conduct.is_removed { 0 } else { left }
+  @weight_mg += mg + conduct.misread_mg
+
+  gain = @weight_mg - @poured.sum()
+  if gain < -noise_mg { return none }
+
+  credit = max(gain, 0)
+  if left <= had and not conduct.is_removed { @gaps[index] += credit - (had - left) }
+  if @gaps[index].abs() > pigment.tolerance_mg + noise_mg { return none }
+
+  @poured[index] += credit
+  credit
+}
+
+// Returns the exit code.
+fn World.run(edit self) -> Int {
+  if @trial.pigments.any(pigment => pigment.tolerance_mg < noise_mg) { return 2 }
+  if not @can_reach(@targets) { return 3 }
+
+  var dry_doses = 0
+  while dry_doses < 5 and @poured.sum() <= @trial.container_mg {
+    lacks = @lacks(@targets)
+    index = lacks.find_where(lack => lack > 0) else return 0
+
+    tolerance_mg = @trial.pigments[index].tolerance_mg
+    most = min(@left[index], @trial.container_mg - @poured.sum())
+    sizes =
+      [lacks[index] / 2, lacks[index] - tolerance_mg].map(size => max(size, @trial.min_dose_mg))
+    asked = sizes.first_where(size => size <= most) else break
+
+    mg = @dose(index, asked) else return 4
+    is_dry = mg < (asked / 2).clamp(1, noise_mg + 1)
+    dry_doses = if is_dry and @lacks(@targets)[index] > 0 { dry_doses + 1 } else { 0 }
+
+    least = @poured[index] - tolerance_mg
+    if least > @targets[index] {
+      choices = [@scaled_to(index, @poured[index]), @scaled_to(index, least)]
+      @targets = choices.first_where(choice => @can_reach(choice)) else break
+    }
+  }
+
+  1
+}
+
 pub fn forecast(trial: Trial) -> Forecast {
   var world = World {
     trial,
     left: trial.pigments.map(pigment => pigment.canister_mg),
+    targets: trial.pigments.map(pigment => pigment.mg),
     poured: List.filled(trial.pigments.size, 0),
+    gaps: List.filled(trial.pigments.size, 0),
   }
 
-  var targets = trial.pigments.map(pigment => pigment.mg)
-  var doses = List<(Text, Int)>(), dry_doses = 0
-  if trial.pigments.any(pigment => pigment.tolerance_mg < noise_mg) {
-    return Forecast { exit_code: 2, doses, targets, poured: world.poured }
-  }
-
-  if not world.can_reach(targets) {
-    return Forecast { exit_code: 3, doses, targets, poured: world.poured }
-  }
-
-  while dry_doses < 5 and world.poured.sum() <= trial.container_mg {
-    lacks = world.lacks(targets)
-    index = lacks.find_where(lack => lack > 0)
-      else return Forecast { exit_code: 0, doses, targets, poured: world.poured }
-
-    pigment = trial.pigments[index]
-    most = min(world.left[index], trial.container_mg - world.poured.sum())
-    sizes = [lacks[index] / 2, lacks[index] - pigment.tolerance_mg].map(
-      size => max(size, trial.min_dose_mg)
-    )
-    asked = sizes.first_where(size => size <= most) else break
-
-    doses.push((pigment.name, asked))
-    conduct = trial.mishaps.get(doses.size) else Conduct {}
-    mg = min(asked * conduct.percent / 100 + conduct.extra_mg, world.left[index])
-    world.left[index] = max(world.left[index] - mg - conduct.wasted_mg, 0)
-    world.poured[index] += mg
-    is_dry = mg < (asked / 2).clamp(1, noise_mg + 1)
-    dry_doses = if is_dry and world.lacks(targets)[index] > 0 { dry_doses + 1 } else { 0 }
-
-    least = world.poured[index] - pigment.tolerance_mg
-    if least > targets[index] {
-      choices = [world.scaled_to(index, world.poured[index]), world.scaled_to(index, least)]
-      targets = choices.first_where(choice => world.can_reach(choice)) else break
-    }
-  }
-
-  Forecast { exit_code: 1, doses, targets, poured: world.poured }
+  exit_code = world.run()
+  World { doses, targets, poured, weight_mg, .. } = take world
+  Forecast { exit_code, doses, targets, poured, weight_mg }
 }
