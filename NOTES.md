@@ -3,19 +3,18 @@
 ## Open questions about the spec
 - **Should a stopped batch be resumed?** The spec doesn't ask for it, so nothing is saved, and a run
   only starts on an empty container.
-- **Should a batch stop when a canister falls and the scale doesn't rise?** We go by the scale alone.
-  So if it freezes, or the nozzle misses the container, five doses are sent, of up to two and a half
-  times the target in all, and the run exits with 1 and says that they poured nothing. It could stop
-  after the first, with 4, but only if the levels are measured, and not counted from the requests.
 
 ## Rules that must always hold
 1. An unanswered dose is never repeated before the scale has settled and been read.
-2. The recorded milligrams add up exactly to the gain that the scale measured.
+2. The table, with its `unexplained` row, adds up exactly to the gain that the scale measured.
 3. A rescue is attempted only if it fits the container and the remaining pigment.
 4. No dose asks for more than its pigment still lacks, the container has room for, or the canister
    holds.
 5. A batch is only called mixed if every pigment is within its tolerance of the recipe, with all of
    them enlarged by the same factor.
+6. Without `--scale-only`, no dose is sent and no batch is called mixed once a pigment's two totals,
+   what the scale credits to it and how far its canister fell, differ by more than its tolerance plus
+   `--noise`.
 
 ## Other rules
 - Pigments are poured in the recipe's order, and each is left alone once it's within its tolerance.
@@ -44,5 +43,9 @@
 - A dip of up to `--noise` below what has been poured is made up before any pigment is credited. A
   deeper one stops the batch.
 - If another canister goes down during a dose, the batch stops, and that gain is `unexplained`.
+- If a dose gives several reasons to stop, the first of these is reported: another canister went down,
+  the weight fell, the two totals differ, and five doses poured nothing.
+- `--scale-only` turns off just the comparison of the totals. The levels still limit doses and rescues,
+  and still show a stray pour.
 - SIGTERM and SIGHUP are handled like Ctrl-C. The run then ends by that signal, and not with one of
   its exit codes.

@@ -38,6 +38,7 @@ fits the container and the canisters is only checked at the rig.
 | `--grace TIME` | 10s | How late the dispenser may begin a dose that went unanswered |
 | `--patience TIME` | 2m | How long to wait for a settled reading. At least 2s |
 | `--noise N` | 2 | How many milligrams the scale may flicker by at rest. No tolerance may be less |
+| `--scale-only` | off | Don't check the scale against the canisters, for a dispenser that only estimates its levels |
 
 | Exit code | Meaning |
 |-|-|
@@ -52,6 +53,15 @@ not the batch was mixed. The log on standard error still has each dose.
 
 Ctrl-C stops once the current dose has been weighed, and prints the table. A second one quits at
 once. Neither stops a pour that has begun.
+
+## When the scale and a canister disagree
+
+After every dose, answered or not, two totals are compared for its pigment: what the scale has credited
+to it, and how far its canister fell between the weighings before and after each of its doses. If they
+differ by more than the pigment's tolerance plus `--noise`, the batch stops with exit code 4. That
+dose's gain is `unexplained`, and earlier credits stay. Otherwise the table goes by the scale alone.
+
+A dose after which the canister is higher, or missing, is left out of both totals.
 
 ## What the devices have to do
 
@@ -73,6 +83,9 @@ second of its end.
 - **Only one run may use a rig at a time.** Nothing locks it, and a second run only refuses if there's
   pigment on the scale by its first weighing. Two that both go ahead can record each other's doses as
   their own, and one may still say `mixed`.
+- **A refill that's no larger than the pour can't be told from a fault.** If the canister that's being
+  dosed is topped up by that little, it seems to have poured less than the scale shows, which may stop
+  the batch. After a larger refill, nothing checks the scale for that dose.
 
 ## What's proved
 

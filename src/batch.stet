@@ -87,6 +87,9 @@ pub fn Batch.target_mg(self) -> Int { @portions.sum(portion => portion.target_mg
 
 pub fn Batch.room_mg(self) -> Int { @container_mg - @poured_mg() }
 
+// How far a reading is above what has been poured. It's negative for a dip.
+pub fn Batch.excess_mg(self, reading: Reading) -> Int { reading - @first_reading - @poured_mg() }
+
 // Records the settled reading that followed a dose, and returns what the dose poured. A dip is made
 // up before any more is credited, so a flickering scale can't add pigment that isn't there.
 pub fn Batch.record_dose(edit self, index: Size, reading: Reading) -> Gain {
@@ -98,7 +101,7 @@ pub fn Batch.record_dose(edit self, index: Size, reading: Reading) -> Gain {
   // Only the pigment that was dosed is credited.
   claim is_credited(@portions, old @portions, index, result)
 
-  excess = reading - @first_reading - @poured_mg()
+  excess = @excess_mg(reading)
   poured = max(excess, 0)
   @portions[index].poured_mg += poured
   @unexplained_mg = excess - poured

@@ -82,6 +82,7 @@ data Options {
   noise: Mg = 2,            // how many milligrams the scale may flicker by at rest
   patience: Patience = 2m,  // how long to wait for a settled reading, at least 2s
   grace: Duration = 10s,    // how late the dispenser may begin a dose that went unanswered
+  scale_only: Bool,         // don't check the scale against the canisters' levels
 }
 
 Options is cli.Cli { recipe as "RECIPE" }
@@ -95,8 +96,8 @@ table Exit    | code: u8 | verdict: Str {
 }
 
 table exit_for(stop: Stop) -> Exit {
-  :blocked(_) or :beyond_rescue(_, _) or :stalled(_, _) or :interrupted => :unfinished
-  :unweighed(_, _, _) or :weight_fell(_) or :stray_pour(_, _)           => :uncertain
+  :blocked(_) or :beyond_rescue(_, _) or :stalled(_, _) or :interrupted               => :unfinished
+  :unweighed(_, _, _) or :weight_fell(_) or :stray_pour(_, _) or :totals_differ(_, _) => :uncertain
 }
 
 fn report_error(exit: Exit, message: Str) -> u8 {
@@ -119,6 +120,7 @@ fn connect(options: Options) -> Rig {
     noise_mg: options.noise,
     patience: options.patience,
     grace: options.grace,
+    is_scale_only: options.scale_only,
   }
 }
 

@@ -121,7 +121,7 @@ test "away from the rig, --patience is checked first, then the recipe, and then 
   scenarios.run(main, autostart: false, () => {
     write_recipe("r.json", 1000, [("white", 800, 10)])
     expect_bad_input("r.json --patience 1999ms", "--patience")
-    expect_bad_input("r.json --patience 2s --noise 10", "DISPENSER_URL")
+    expect_bad_input("r.json --patience 2s --noise 10 --scale-only", "DISPENSER_URL")
 
     write_recipe("r.json", 1000, [("white", 800, 20), ("black", 100, 2)])
     expect_bad_input("r.json --noise 20", "black")
@@ -463,7 +463,7 @@ test "a rescue doesn't count on a canister that was taken out during the dose th
 test "a canister that runs low before its pigment is done ends the batch" {
   in_lab(() => {
     Peers.mishaps[1] = Conduct { wasted_mg: 140_001, answer: each(:when_done, :too_late) }
-    run = run_command("sage.json")
+    run = run_command("sage.json --scale-only")
     expect run.exit_code == 1 and Peers.pours.size == 1
     expect last_line(run.stderr)
       == "dispense: the batch can't be saved: it takes 39800 mg of white, but the dispenser has 19999 mg left"
@@ -778,7 +778,7 @@ fn expect_forecast(trial: Trial) {
   Peers.canisters["unused"] = 0
   Peers.min_dose_mg = trial.min_dose_mg
   Peers.mishaps = trial.mishaps
-  run = run_command("trial.json")
+  run = run_command(if trial.is_scale_only { "trial.json --scale-only" } else { "trial.json" })
 
   expected = model.forecast(trial)
   expect Peers.pours.map(pour => (pour.pigment, pour.asked_mg)) == expected.doses
@@ -852,6 +852,7 @@ test "with any recipe, and little pigment or room to spare, a run does what the 
   fineness: Few,
   slips: List<(Slip, Seconds?)>,
   sag_mg: u32,
+  is_scale_only: Bool,
 ) {
   set_time_limit(120s)
   min_dose_mg = fineness + 1
@@ -873,7 +874,7 @@ test "with any recipe, and little pigment or room to spare, a run does what the 
   container_mg = with_spare(pigments.sum(pigment => pigment.mg), room)
   in_lab(() => {
     Peers.sag_mg = sag_mg  // The model doesn't know of this, since it should change nothing.
-    expect_forecast(Trial { pigments, container_mg, min_dose_mg, mishaps })
+    expect_forecast(Trial { pigments, container_mg, min_dose_mg, is_scale_only, mishaps })
   })
 }
 

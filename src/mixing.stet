@@ -6,11 +6,13 @@ import ./dispenser { Reply }
 import ./plan { Obstacle, Supply }
 import ./recipe { Mg, PositiveMg, Recipe }
 import ./rig { Rig, Sample, Trouble }
+import ./tally { Tally }
 
 // After this many doses in a row that pour nothing, the nozzle or the network is taken for broken.
 pub const max_dry_doses = 5
 
-pub data Run { batch: Batch, supply: Supply, dry_doses: Int = 0 }
+// There's a tally for each of the batch's portions.
+pub data Run { batch: Batch, supply: Supply, tallies: List<Tally>, dry_doses: Int = 0 }
 
 // Whether a batch and a supply say what the devices said in this sample.
 pub spec fn agree_with(batch: Batch, supply: Supply, sample: Sample) -> Bool {
@@ -43,6 +45,7 @@ pub type Stop =
   | unweighed(pigment: Text, mg: Int, Trouble)
   | weight_fell(mg: Int)
   | stray_pour(dosed: Text, other: Text)
+  | totals_differ(pigment: Text, Tally)
   | interrupted
 
 // Checks that the recipe can be made, and weighs the empty container. It pours nothing.
@@ -75,7 +78,12 @@ pub fn start(devices: Rig, wanted: Recipe) -> Run {
   // Whatever is in the container would be missing from the record, and from the room that's left.
   if sample.weight.mg.abs() > devices.noise_mg { fail Refusal.not_empty(sample.weight.mg) }
 
-  run = Run { batch: Batch.new(wanted, sample.weight.mg), supply: sample.status.supply() }
+  run = Run {
+    batch: Batch.new(wanted, sample.weight.mg),
+    supply: sample.status.supply(),
+    tallies: List.filled(wanted.ingredients.size, Tally {}),
+  }
+
   if plan.obstacle(run.batch, run.supply) is some(obstacle) { fail Refusal.impossible(obstacle) }
   run
 }
@@ -205,7 +213,7 @@ fn Run.dose(edit self, devices: Rig, index: Size, mg: PositiveMg) {
     fail Stop.unweighed(pigment, mg, trouble)
   }
 
-  poured_mg = @record(index, sample, devices.noise_mg)
+  poured_mg = @record(devices, index, sample)
   Log.line("{shown}: asked for {mg} mg, weighed {poured_mg} mg")
 
   is_stuck = is_dry(mg, poured_mg, devices.noise_mg) and @batch.portions[index].is_short()
@@ -220,8 +228,9 @@ fn is_dry(asked_mg: PositiveMg, gain_mg: Int, noise_mg: Mg) -> Bool {
 }
 
 // Records the sample that followed a dose, and returns what the dose poured. It fails if something
-// other than the dose changed the weight, since the amounts can't be told apart after that.
-fn Run.record(edit self, index: Size, sample: Sample, noise_mg: Mg) -> Int {
+// other than the dose changed the weight, or the canister doesn't bear the scale out, since the
+// amounts aren't known after that.
+fn Run.record(edit self, devices: Rig, index: Size, sample: Sample) -> Int {
   require index < @batch.portions.size
 
   // It's only credited if no other canister has gone down.
@@ -233,7 +242,7 @@ fn Run.record(edit self, index: Size, sample: Sample, noise_mg: Mg) -> Int {
   claim if fails :stray_pour(_, _) { @batch.portions == old @batch.portions }
   claim if succeeds {
     is_credited(@batch.portions, old @batch.portions, index, result)
-      and -noise_mg <= @batch.unexplained_mg <= 0
+      and -devices.noise_mg <= @batch.unexplained_mg <= 0
       and (result == 0 or @batch.unexplained_mg == 0)
   }
 
@@ -244,7 +253,23 @@ fn Run.record(edit self, index: Size, sample: Sample, noise_mg: Mg) -> Int {
     fail Stop.stray_pour(pigment, other)
   }
 
-  poured_mg = @batch.record_dose(index, sample.weight.mg)
-  if @batch.unexplained_mg < -noise_mg { fail Stop.weight_fell(-@batch.unexplained_mg) }
-  poured_mg
+  excess_mg = @batch.excess_mg(sample.weight.mg)
+  if excess_mg < -devices.noise_mg {
+    @batch.record_unexplained(sample.weight.mg)
+    fail Stop.weight_fell(-excess_mg)
+  }
+
+  edit tally = @tallies[index]
+  tally.add_dose(
+    max(excess_mg, 0),
+    earlier.remaining_mg.get(pigment),
+    @supply.remaining_mg.get(pigment),
+  )
+  allowed_mg = @batch.portions[index].ingredient.tolerance_mg + devices.noise_mg
+  if not devices.is_scale_only and tally.gap_mg() > allowed_mg {
+    @batch.record_unexplained(sample.weight.mg)
+    fail Stop.totals_differ(pigment, tally)
+  }
+
+  @batch.record_dose(index, sample.weight.mg)
 }

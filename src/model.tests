@@ -9,6 +9,7 @@ pub data Trial {
   pigments: List<Pigment>,
   container_mg: Int,
   min_dose_mg: Int,
+  is_scale_only: Bool,
   mishaps: Map<Int, Conduct>,  // by the number of the dose, from 1
 }
 
@@ -68,7 +69,9 @@ fn World.dose(edit self, index: Int, asked: Int) -> Int? {
 
   credit = max(gain, 0)
   if left <= had and not conduct.is_removed { @gaps[index] += credit - (had - left) }
-  if @gaps[index].abs() > pigment.tolerance_mg + noise_mg { return none }
+  if not @trial.is_scale_only and @gaps[index].abs() > pigment.tolerance_mg + noise_mg {
+    return none
+  }
 
   @poured[index] += credit
   credit

@@ -47,6 +47,11 @@ pub fn stop(reason: Stop) -> Text {
     :weight_fell(mg) => "the weight fell by {mg} mg, so the container was moved or has spilled"
     :stray_pour(dosed, other) =>
       "{other} was poured during a dose of {dosed}, and the scale can't tell them apart"
+    :totals_differ(pigment, tally) => {
+      credit = "the scale credits {tally.credited_mg} mg to {pigment}"
+      advice = "if the dispenser only estimates its levels, use --scale-only"
+      "{credit}, but its canister fell by {tally.fallen_mg} mg ({advice})"
+    }
     :interrupted => trouble(:interrupted)
   }
 }

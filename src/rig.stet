@@ -17,6 +17,7 @@ pub data Rig {
   noise_mg: Mg,
   patience: Patience,
   grace: Duration,
+  is_scale_only: Bool,  // the dispenser only estimates its levels, so they can't check the scale
 }
 
 pub data Sample { status: Status, weight: Weight }
