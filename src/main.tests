@@ -624,6 +624,108 @@ test "a creeping scale stops the batch once its gains add up to too much" {
   })
 }
 
+test "with --scale-only, a frozen scale looks like a blocked nozzle" {
+  in_lab(() => {
+    prepare_one_pigment("white", 800, 10)
+    Peers.is_frozen = true
+    run = run_command("one.json --scale-only")
+    expect run.exit_code == 1 and doses_sent() == [400, 400, 400, 400, 400]
+  })
+}
+
+test "the totals may differ by the tolerance plus the noise" {
+  in_lab(() => {
+    prepare_one_pigment("white", 800, 10)
+    Peers.canisters["red"] = -3
+    Peers.mishaps[1] = Conduct { misread_mg: -12 }
+    run = run_command("one.json")
+    expect run.exit_code == 0 and printed(run, "white", 3) == 797
+    expect doses_sent() == [400, 206, 103, 51, 26, 13, 10]
+  })
+}
+
+test "a milligram more than that, either way, stops the batch" {
+  in_lab(() => {
+    prepare_one_pigment("white", 800, 10)
+    Peers.canisters["red"] = -3
+    gain_mg = each(387, 413)
+    Peers.mishaps[1] = Conduct { misread_mg: gain_mg - 400 }
+    run = run_command("one.json")
+    expect_disagreement(run, "white", gain_mg, 400)
+    expect doses_sent() == [400]
+    expect printed(run, "white", 3) == 0 and printed(run, "unexplained", 1) == gain_mg
+  })
+}
+
+test "a dose during which its canister is refilled is left out of the totals" {
+  in_lab(() => {
+    prepare_one_pigment("black", 4000, 20)
+    Peers.mishaps[1] = Conduct { refill_mg: 12_000 }  // This leaves it with 20 g.
+    run = run_command("one.json")
+    expect run.exit_code == 0 and printed(run, "black", 3) == 3984
+  })
+}
+
+test "the totals carry on after a refill" {
+  in_lab(() => {
+    prepare_one_pigment("white", 800, 10)
+    for dose in [1, 3] { Peers.mishaps[dose] = Conduct { wasted_mg: 7 } }
+    Peers.mishaps[2] = Conduct { refill_mg: 201 }
+    run = run_command("one.json")
+    expect_disagreement(run, "white", 500, 514)
+    expect printed(run, "white", 3) == 600 and printed(run, "unexplained", 1) == 100
+  })
+}
+
+test "a refill that's no larger than the pour is taken for a fault" {
+  in_lab(() => {
+    prepare_one_pigment("white", 800, 10)
+    refill_mg = each(13, 400)
+    Peers.mishaps[1] = Conduct { refill_mg }
+    expect_disagreement(run_command("one.json"), "white", 400, 400 - refill_mg)
+  })
+}
+
+test "a canister's fall ends at zero" {
+  in_lab(() => {
+    prepare_one_pigment("white", 800, 10)
+    Peers.canisters["white"] = 800
+    Peers.sag_mg = 500
+    Peers.usual = Conduct { percent: 200 }
+    expect run_command("one.json").exit_code == 0 and doses_sent() == [400]
+  })
+}
+
+test "a false gain neither finishes a batch nor starts a rescue" {
+  in_lab(() => {
+    prepare_one_pigment("white", 800, 10)
+    misread_mg = each(400, 600)
+    Peers.mishaps[1] = Conduct { misread_mg }
+    run = run_command("one.json")
+    expect_disagreement(run, "white", 400 + misread_mg, 400)
+    expect printed(run, "white", 2) == 800
+  })
+}
+
+test "the totals carry on through a rescue" {
+  in_lab(() => {
+    for dose in [1, first_black_dose + 1] { Peers.mishaps[dose] = Conduct { wasted_mg: 150 } }
+    Peers.mishaps[first_black_dose] = Conduct { percent: 250 }
+    run = run_command("sage.json")
+    expect_disagreement(run, "white", really_poured("white"), really_poured("white") + 300)
+    expect Peers.pours.size == first_black_dose + 1
+  })
+}
+
+test "totals that differ are reported ahead of a fifth dry dose" {
+  in_lab(() => {
+    prepare_one_pigment("white", 800, 10)
+    Peers.usual = Conduct { percent: 0, wasted_mg: 3 }
+    expect_disagreement(run_command("one.json"), "white", 0, 15)
+    expect Peers.pours.size == 5
+  })
+}
+
 // ## Interruptions
 
 test "Ctrl-C weighs the dose that's under way, and prints what's in the container" {
