@@ -49,7 +49,7 @@ fits the container and the canisters is only checked at the rig.
 | 4 | It was stopped, and what's in the container isn't known. The table has what was weighed. |
 
 If the table can't be written, the run ends with 101, or by SIGPIPE if its reader has gone, whether or
-not the batch was mixed. The log on standard error still has each dose.
+not the batch was mixed. The log on standard error still has each dose that was credited.
 
 Ctrl-C stops once the current dose has been weighed, and prints the table. A second one quits at
 once. Neither stops a pour that has begun.
@@ -100,6 +100,11 @@ stable and within `--noise` of each other. The last one counts.
   the verdict says that the container may hold more or less, every dose has been weighed.
 - A gain is only credited to the pigment that the request named, and not even to that one if another
   canister went down.
+- Without `--scale-only`, no dose is sent, no rescue is begun and no batch is called mixed while any
+  pigment's two totals differ by more than its tolerance plus `--noise`. The comparison lets anything
+  less pass. The totals start at zero, each dose adds to them as described above, and a rescue leaves
+  them alone. A dose that puts them too far apart is credited to no pigment.
+- No batch is begun with a tolerance below `--noise`.
 - Only a rescue enlarges the batch. It's only attempted if the container and the canisters allow it,
   by the latest weighing, and only refused if its smallest enlargement doesn't fit. It keeps the
   recipe's proportions, and lowers no target.
@@ -119,14 +124,16 @@ begins within `--grace`, and they're about one run, so they don't cover two that
 ## What's only tested
 
 - Reading the command line, the recipe and the devices' replies, and that each request goes to the
-  right address.
+  right address. That includes the least `--patience`, the order in which mistakes are reported, and
+  counting a level below zero as zero.
 - Turning the record into the printed table and messages, and which stops exit with 1 or with 4.
 - That a wait lasts as long as it should. Asking for `--grace`, and for half a second between samples,
   is proved.
 - That batches get finished, that a rescue prefers to make the overshot pigment exact, and the
   handling of stalls, a falling weight, `--patience` and Ctrl-C.
 
-The tests run the whole command against fake devices, with partial and late pours, low canisters and
-a drifting scale. Runs of generated recipes are compared, dose by dose, with a plain model. `stet
-test --thorough` also tries every single fault that the simulator has for two short batches, such as
-a lost request or reply, an outage or a kill. It hasn't been tried on real hardware.
+The tests run the whole command against fake devices, with partial and late pours, canisters that run
+low or are refilled, and a scale that drifts, freezes or misreads. Runs of generated recipes are
+compared, dose by dose, with a plain model. `stet test --thorough` also tries every single fault that
+the simulator has for two short batches, such as a lost request or reply, an outage or a kill. It
+hasn't been tried on real hardware.

@@ -66,6 +66,15 @@ claim before mixing.start(devices, wanted) {
   every ingredient in wanted.ingredients { ingredient.tolerance_mg >= devices.noise_mg }
 }
 
+// Without --scale-only, no dose is sent once the scale and a canister disagree.
+claim before mixing.Run.dose(run, devices, _, _) { mixing.totals_agree(run, devices) }
+
+claim before mixing.Run.finish(_, devices) {
+  last connect(options) returned _
+    and devices.is_scale_only == options.scale_only
+    and devices.noise_mg == options.noise
+}
+
 // Nothing else talks to the devices, and only the checked paths pour or change the targets.
 claim never uses network except [
   dispenser.Dispenser.dose,
@@ -108,7 +117,9 @@ fn read_recipe(file: cli.File) -> Recipe { recipe.parse(io.read(file.path())) }
 
 fn connect(options: Options) -> Rig {
   claim if succeeds {
-    result.grace == options.grace and result.noise_mg == options.noise
+    result.grace == options.grace
+      and result.noise_mg == options.noise
+      and result.is_scale_only == options.scale_only
   }
 
   dispenser_url =
@@ -142,6 +153,7 @@ spec fn was_printed(verdict: Exit) -> Bool {
 fn mix(devices: Rig, wanted: Recipe) -> u8 {
   claim before print_batch(printed, _, _) { printed == wanted }
   claim (result == 0) == was_printed(:mixed)
+  claim if result == 0 { mixing.Run.finish returned _ }
 
   // The printed gain is from the empty container's weight. Unless it's called uncertain, it runs to
   // a settled reading that followed every dose.

@@ -34,6 +34,30 @@ pub spec fn is_every_dose_weighed() -> Bool {
   after dispenser.Dispenser.dose(_, _, _) returned _ { Rig.settle returned _ }
 }
 
+// Whether every pigment's two totals are within its tolerance plus the noise, if they have to be.
+pub spec fn totals_agree(run: Run, devices: Rig) -> Bool {
+  run.tallies.size == run.batch.portions.size
+    and every at, portion in run.batch.portions { is_acceptable(run.tallies[at], portion, devices) }
+}
+
+spec fn is_acceptable(totals: Tally, portion: Portion, devices: Rig) -> Bool {
+  allowed_mg = portion.ingredient.tolerance_mg + devices.noise_mg
+  devices.is_scale_only or -allowed_mg <= totals.credited_mg - totals.fallen_mg <= allowed_mg
+}
+
+// Whether `totals` are those that a portion had `earlier`, plus the dose that ended in this sample.
+spec fn is_tallied(totals: Tally, earlier: Run, index: Int, sample: Sample) -> Bool {
+  portion = earlier.batch.portions.get(index) else return false
+  began = earlier.tallies.get(index) else return false
+  had = earlier.supply.remaining_mg.get(portion.ingredient.pigment) else return totals == began
+  left = sample.status.remaining_mg.get(portion.ingredient.pigment) else return totals == began
+  if left > had { return totals == began }
+
+  gain_mg = sample.weight.mg - earlier.batch.last_reading
+  totals.credited_mg == began.credited_mg + max(gain_mg + earlier.batch.unexplained_mg, 0)
+    and totals.fallen_mg == began.fallen_mg + had - left
+}
+
 // Why a batch wasn't started.
 pub type Refusal = no_reading(Trouble) | not_empty(mg: Int) | impossible(Obstacle)
 
@@ -64,6 +88,11 @@ pub fn start(devices: Rig, wanted: Recipe) -> Run {
       and agree_with(result.batch, result.supply, settled)
   }
 
+  claim if succeeds {
+    totals_agree(result, devices)
+      and every totals in result.tallies { totals.credited_mg == 0 and totals.fallen_mg == 0 }
+  }
+
   claim before Rig.settle(_) { Rig.wait_for_late_dose returned _ }
 
   sample = {
@@ -90,9 +119,14 @@ pub fn start(devices: Rig, wanted: Recipe) -> Run {
 
 // Doses until the batch is mixed. If it fails, the batch has all that was weighed until then.
 pub fn Run.finish(edit self, devices: Rig) {
-  proved require @batch.unexplained_mg == 0
+  proved require @batch.unexplained_mg == 0 and totals_agree(self, devices)
   claim if succeeds { plan.is_mixed(@batch) and @batch.unexplained_mg == 0 }
   claim @batch.first_reading == old @batch.first_reading and continues(@batch, old @batch)
+
+  // Nothing is dosed, rescued or finished once a pigment's totals are too far apart.
+  claim before Run.dose(run, _, _, _) { totals_agree(run, devices) }
+  claim before Run.rescue(run, _) { totals_agree(run, devices) }
+  claim if succeeds { totals_agree(self, devices) }
 
   // It follows the plan, in what it pours and in when it says that the batch can't be saved.
   claim before Run.dose(_, _, index, mg) {
@@ -122,6 +156,7 @@ pub fn Run.finish(edit self, devices: Rig) {
   loop {
     invariant is_up_to_date(@batch, @supply, old self)
     invariant continues(@batch, old @batch)
+    invariant totals_agree(self, devices)
     invariant plan.rescue returned _ or @batch.factor == old @batch.factor
 
     // Only a dose that poured nothing leaves a dip, and its pigment is then still short.
@@ -148,7 +183,7 @@ fn Run.rescue(edit self, index: Size) {
 
   // The targets only change to ones that fit.
   claim identical(@supply, old @supply) and has_same_contents(@batch, old @batch)
-  claim continues(@batch, old @batch)
+  claim continues(@batch, old @batch) and @tallies == old @tallies
   claim if succeeds { plan.fits(@batch, @supply) } else { @batch == old @batch }
   claim if succeeds { plan.rescue returned _ } else { plan.rescue failed _ }
 
@@ -163,7 +198,7 @@ fn Run.rescue(edit self, index: Size) {
 }
 
 fn Run.dose(edit self, devices: Rig, index: Size, mg: PositiveMg) {
-  proved require plan.is_safe_dose(@batch, @supply, index, mg)
+  proved require plan.is_safe_dose(@batch, @supply, index, mg) and totals_agree(self, devices)
   claim before dispenser.Dispenser.dose(_, asked, asked_mg) {
     asked == (old @batch).portions[index].ingredient.pigment and asked_mg == mg
   }
@@ -190,6 +225,15 @@ fn Run.dose(edit self, devices: Rig, index: Size, mg: PositiveMg) {
       fails :stray_pour(_, _) and @batch.portions == old @batch.portions
     }
   }
+
+  // Answered or not, the dose goes in its own pigment's totals.
+  claim if succeeds {
+    totals_agree(self, devices)
+      and last Rig.settle returned settled
+      and is_tallied(@tallies[index], old self, index, settled)
+  }
+
+  claim every at, totals in old @tallies { at == index or @tallies.get(at) == totals }
 
   // Every settled reading goes in the record, even one that stops the batch.
   claim every Rig.settle(_) returned settled { agree_with(@batch, @supply, settled) }
@@ -231,7 +275,7 @@ fn is_dry(asked_mg: PositiveMg, gain_mg: Int, noise_mg: Mg) -> Bool {
 // other than the dose changed the weight, or the canister doesn't bear the scale out, since the
 // amounts aren't known after that.
 fn Run.record(edit self, devices: Rig, index: Size, sample: Sample) -> Int {
-  require index < @batch.portions.size
+  require index < @batch.portions.size and index < @tallies.size
 
   // It's only credited if no other canister has gone down.
   claim (fails :stray_pour(_, _)) == plan.has_other_fallen(
@@ -239,12 +283,21 @@ fn Run.record(edit self, devices: Rig, index: Size, sample: Sample) -> Int {
     old @supply.remaining_mg,
     (old @batch).portions[index].ingredient.pigment,
   )
-  claim if fails :stray_pour(_, _) { @batch.portions == old @batch.portions }
   claim if succeeds {
     is_credited(@batch.portions, old @batch.portions, index, result)
       and -devices.noise_mg <= @batch.unexplained_mg <= 0
       and (result == 0 or @batch.unexplained_mg == 0)
   }
+
+  // Unless there was a stray pour or the weight fell, the dose is tallied. It then stops if, and
+  // only if, the totals are too far apart, and earlier credits stay as they were.
+  claim if not (fails :stray_pour(_, _)) and not (fails :weight_fell(_)) {
+    is_tallied(@tallies[index], old self, index, sample)
+      and (fails :totals_differ(_, _))
+        != is_acceptable(@tallies[index], @batch.portions[index], devices)
+  }
+
+  claim if fails { @batch.portions == old @batch.portions }
 
   pigment = copy @batch.portions[index].ingredient.pigment
   earlier = replace(edit @supply, sample.status.supply())
