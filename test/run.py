@@ -48,3 +48,10 @@ pigments = [f"pigment {n}" for n in range(100_000)]
 rig = Rig(port + 1, dict.fromkeys(pigments[:-1], 100))
 run = dispense(rig, TONNE, [(pigment, 100, 10) for pigment in pigments])
 assert run.returncode == 3 and "no canister of pigment 99999" in run.stderr and rig.doses == 0, run
+
+# The same recipe stops after one dose if that leaves the canister and never reaches the scale.
+rig = Rig(port + 2, dict.fromkeys(pigments, TONNE))
+rig.pour = lambda pigment, _mg: rig.canisters.update({pigment: -TONNE})
+run = dispense(rig, TONNE, [(pigment, 100, 10) for pigment in pigments])
+assert run.returncode == 4 and len(run.stdout.splitlines()) == len(pigments) + 3, run.stderr
+assert f"0 mg to pigment 0, but its canister fell by {TONNE} mg" in run.stderr, run.stderr
