@@ -3,6 +3,10 @@
 ## Open questions about the spec
 - **Should a stopped batch be resumed?** The spec doesn't ask for it, so nothing is saved, and a run
   only starts on an empty container.
+- **Is a recipe that's larger than its own container a mistake to report away from the rig?** It's still
+  refused with exit 3, after the first weighing, so a check with no addresses set doesn't find it.
+- **Is 2s of `--patience` enough?** Settling takes a second of it. A sound scale that wobbles for more
+  than about a second after a pour can still end a batch with "the scale doesn't settle".
 
 ## Rules that must always hold
 1. An unanswered dose is never repeated before the scale has settled and been read.
