@@ -1,14 +1,16 @@
 # Notes
 
 ## Open questions about the spec
-- **Should a stopped batch be resumed?** The spec doesn't ask for it, so nothing is saved, and a run
-  only starts on an empty container.
-- **Is a recipe that's larger than its own container a mistake to report away from the rig?** It's still
-  refused with exit 3, after the first weighing, so a check with no addresses set doesn't find it.
-- **Is 2s of `--patience` enough?** Settling takes a second of it. A sound scale that wobbles for more
-  than about a second after a pour can still end a batch with "the scale doesn't settle".
+- **Should a resume judge a mixed batch again?** One that was mixed with `--scale-only`, or with more
+  `--noise`, may have totals that are too far apart for the resume's options. It exits with 0, and not
+  4, since it only repeats a verdict that kept to rule 6 when it was given.
+- **Does 4 outrank 3 when FILE can't be written?** A resume that has sent no dose may find a reason for
+  exit 4, and then fail to save. It prints the table and both messages, and exits with 4.
 
 ## Rules that must always hold
+These hold across all of a batch's runs, with the gain counted from the empty container. FILE is the one
+that `--record` names.
+
 1. An unanswered dose is never repeated before the scale has settled and been read.
 2. The table, with its `unexplained` row, adds up exactly to the gain that the scale measured.
 3. A rescue is attempted only if it fits the container and the remaining pigment.
@@ -19,12 +21,19 @@
 6. Without `--scale-only`, no dose is sent and no batch is called mixed once a pigment's two totals,
    what the scale credits to it and how far its canister fell, differ by more than its tolerance plus
    `--noise`.
+7. With `--record`, no dose is sent until FILE has it as open, so no kill can make a resume repeat it
+   unweighed, lose it or credit it twice.
+8. A stray pour is final: no resume of a FILE that has one sends a dose.
+9. A run that exits with 2 or 3 has sent no dose, leaves FILE as it was, and creates none.
 
 ## Other rules
 - Pigments are poured in the recipe's order, and each is left alone once it's within its tolerance.
 - A tolerance must be less than its ingredient, and at least `--noise` and the dispenser's smallest
   dose.
-- A recipe with an unknown field or a repeated pigment is refused.
+- A recipe with an unknown field or a repeated pigment is refused, and so is one that adds up to more
+  than its `container_mg`.
+- Mistakes are reported in this order: the options, an unreadable recipe, a tolerance below `--noise`,
+  a recipe that's larger than its container, `--record` and its FILE, and the addresses.
 - A dose is unanswered unless it gets a 200 within 30 s. That includes a dose that's refused.
 - A run waits for `--grace` before its first weighing, in case a killed run's dose is on its way.
 - The container counts as empty if the scale shows zero, give or take `--noise`.
@@ -48,8 +57,16 @@
   deeper one stops the batch.
 - If another canister goes down during a dose, the batch stops, and that gain is `unexplained`.
 - If a dose gives several reasons to stop, the first of these is reported: another canister went down,
-  the weight fell, the two totals differ, and five doses poured nothing.
-- `--scale-only` turns off just the comparison of the totals. The levels still limit doses and rescues,
-  and still show a stray pour.
+  the weight fell, the two totals differ, a resumed dose's canister is higher or missing, and five doses
+  poured nothing.
+- `--scale-only` turns off just the comparison of the totals, and the check of a resumed dose's canister.
+  The levels still limit doses and rescues, and still show a stray pour.
 - SIGTERM and SIGHUP are handled like Ctrl-C. The run then ends by that signal, and not with one of
   its exit codes.
+- FILE is written before each dose, and before the table is printed. So a new batch only finds that it
+  can't be written after its first weighing.
+- A batch whose last save fails isn't called mixed until a resume has saved it.
+- Putting the ingredients in another order changes the recipe. Laying out its JSON differently doesn't.
+- `container_mg` can't be less than it was when FILE was last written.
+- A resume compares every pigment's totals after it has checked the weight or judged the open dose. An
+  open dose that passes is credited, even if another pigment's totals then stop the batch.
