@@ -198,6 +198,10 @@ fn main() -> u8 {
     return report_error(:bad_input, report.unseen_tolerance(ingredient, options.noise))
   }
 
+  if wanted.total_mg() > wanted.container_mg {
+    return report_error(:bad_input, report.oversized(wanted))
+  }
+
   devices = connect(options) catch e { return io.report(Exit.bad_input.code, "dispense: {e}") }
   (exit_code, received) = sockets.until_signal([:int, :term, :hup], forever, () => {
     // The client would otherwise log every failed poll.

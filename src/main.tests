@@ -137,6 +137,17 @@ test "away from the rig, --patience is checked first, then the recipe, and then 
   })
 }
 
+test "a recipe that's larger than its container is a mistake, reported after the tolerances" {
+  scenarios.run(main, autostart: false, () => {
+    write_recipe("r.json", 899, [("white", 800, 10), ("black", 100, 10)])
+    expect_bad_input("r.json", "the recipe adds up to 900 mg, but its container_mg is 899")
+    expect_bad_input("r.json --noise 11", "--noise")
+
+    write_recipe("r.json", 900, [("white", 800, 10), ("black", 100, 10)])
+    expect_bad_input("r.json", "DISPENSER_URL")
+  })
+}
+
 test "a wrong command line exits with 2, and only --help exits with 0 without mixing" {
   in_lab(() => {
     wrong = each("", "sage.json sage.json", "sage.json --noise -1", "sage.json --grace -1s")
@@ -199,9 +210,6 @@ test "a recipe that can't be made is refused" {
 
     Peers.min_dose_mg = 51
     expect_refusal("green has a tolerance of 50 mg, but the smallest dose is 51 mg")
-
-    write_file("sage.json", sage.replace("150000", "99999"))
-    expect_refusal("the batch takes 100000 mg, but the container holds 99999 mg")
   })
 }
 

@@ -80,6 +80,7 @@ fn World.dose(edit self, index: Int, asked: Int) -> Int? {
 // Returns the exit code.
 fn World.run(edit self) -> Int {
   if @trial.pigments.any(pigment => pigment.tolerance_mg < noise_mg) { return 2 }
+  if @trial.pigments.sum(pigment => pigment.mg) > @trial.container_mg { return 2 }
   if not @can_reach(@targets) { return 3 }
 
   var dry_doses = 0

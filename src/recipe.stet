@@ -24,6 +24,8 @@ fn has_distinct_pigments(ingredients: [Ingredient]) -> Bool {
   Set.of(ingredients.map(ingredient => ingredient.pigment)).size == ingredients.size
 }
 
+pub fn Recipe.total_mg(self) -> Int { @ingredients.sum(ingredient => ingredient.mg) }
+
 // Returns the first ingredient whose tolerance is below the scale's noise.
 pub fn Recipe.first_finer_than(self, noise_mg: Mg) -> Ingredient? {
   claim (result is none) == every ingredient in @ingredients { ingredient.tolerance_mg >= noise_mg }

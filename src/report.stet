@@ -3,7 +3,7 @@ import unicode
 import ./batch { Batch }
 import ./mixing { Refusal, Stop }
 import ./plan { Obstacle }
-import ./recipe { Ingredient, Mg }
+import ./recipe { Ingredient, Mg, Recipe }
 import ./rig { Trouble }
 
 // The actual recipe, beside the one that was asked for.
@@ -67,6 +67,10 @@ pub fn refusal(reason: Refusal) -> Text {
 pub fn unseen_tolerance(ingredient: Ingredient, noise_mg: Mg) -> Text {
   tolerance = "{ingredient.pigment} has a tolerance of {ingredient.tolerance_mg} mg"
   "{tolerance}, which the scale can't see with a --noise of {noise_mg} mg"
+}
+
+pub fn oversized(wanted: Recipe) -> Text {
+  "the recipe adds up to {wanted.total_mg()} mg, but its container_mg is {wanted.container_mg}"
 }
 
 fn obstacle(found: Obstacle) -> Text {
