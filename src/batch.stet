@@ -1,4 +1,5 @@
 // The record of what is in the container. Only the scale adds to it, never the dispenser's word.
+import bytes { Bytes }
 import ./recipe { Ingredient, PositiveMg, Recipe, max_mg }
 
 // What a scale can show. It's negative when a zeroed container is lifted off.
@@ -51,6 +52,8 @@ pub type Batch {
 
   // The targets are always in the recipe's proportions, rounded down to whole milligrams.
   claim every portion in @portions { portion.target_mg == @factor.times(portion.ingredient.mg) }
+
+pub Batch is Bytes
 
 // Whether a batch has the recipe's container and ingredients, and aims for at least its amounts.
 pub spec fn is_batch_of(batch: Batch, wanted: Recipe) -> Bool {
@@ -134,6 +137,10 @@ pub fn Batch.rescaled(self, factor: Factor) -> Batch {
   portions =
     @portions.map(portion => Portion { ..portion, target_mg: factor.times(portion.ingredient.mg) })
   Batch { ..self, factor, portions }
+}
+
+pub fn Batch.with_container(self, container_mg: PositiveMg) -> Batch {
+  Batch { ..self, container_mg }
 }
 
 // Whether a batch has the container and the ingredients that it had, and no lower targets.
