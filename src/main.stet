@@ -11,9 +11,10 @@ import sockets
 import system
 import ./dispenser
 import ./batch { Batch, is_batch_of }
-import ./mixing { Stop }
+import ./mixing { Run, Stop }
 import ./plan
 import ./recipe { Mg, Recipe }
+import ./recorder { Recorder }
 import ./report
 import ./rig { Patience, Rig }
 import ./scale
@@ -42,7 +43,7 @@ claim before batch.Batch.record_dose(current, index, reading) {
 
 // The run begins with the weight and the canisters of the latest settled sample, and each rescue
 // and each dose is judged by those.
-claim before mixing.Run.finish(run, _) {
+claim before mixing.Run.finish(run, _, _) {
   last rig.Rig.settle returned settled and mixing.agree_with(run.batch, run.supply, settled)
 }
 
@@ -69,7 +70,7 @@ claim before mixing.start(devices, wanted) {
 // Without --scale-only, no dose is sent once the scale and a canister disagree.
 claim before mixing.Run.dose(run, devices, _, _) { mixing.totals_agree(run, devices) }
 
-claim before mixing.Run.finish(_, devices) {
+claim before mixing.Run.finish(_, devices, _) {
   last connect(options) returned _
     and devices.is_scale_only == options.scale_only
     and devices.noise_mg == options.noise
@@ -92,6 +93,7 @@ data Options {
   patience: Patience = 2m,  // how long to wait for a settled reading, at least 2s
   grace: Duration = 10s,    // how late the dispenser may begin a dose that went unanswered
   scale_only: Bool,         // don't check the scale against the canisters' levels
+  record: cli.File?,        // keep the batch in this file as it goes
 }
 
 Options is cli.Cli { recipe as "RECIPE" }
@@ -105,8 +107,9 @@ table Exit    | code: u8 | verdict: Str {
 }
 
 table exit_for(stop: Stop) -> Exit {
-  :blocked(_) or :beyond_rescue(_, _) or :stalled(_, _) or :interrupted               => :unfinished
+  :blocked(_) or :beyond_rescue(_, _) or :stalled(_, _) or :interrupted => :unfinished
   :unweighed(_, _, _) or :weight_fell(_) or :stray_pour(_, _) or :totals_differ(_, _) => :uncertain
+  :unsaved(_) => :unfinished
 }
 
 fn report_error(exit: Exit, message: Str) -> u8 {
@@ -150,7 +153,42 @@ spec fn was_printed(verdict: Exit) -> Bool {
   any print_batch(_, _, exit) returned _ { exit == verdict }
 }
 
-fn mix(devices: Rig, wanted: Recipe) -> u8 {
+fn refuse(reason: Str) -> u8 { report_error(:not_started, "nothing was poured: {reason}") }
+
+// Prints the table, and then why the batch stopped, unless it's mixed.
+fn print_outcome(wanted: Recipe, batch: Batch, stop: Stop?) -> u8 {
+  reason = stop else {
+    print_batch(wanted, batch, :mixed)
+    return Exit.mixed.code
+  }
+
+  print_batch(wanted, batch, exit_for(reason))
+  report_error(exit_for(reason), report.stop(reason))
+}
+
+// Saves how a run ended before printing it, since output that can't be written ends the program.
+fn conclude(wanted: Recipe, run: Run, stop: Stop?, edit file: Recorder) -> u8 {
+  if stop is some(:unsaved(e)) { return conclude_unsaved(wanted, run.batch, none, file, e) }
+  file.save(run.last_checkpoint(stop)) catch e {
+    return conclude_unsaved(wanted, run.batch, stop, file, e)
+  }
+
+  print_outcome(wanted, run.batch, stop)
+}
+
+// Reports a failed save, after any other reason that the run had to stop.
+fn conclude_unsaved(wanted: Recipe, batch: Batch, stop: Stop?, file: Recorder, e: io.Error) -> u8 {
+  message = report.stop(:unsaved(e))
+  if stop is some(reason) and (file.has_saved or exit_for(reason) is :uncertain) {
+    _ = print_outcome(wanted, batch, reason)
+    return report_error(exit_for(reason), message)
+  }
+
+  // A run that has saved nothing has sent no dose.
+  if file.has_saved { print_outcome(wanted, batch, Stop.unsaved(e)) } else { refuse(message) }
+}
+
+fn mix(devices: Rig, wanted: Recipe, edit file: Recorder) -> u8 {
   claim before print_batch(printed, _, _) { printed == wanted }
   claim (result == 0) == was_printed(:mixed)
   claim if result == 0 { mixing.Run.finish returned _ }
@@ -168,17 +206,9 @@ fn mix(devices: Rig, wanted: Recipe) -> u8 {
         and current.last_reading == settled.weight.mg)
   }
 
-  var run = mixing.start(devices, wanted) catch refusal {
-    return report_error(:not_started, "nothing was poured: {report.refusal(refusal)}")
-  }
-
-  run.finish(devices) catch stop {
-    print_batch(wanted, run.batch, exit_for(stop))
-    return report_error(exit_for(stop), report.stop(stop))
-  }
-
-  print_batch(wanted, run.batch, :mixed)
-  Exit.mixed.code
+  var run = mixing.start(devices, wanted) catch refusal { return refuse(report.refusal(refusal)) }
+  run.finish(devices, edit file) catch stop { return conclude(wanted, run, stop, edit file) }
+  conclude(wanted, run, none, edit file)
 }
 
 fn main() -> u8 {
@@ -202,10 +232,17 @@ fn main() -> u8 {
     return report_error(:bad_input, report.oversized(wanted))
   }
 
+  var file = recorder.for_new_batch(options.record?.path(), wanted) catch problem {
+    return report_error(
+      :bad_input,
+      report.record_problem(problem, options.record?.text() else "--record"),
+    )
+  }
+
   devices = connect(options) catch e { return io.report(Exit.bad_input.code, "dispense: {e}") }
   (exit_code, received) = sockets.until_signal([:int, :term, :hup], forever, () => {
     // The client would otherwise log every failed poll.
-    with Http = client.new_pool(quiet: true) { mix(devices, wanted) }
+    with Http = client.new_pool(quiet: true) { mix(devices, wanted, edit file) }
   })
 
   if received is some(signal) { Signals.exit_with_signal(signal) }

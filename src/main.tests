@@ -2,8 +2,8 @@
 import json
 import sim
 import server/scenarios {
-  CommandResult, HostProcess, Peers, becomes_true, peer_address, run_command, set_peer,
-  set_peer_deadline, start_command, wait, write_file,
+  CommandResult, HostProcess, Peers, becomes_true, peer_address, read_file_bytes, run_command,
+  set_disk_fault, set_peer, set_peer_deadline, start_command, wait, write_file,
 }
 import ./lab { Answer, Conduct, Lab }
 import ./model { Pigment, Trial }
@@ -804,6 +804,115 @@ test "a second Ctrl-C ends the run at once" {
     wait(1s)
     process.signal(:int)
     expect process.wait_for_exit(1s) == 130
+  })
+}
+
+// ## Saving
+
+const recorded = "one.json --record batch.rec"
+
+fn saved_bytes() -> List<u8>? { read_file_bytes("batch.rec") }
+
+test "--record changes nothing but its file, and without it nothing is saved" {
+  in_lab(() => {
+    prepare_one_pigment("white", 800, 10)
+    (command, made): (Str, List<Text>) = each((recorded, ["batch.rec"]), ("one.json", []))
+    run = run_command(command)
+    expect run.exit_code == 0 and doses_sent() == [400, 200, 100, 50, 25, 12, 10]
+    files = scenarios.main_host().edit_disk(disk => disk.files.keys())
+    expect files.filter(name => not name.ends_with(".json")) == made
+  })
+}
+
+test "a new batch refuses a file that exists, after the recipe's mistakes and before the addresses" {
+  scenarios.run(main, autostart: false, () => {
+    write_recipe("one.json", 899, [("white", 800, 10), ("black", 100, 10)])
+    expect_bad_input(recorded, "container_mg")
+    write_recipe("r.json", 1000, [("white", 800, 10)])
+    expect_bad_input("r.json --record batch.rec", "DISPENSER_URL")
+    expect saved_bytes() is none
+
+    write_file("batch.rec", "an earlier batch\n")
+    expect_bad_input(recorded, "container_mg")
+    expect_bad_input("r.json --record batch.rec", "batch.rec already exists")
+    expect scenarios.read_file("batch.rec") == "an earlier batch\n"
+  })
+}
+
+test "a batch that isn't started creates no file" {
+  in_lab(() => {
+    prepare_one_pigment("white", 800, 10)
+    Peers.canisters["white"] = 799
+    expect run_command(recorded).exit_code == 3 and saved_bytes() is none
+  })
+}
+
+fn expect_unsaved(run: CommandResult, exit_code: Int) {
+  expect run.exit_code == exit_code and run.stdout.is_empty() == (exit_code == 3)
+  expect last_line(run.stderr).contains(`can't write the record: "batch.rec`)
+}
+
+test "if the file can't be written, no dose is sent and no file is left" {
+  in_lab(() => {
+    prepare_one_pigment("white", 800, 10)
+    set_disk_fault(each(:full, :error, :error_after(1)))
+    expect_unsaved(run_command(recorded), 3)
+    expect Peers.pours.is_empty() and saved_bytes() is none
+  })
+}
+
+// Runs a command, and fills the disk during the dose with this number.
+fn fill_disk_during(command: Str, dose: Int) -> CommandResult {
+  process = start_command(command)
+  wait_for_dose(dose)
+  set_disk_fault(:full)
+  run = outcome(process)
+  set_disk_fault(:ok)
+  expect Peers.pours.size == dose
+  run
+}
+
+test "a save that fails later stops the batch, even after its last dose" {
+  in_lab(() => {
+    prepare_one_pigment("white", 800, 10)
+    (dose, mg) = each((1, 400), (7, 797))
+    run = fill_disk_during(recorded, dose)
+    expect_unsaved(run, 1)
+    expect run.stdout.starts_with("Trial: NOT FINISHED\n") and printed(run, "white", 3) == mg
+  })
+}
+
+test "a failed save doesn't hide another reason to stop, or its exit code" {
+  in_lab(() => {
+    prepare_one_pigment("white", 800, 10)
+    (conduct, exit_code, reason) = each(
+      (Conduct { misread_mg: 1500 }, 4, "its canister fell by 400 mg"),
+      (Conduct { is_removed: true }, 1, "no canister of white"),
+    )
+    Peers.mishaps[1] = conduct
+    run = fill_disk_during(recorded, 1)
+    expect_unsaved(run, exit_code)
+    expect run.stderr.contains(reason)
+  })
+}
+
+test "Ctrl-C during a save keeps its dose from being sent" {
+  in_lab(() => {
+    prepare_one_pigment("white", 800, 10)
+    set_disk_fault(:slow(10s))
+    process = start_command(recorded)
+    wait(15s)
+    process.signal(:int)
+    expect outcome(process).exit_code == 130 and Peers.pours.is_empty()
+  })
+}
+
+test "of two new batches that are begun together with one file, only one pours" {
+  in_lab(() => {
+    prepare_one_pigment("white", 800, 10)
+    (first, second) = (start_command(recorded), start_command(recorded))
+    expect [outcome(first).exit_code, outcome(second).exit_code].sorted() == [0, 3]
+    expect doses_sent() == [400, 200, 100, 50, 25, 12, 10]
   })
 }
 

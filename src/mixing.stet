@@ -1,18 +1,26 @@
 // Takes a recipe from an empty container to a finished batch.
+import io
 import system
 import tasks
 import ./batch { Batch, Portion, continues, has_same_contents, is_batch_of, is_credited }
+import ./checkpoint { Checkpoint, Stage }
 import ./dispenser { Reply }
 import ./plan { Obstacle, Supply }
 import ./recipe { Mg, PositiveMg, Recipe }
+import ./recorder { Recorder }
 import ./rig { Rig, Sample, Trouble }
 import ./tally { Tally }
 
 // After this many doses in a row that pour nothing, the nozzle or the network is taken for broken.
 pub const max_dry_doses = 5
 
-// There's a tally for each of the batch's portions.
-pub data Run { batch: Batch, supply: Supply, tallies: List<Tally>, dry_doses: Int = 0 }
+pub data Run {
+  batch: Batch,
+  supply: Supply,
+  tallies: List<Tally>,  // one for each of the batch's portions
+  dry_doses: Int = 0,
+  open: Checkpoint? = none,  // from before the dose that's open, if there is one
+}
 
 // Whether a batch and a supply say what the devices said in this sample.
 pub spec fn agree_with(batch: Batch, supply: Supply, sample: Sample) -> Bool {
@@ -71,6 +79,7 @@ pub type Stop =
   | stray_pour(dosed: Text, other: Text)
   | totals_differ(pigment: Text, Tally)
   | interrupted
+  | unsaved(io.Error)
 
 // Checks that the recipe can be made, and weighs the empty container. It pours nothing.
 pub fn start(devices: Rig, wanted: Recipe) -> Run {
@@ -118,7 +127,7 @@ pub fn start(devices: Rig, wanted: Recipe) -> Run {
 }
 
 // Doses until the batch is mixed. If it fails, the batch has all that was weighed until then.
-pub fn Run.finish(edit self, devices: Rig) {
+pub fn Run.finish(edit self, devices: Rig, edit file: Recorder) {
   proved require @batch.unexplained_mg == 0 and totals_agree(self, devices)
   claim if succeeds { plan.is_mixed(@batch) and @batch.unexplained_mg == 0 }
   claim @batch.first_reading == old @batch.first_reading and continues(@batch, old @batch)
@@ -169,13 +178,25 @@ pub fn Run.finish(edit self, devices: Rig) {
       :blocked(obstacle) => fail Stop.blocked(obstacle)
       :overshot(index) => @rescue(index)
       :dose(index, mg) => {
+        opened = @checkpoint(:open(index, mg))
+        file.save(opened) catch e { fail Stop.unsaved(e) }
         if tasks.is_canceled() { fail Stop.interrupted }
+        @open = opened
 
         // A dose that has been sent is weighed even after Ctrl-C, so that the record is complete.
         tasks.uncanceled(forever, () => @dose(devices, index, mg))
       }
     }
   }
+}
+
+fn Run.checkpoint(self, stage: Stage) -> Checkpoint { Checkpoint(@batch, @supply, @tallies, stage) }
+
+// What to save once the run has ended, with this stop or with the batch mixed.
+pub fn Run.last_checkpoint(self, stop: Stop?) -> Checkpoint {
+  reason = stop else return @checkpoint(:mixed)
+  if reason is :stray_pour(dosed, other) { return @checkpoint(:stray_pour(dosed, other)) }
+  @open else @checkpoint(:between_doses)
 }
 
 fn Run.rescue(edit self, index: Size) {
@@ -324,5 +345,6 @@ fn Run.record(edit self, devices: Rig, index: Size, sample: Sample) -> Int {
     fail Stop.totals_differ(pigment, tally)
   }
 
+  @open = none
   @batch.record_dose(index, sample.weight.mg)
 }

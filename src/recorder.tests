@@ -85,8 +85,9 @@ test "whichever step of a run's first save fails, the file is left as it was" {
   }
 
   Fs.failing_changes = [each(0..10)]
-  recorder.save(half_white(:open(white, 2250))) catch _ {
+  recorder.save(half_white(:open(white, 2250))) catch e {
     expect Fs.files.get("sky.rec") == found and not recorder.has_saved
+    expect "{e}".contains("sky.rec")
     return
   }
 

@@ -4,6 +4,7 @@ import ./batch { Batch }
 import ./mixing { Refusal, Stop }
 import ./plan { Obstacle }
 import ./recipe { Ingredient, Mg, Recipe }
+import ./recorder { Problem }
 import ./rig { Trouble }
 
 // The actual recipe, beside the one that was asked for.
@@ -53,6 +54,7 @@ pub fn stop(reason: Stop) -> Text {
       "{credit}, but its canister fell by {tally.fallen_mg} mg ({advice})"
     }
     :interrupted => trouble(:interrupted)
+    :unsaved(e) => "can't write the record: {e}"
   }
 }
 
@@ -71,6 +73,16 @@ pub fn unseen_tolerance(ingredient: Ingredient, noise_mg: Mg) -> Text {
 
 pub fn oversized(wanted: Recipe) -> Text {
   "the recipe adds up to {wanted.total_mg()} mg, but its container_mg is {wanted.container_mg}"
+}
+
+pub fn record_problem(found: Problem, file: Str) -> Text {
+  match found {
+    :exists => "{file} already exists, so give --resume to go on with it, or name another file"
+    :unreadable(e) => "can't read the record: {e}"
+    :damaged => "{file} is damaged, or isn't the record of a batch"
+    :other_recipe => "{file} is the record of a recipe with another name or other ingredients"
+    :smaller_container(saved_mg) => "{file} has a container_mg of {saved_mg}, which can't shrink"
+  }
 }
 
 fn obstacle(found: Obstacle) -> Text {
