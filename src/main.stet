@@ -11,6 +11,7 @@ import sockets
 import system
 import ./dispenser
 import ./batch { Batch, is_batch_of }
+import ./checkpoint { Checkpoint }
 import ./mixing { Run, Stop }
 import ./plan
 import ./recipe { Mg, Recipe }
@@ -94,6 +95,7 @@ data Options {
   grace: Duration = 10s,    // how late the dispenser may begin a dose that went unanswered
   scale_only: Bool,         // don't check the scale against the canisters' levels
   record: cli.File?,        // keep the batch in this file as it goes
+  resume: Bool,             // go on with the batch that --record has kept
 }
 
 Options is cli.Cli { recipe as "RECIPE" }
@@ -117,6 +119,15 @@ fn report_error(exit: Exit, message: Str) -> u8 {
 }
 
 fn read_recipe(file: cli.File) -> Recipe { recipe.parse(io.read(file.path())) }
+
+// With --resume, it also returns the batch that was saved.
+fn open_record(options: Options, wanted: Recipe) -> (Recorder, Checkpoint?) {
+  path = options.record?.path()
+  if not options.resume { return (recorder.for_new_batch(path, wanted), none) }
+
+  (file, saved) = recorder.load(path else fail recorder.Problem.unnamed, wanted)
+  (file, saved)
+}
 
 fn connect(options: Options) -> Rig {
   claim if succeeds {
@@ -188,7 +199,7 @@ fn conclude_unsaved(wanted: Recipe, batch: Batch, stop: Stop?, file: Recorder, e
   if file.has_saved { print_outcome(wanted, batch, Stop.unsaved(e)) } else { refuse(message) }
 }
 
-fn mix(devices: Rig, wanted: Recipe, edit file: Recorder) -> u8 {
+fn mix(devices: Rig, wanted: Recipe, saved: Checkpoint?, edit file: Recorder) -> u8 {
   claim before print_batch(printed, _, _) { printed == wanted }
   claim (result == 0) == was_printed(:mixed)
   claim if result == 0 { mixing.Run.finish returned _ }
@@ -206,7 +217,21 @@ fn mix(devices: Rig, wanted: Recipe, edit file: Recorder) -> u8 {
         and current.last_reading == settled.weight.mg)
   }
 
-  var run = mixing.start(devices, wanted) catch refusal { return refuse(report.refusal(refusal)) }
+  var run = if saved is some(earlier) {
+    mixing.restore(earlier)
+  } else {
+    mixing.start(devices, wanted) catch refusal { return refuse(report.refusal(refusal)) }
+  }
+
+  if saved is not none {
+    run.resume(devices) catch e {
+      return match e {
+        mixing.Refusal(refusal) => refuse(report.refusal(refusal))
+        Stop(stop) => conclude(wanted, run, stop, edit file)
+      }
+    }
+  }
+
   run.finish(devices, edit file) catch stop { return conclude(wanted, run, stop, edit file) }
   conclude(wanted, run, none, edit file)
 }
@@ -232,17 +257,27 @@ fn main() -> u8 {
     return report_error(:bad_input, report.oversized(wanted))
   }
 
-  var file = recorder.for_new_batch(options.record?.path(), wanted) catch problem {
+  var (file, saved) = open_record(options, wanted) catch problem {
     return report_error(
       :bad_input,
       report.record_problem(problem, options.record?.text() else "--record"),
     )
   }
 
+  if saved is some(earlier) {
+    match earlier.stage {
+      :mixed => return print_outcome(wanted, earlier.batch, none)
+      :stray_pour(dosed, other) =>
+        return print_outcome(wanted, earlier.batch, Stop.stray_pour(dosed, other))
+      :open(_, _) => return report_error(:bad_input, "an open dose can't be resumed yet")
+      :between_doses => {}
+    }
+  }
+
   devices = connect(options) catch e { return io.report(Exit.bad_input.code, "dispense: {e}") }
   (exit_code, received) = sockets.until_signal([:int, :term, :hup], forever, () => {
     // The client would otherwise log every failed poll.
-    with Http = client.new_pool(quiet: true) { mix(devices, wanted, edit file) }
+    with Http = client.new_pool(quiet: true) { mix(devices, wanted, saved, edit file) }
   })
 
   if received is some(signal) { Signals.exit_with_signal(signal) }

@@ -916,6 +916,149 @@ test "of two new batches that are begun together with one file, only one pours" 
   })
 }
 
+// ## Resuming
+
+const resumed = "one.json --record batch.rec --resume"
+const resumed_away = "DISPENSER_URL= SCALE_URL= one.json --record batch.rec --resume"
+
+// Runs a command, which has to send just these doses. Exits 2 and 3 have to leave the file alone.
+fn expect_run(command: Str, exit_code: Int, doses: [Int] = []) -> CommandResult {
+  (earlier, file) = (doses_sent(), saved_bytes())
+  run = run_command(command)
+  expect run.exit_code == exit_code and doses_sent() == earlier + doses
+  if exit_code is 2 | 3 { expect saved_bytes() == file and run.stdout.is_empty() }
+  run
+}
+
+fn interrupt_during(command: Str, dose: Int) {
+  process = start_command(command)
+  wait_for_dose(dose)
+  process.signal(:int)
+  expect outcome(process).exit_code == 130 and Peers.pours.size == dose
+}
+
+// Leaves 600 mg of white's 800 in the container.
+fn clog_nozzle() {
+  prepare_one_pigment("white", 800, 10)
+  for dose in 3..8 { Peers.mishaps[dose] = Conduct { percent: 0 } }
+  expect printed(expect_run(recorded, 1, [400, 200, 100, 100, 100, 100, 100]), "white", 3) == 600
+}
+
+test "a resume needs a sound file, after the recipe's mistakes and before the addresses" {
+  scenarios.run(main, autostart: false, () => {
+    write_recipe("one.json", each(800, 1000), [("white", 800, 10)])
+    expect_bad_input("one.json --resume --noise 11", "--noise")
+    expect_bad_input("one.json --resume", "--record")
+    expect expect_run(resumed, 2).stderr.contains(`"batch.rec": no such file`)
+
+    write_file("batch.rec", each("", "an earlier batch\n"))
+    expect expect_run(resumed, 2).stderr.contains("batch.rec is damaged")
+  })
+}
+
+test "a batch is resumed once its nozzle is cleared, and a mixed one is only printed again" {
+  in_lab(() => {
+    clog_nozzle()
+    Peers.canisters["white"] = 5000
+    expect expect_run(resumed_away, 2).stderr.contains("DISPENSER_URL")
+
+    Peers.offset_mg = 3
+    expect expect_run(resumed, 3).stderr
+      == "dispense: nothing was poured: the scale shows 603 mg, but the batch was saved at 600 mg\n"
+
+    Peers.offset_mg = 2
+    run = expect_run(resumed, 0, [100, 49, 24, 12, 10])
+    expect run.stdout.starts_with("Trial: mixed\n") and printed(run, "white", 3) == 797
+    expect expect_run(resumed_away, 0) == CommandResult { stdout: run.stdout }
+  })
+}
+
+test "a resume that can't weigh, finds less, or can't save, changes nothing" {
+  in_lab(() => {
+    clog_nozzle()
+    set_peer("scale", :down)
+    expect expect_run(resumed, 3).stderr.contains("can't read the scale")
+    set_peer("scale", :ok)
+
+    Peers.offset_mg = -3
+    expect expect_run(resumed, 3).stderr.contains("shows 597 mg")
+
+    set_disk_fault(:full)
+    expect_unsaved(expect_run("{resumed} --noise 3", 3), 3)
+  })
+}
+
+test "a resume counts dry doses afresh" {
+  in_lab(() => {
+    clog_nozzle()
+    Peers.usual = Conduct { percent: 0 }
+    _ = expect_run(resumed, 1, [100, 100, 100, 100, 100])
+  })
+}
+
+test "the weight can't creep from one resume to the next" {
+  in_lab(() => {
+    clog_nozzle()
+    Peers.canisters["white"] = 0
+    Peers.offset_mg = 2
+    expect printed(expect_run(resumed, 1), "total", 3) == 600
+    Peers.offset_mg = 4
+    _ = expect_run(resumed, 3)
+  })
+}
+
+test "a rescue that didn't fit is tried again in a larger container" {
+  in_lab(() => {
+    parts: List<Part> = [("white", 800, 10), ("black", 100, 10)]
+    write_recipe("one.json", 1000, parts)
+    Peers.canisters["white"] = 10_000
+    Peers.mishaps[8] = Conduct { percent: 300 }
+    first = expect_run(recorded, 1, [400, 200, 100, 50, 25, 12, 10, 50])
+    expect expect_run(resumed, 1).stdout == first.stdout
+
+    write_recipe("one.json", 1000, [("white", 800, 10), ("black", 150, 10)])
+    expect expect_run(resumed, 2).stderr.contains("batch.rec is the record of a recipe with")
+    write_recipe("one.json", 999, parts)
+    expect expect_run(resumed_away, 2).stderr.contains("batch.rec has a container_mg of 1000")
+
+    write_recipe("one.json", 2000, parts)
+    run = expect_run(resumed, 0, [201, 101, 50, 25, 13, 10])
+    expect printed(run, "white", 2) == 1200 and printed(run, "black", 2) == 150
+    expect printed(run, "white", 3) == 1197 and printed(run, "black", 3) == 150
+
+    write_recipe("one.json", 1000, parts)
+    expect expect_run(resumed, 2).stderr.contains("batch.rec has a container_mg of 2000")
+  })
+}
+
+test "the totals are kept under --scale-only, even those of a pigment that's finished" {
+  in_lab(() => {
+    write_recipe("one.json", 1000, [("white", 800, 10), ("black", 100, 10)])
+    Peers.mishaps[1] = Conduct { wasted_mg: 13 }
+    interrupt_during("{recorded} --scale-only", 8)
+    expect_disagreement(expect_run(resumed, 4), "white", 797, 810)
+
+    run = expect_run("{resumed} {each("--scale-only", "--noise 3")}", 0, [25, 12, 10])
+    expect expect_run(resumed, 0).stdout == run.stdout
+  })
+}
+
+test "a stray pour is final" {
+  in_lab(() => {
+    prepare_one_pigment("white", 800, 10)
+    process = start_command(recorded)
+    wait_for_dose(2)
+    Peers.canisters["black"] = 9999
+    first = outcome(process)
+
+    Peers.canisters["black"] = 10_000
+    for command in [resumed, resumed_away] {
+      run = expect_run("{command} --scale-only", 4)
+      expect run.stdout == first.stdout and run.stderr == "{last_line(first.stderr)}\n"
+    }
+  })
+}
+
 // ## Whatever fails
 
 // Judged from what was really poured: some multiple of the recipe, of at least one, is within each

@@ -66,8 +66,12 @@ spec fn is_tallied(totals: Tally, earlier: Run, index: Int, sample: Sample) -> B
     and totals.fallen_mg == began.fallen_mg + had - left
 }
 
-// Why a batch wasn't started.
-pub type Refusal = no_reading(Trouble) | not_empty(mg: Int) | impossible(Obstacle)
+// Why a batch wasn't started or resumed.
+pub type Refusal =
+  | no_reading(Trouble)
+  | not_empty(mg: Int)
+  | impossible(Obstacle)
+  | weight_changed(mg: Int, saved_mg: Int)
 
 // Why a batch that was started wasn't finished.
 pub type Stop =
@@ -80,6 +84,17 @@ pub type Stop =
   | totals_differ(pigment: Text, Tally)
   | interrupted
   | unsaved(io.Error)
+
+fn first_weighing(devices: Rig) -> Sample {
+  {
+    _ = devices.sample()  // A wrong address is reported at once, and not when patience runs out.
+    devices.wait_for_late_dose()  // An earlier run may have been killed with a dose on its way.
+    devices.settle()
+  } catch trouble {
+    // A read that was canceled fails as if its device hadn't answered.
+    fail Refusal.no_reading(if tasks.is_canceled() { :interrupted } else { trouble })
+  }
+}
 
 // Checks that the recipe can be made, and weighs the empty container. It pours nothing.
 pub fn start(devices: Rig, wanted: Recipe) -> Run {
@@ -104,14 +119,7 @@ pub fn start(devices: Rig, wanted: Recipe) -> Run {
 
   claim before Rig.settle(_) { Rig.wait_for_late_dose returned _ }
 
-  sample = {
-    _ = devices.sample()  // A wrong address is reported at once, and not when patience runs out.
-    devices.wait_for_late_dose()  // An earlier run may have been killed with a dose on its way.
-    devices.settle()
-  } catch trouble {
-    // A read that was canceled fails as if its device hadn't answered.
-    fail Refusal.no_reading(if tasks.is_canceled() { :interrupted } else { trouble })
-  }
+  sample = first_weighing(devices)
 
   // Whatever is in the container would be missing from the record, and from the room that's left.
   if sample.weight.mg.abs() > devices.noise_mg { fail Refusal.not_empty(sample.weight.mg) }
@@ -124,6 +132,36 @@ pub fn start(devices: Rig, wanted: Recipe) -> Run {
 
   if plan.obstacle(run.batch, run.supply) is some(obstacle) { fail Refusal.impossible(obstacle) }
   run
+}
+
+// The run as it was saved. It has to `resume` before it can go on.
+pub fn restore(saved: Checkpoint) -> Run {
+  Run { batch: saved.batch, supply: saved.supply, tallies: saved.tallies }
+}
+
+// Weighs a batch that was restored, and checks that it can go on. It pours nothing.
+pub fn Run.resume(edit self, devices: Rig) {
+  sample = first_weighing(devices)
+  if (sample.weight.mg - @batch.last_reading).abs() > devices.noise_mg {
+    fail Refusal.weight_changed(sample.weight.mg, @batch.last_reading)
+  }
+
+  // The saved weight stands, so the difference goes into the next dose's gain.
+  @supply = sample.status.supply()
+  @check_totals(devices)
+}
+
+// An earlier run may have had --scale-only, or more --noise.
+fn Run.check_totals(self, devices: Rig) {
+  for index, portion in @batch.portions {
+    if is_too_far_apart(@tallies[index], portion, devices) {
+      fail Stop.totals_differ(portion.ingredient.pigment, @tallies[index])
+    }
+  }
+}
+
+fn is_too_far_apart(totals: Tally, portion: Portion, devices: Rig) -> Bool {
+  not devices.is_scale_only and totals.gap_mg() > portion.ingredient.tolerance_mg + devices.noise_mg
 }
 
 // Doses until the batch is mixed. If it fails, the batch has all that was weighed until then.
@@ -339,8 +377,7 @@ fn Run.record(edit self, devices: Rig, index: Size, sample: Sample) -> Int {
     earlier.remaining_mg.get(pigment),
     @supply.remaining_mg.get(pigment),
   )
-  allowed_mg = @batch.portions[index].ingredient.tolerance_mg + devices.noise_mg
-  if not devices.is_scale_only and tally.gap_mg() > allowed_mg {
+  if is_too_far_apart(tally, @batch.portions[index], devices) {
     @batch.record_unexplained(sample.weight.mg)
     fail Stop.totals_differ(pigment, tally)
   }

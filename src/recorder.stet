@@ -31,6 +31,7 @@ pub type Recorder {
 
 // Why a file can't be used for this batch.
 pub type Problem =
+  | unnamed
   | exists
   | unreadable(io.Error)
   | damaged

@@ -63,6 +63,8 @@ pub fn refusal(reason: Refusal) -> Text {
     :no_reading(found) => trouble(found)
     :not_empty(mg) => "the scale shows {mg} mg, so put an empty container on it and zero it"
     :impossible(found) => obstacle(found)
+    :weight_changed(mg, saved_mg) =>
+      "the scale shows {mg} mg, but the batch was saved at {saved_mg} mg"
   }
 }
 
@@ -77,6 +79,7 @@ pub fn oversized(wanted: Recipe) -> Text {
 
 pub fn record_problem(found: Problem, file: Str) -> Text {
   match found {
+    :unnamed => "--resume needs --record FILE"
     :exists => "{file} already exists, so give --resume to go on with it, or name another file"
     :unreadable(e) => "can't read the record: {e}"
     :damaged => "{file} is damaged, or isn't the record of a batch"
