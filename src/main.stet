@@ -109,9 +109,10 @@ table Exit    | code: u8 | verdict: Str {
 }
 
 table exit_for(stop: Stop) -> Exit {
-  :blocked(_) or :beyond_rescue(_, _) or :stalled(_, _) or :interrupted => :unfinished
-  :unweighed(_, _, _) or :weight_fell(_) or :stray_pour(_, _) or :totals_differ(_, _) => :uncertain
-  :unsaved(_) => :unfinished
+  :blocked(_) or :beyond_rescue(_, _) or :stalled(_, _)       => :unfinished
+  :interrupted or :unsaved(_)                                 => :unfinished
+  :unweighed(_, _, _) or :weight_fell(_) or :stray_pour(_, _) => :uncertain
+  :totals_differ(_, _) or :canister_changed(_)                => :uncertain
 }
 
 fn report_error(exit: Exit, message: Str) -> u8 {
@@ -269,8 +270,7 @@ fn main() -> u8 {
       :mixed => return print_outcome(wanted, earlier.batch, none)
       :stray_pour(dosed, other) =>
         return print_outcome(wanted, earlier.batch, Stop.stray_pour(dosed, other))
-      :open(_, _) => return report_error(:bad_input, "an open dose can't be resumed yet")
-      :between_doses => {}
+      :open(_, _) | :between_doses => {}
     }
   }
 

@@ -1059,6 +1059,136 @@ test "a stray pour is final" {
   })
 }
 
+// ## Open doses
+
+// Leaves 400 mg of white's 800 credited, and a dose open that pours 150 mg.
+fn kill_during_second_dose(begins_after: Duration = 0s) {
+  prepare_one_pigment("white", 800, 10)
+  Peers.canisters["red"] = 10_000
+  Peers.mishaps[2] = Conduct { percent: 75, begins_after }
+  process = start_command(recorded)
+  wait_for_dose(2)
+  process.signal(:kill)
+  expect outcome(process).exit_code == 137
+}
+
+fn expect_open_dose_credited(command: Str) {
+  run = expect_run(command, 0, [125, 62, 31, 16, 10])
+  expect run.stderr.starts_with("white: asked for 200 mg, weighed 150 mg\n")
+  expect printed(run, "white", 3) == 794 and printed(run, "total", 3) == 794
+}
+
+fn expect_unexplained(run: CommandResult, white_mg: Int, unexplained_mg: Int) {
+  expect printed(run, "white", 3) == white_mg and printed(run, "unexplained", 1) == unexplained_mg
+  expect printed(run, "total", 3) == white_mg + unexplained_mg
+}
+
+test "a killed run's dose is credited by the resume, even if it begins late" {
+  in_lab(() => {
+    kill_during_second_dose(each(0s, 9s))
+    expect_open_dose_credited(resumed)
+  })
+}
+
+test "an open dose whose canister is higher needs --scale-only" {
+  in_lab(() => {
+    kill_during_second_dose()
+    Peers.canisters["white"] = each(9601, 20_000)
+    run = expect_run(resumed, 4)
+    expect_unexplained(run, 400, 150)
+    expect run.stderr.contains("refilled or removed") and run.stderr.contains("--scale-only")
+    expect_open_dose_credited("{resumed} --scale-only")
+  })
+}
+
+test "an open dose waits for a missing canister or container to be put back" {
+  in_lab(() => {
+    kill_during_second_dose()
+    _ = Peers.canisters.swap_remove("white")
+    expect expect_run(resumed, 4).stderr.contains("refilled or removed")
+    Peers.canisters["white"] = 9450
+
+    Peers.offset_mg = -700
+    run = expect_run(resumed, 4)
+    expect_unexplained(run, 400, -550)
+    expect run.stderr.contains("the weight fell by 550 mg")
+    Peers.offset_mg = 0
+    expect_open_dose_credited(resumed)
+  })
+}
+
+test "a stray pour that a resume finds is final too" {
+  in_lab(() => {
+    kill_during_second_dose()
+    Peers.canisters["red"] = 9999
+    run = expect_run(resumed, 4)
+    expect_unexplained(run, 400, 150)
+    expect run.stderr.contains("red was poured during a dose of white")
+
+    Peers.canisters["red"] = 10_000
+    expect expect_run(resumed, 4) == run and expect_run(resumed_away, 4) == run
+  })
+}
+
+test "a dose that stopped the batch is weighed again, in place of its earlier weighings" {
+  in_lab(() => {
+    prepare_one_pigment("white", 800, 10)
+    Peers.mishaps[1] = Conduct { misread_mg: -8 }
+    interrupt_during(recorded, 1)
+
+    Peers.mishaps[2] = Conduct { misread_mg: 1500 }
+    bumped = expect_run(resumed, 4, [204])
+    expect_unexplained(bumped, 392, 1704)
+    expect_disagreement(bumped, "white", 2096, 604)
+
+    Peers.offset_mg = -13
+    low = expect_run(resumed, 4)
+    expect_unexplained(low, 392, 199)
+    expect_disagreement(low, "white", 591, 604)
+
+    Peers.offset_mg = -8
+    expect printed(expect_run(resumed, 0, [102, 51, 25, 13, 10]), "white", 3) == 797
+  })
+}
+
+test "a dose stays open while it can't be weighed, and then doesn't count as a dry one" {
+  in_lab(() => {
+    prepare_one_pigment("white", 800, 10)
+    Peers.usual = Conduct { percent: 0 }
+    process = start_command(recorded)
+    wait_for_dose(1)
+    Peers.is_jammed = true
+    expect outcome(process).exit_code == 4
+    _ = expect_run(resumed, 3)
+
+    Peers.is_jammed = false
+    _ = expect_run(resumed, 1, [400, 400, 400, 400, 400])
+  })
+}
+
+test "a dose whose weighing couldn't be saved is credited once" {
+  in_lab(() => {
+    prepare_one_pigment("white", 800, 10)
+    _ = fill_disk_during(recorded, each(1, 7))
+    set_disk_fault(:full)
+    expect_unsaved(expect_run(resumed, 3), 3)
+
+    set_disk_fault(:ok)
+    run = run_command(resumed)
+    expect run.exit_code == 0 and printed(run, "white", 3) == 797
+    expect doses_sent() == [400, 200, 100, 50, 25, 12, 10]
+  })
+}
+
+test "an open dose that fails exits with 4, even if that can't be saved" {
+  in_lab(() => {
+    kill_during_second_dose()
+    Peers.canisters["red"] = 9999
+    set_disk_fault(:full)
+    expect_unsaved(expect_run(resumed, 4), 4)
+  })
+}
+
 // ## Whatever fails
 
 // Judged from what was really poured: some multiple of the recipe, of at least one, is within each

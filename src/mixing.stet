@@ -82,6 +82,7 @@ pub type Stop =
   | weight_fell(mg: Int)
   | stray_pour(dosed: Text, other: Text)
   | totals_differ(pigment: Text, Tally)
+  | canister_changed(pigment: Text)
   | interrupted
   | unsaved(io.Error)
 
@@ -136,18 +137,23 @@ pub fn start(devices: Rig, wanted: Recipe) -> Run {
 
 // The run as it was saved. It has to `resume` before it can go on.
 pub fn restore(saved: Checkpoint) -> Run {
-  Run { batch: saved.batch, supply: saved.supply, tallies: saved.tallies }
+  open: Checkpoint? = if saved.stage is :open(_, _) { saved } else { none }
+  Run { batch: saved.batch, supply: saved.supply, tallies: saved.tallies, open }
 }
 
 // Weighs a batch that was restored, and checks that it can go on. It pours nothing.
 pub fn Run.resume(edit self, devices: Rig) {
   sample = first_weighing(devices)
-  if (sample.weight.mg - @batch.last_reading).abs() > devices.noise_mg {
+  if @open?.stage is some(:open(index, mg)) {
+    poured_mg = @record(devices, index, sample, needs_level: not devices.is_scale_only)
+    log_dose(@batch.portions[index].ingredient.pigment, mg, poured_mg)
+  } else if (sample.weight.mg - @batch.last_reading).abs() <= devices.noise_mg {
+    // The saved weight stands, so the difference goes into the next dose's gain.
+    @supply = sample.status.supply()
+  } else {
     fail Refusal.weight_changed(sample.weight.mg, @batch.last_reading)
   }
 
-  // The saved weight stands, so the difference goes into the next dose's gain.
-  @supply = sample.status.supply()
   @check_totals(devices)
 }
 
@@ -304,8 +310,8 @@ fn Run.dose(edit self, devices: Rig, index: Size, mg: PositiveMg) {
 
   pigment = copy @batch.portions[index].ingredient.pigment
   reply = devices.dispenser.dose(pigment, mg)
-  shown = system.unquoted_line(pigment)
   if reply is :unanswered(reason) {
+    shown = system.unquoted_line(pigment)
     Log.line("{shown}: a dose of {mg} mg went unanswered ({system.unquoted_line(reason)})")
   }
 
@@ -316,12 +322,16 @@ fn Run.dose(edit self, devices: Rig, index: Size, mg: PositiveMg) {
     fail Stop.unweighed(pigment, mg, trouble)
   }
 
-  poured_mg = @record(devices, index, sample)
-  Log.line("{shown}: asked for {mg} mg, weighed {poured_mg} mg")
+  poured_mg = @record(devices, index, sample, needs_level: false)
+  log_dose(pigment, mg, poured_mg)
 
   is_stuck = is_dry(mg, poured_mg, devices.noise_mg) and @batch.portions[index].is_short()
   @dry_doses = if is_stuck { @dry_doses + 1 } else { 0 }
   if @dry_doses >= max_dry_doses { fail Stop.stalled(pigment, reply) }
+}
+
+fn log_dose(pigment: Str, asked_mg: PositiveMg, poured_mg: Int) {
+  Log.line("{system.unquoted_line(pigment)}: asked for {asked_mg} mg, weighed {poured_mg} mg")
 }
 
 // A gain within the noise doesn't show that anything came out, unless the dose was about that
@@ -332,8 +342,9 @@ fn is_dry(asked_mg: PositiveMg, gain_mg: Int, noise_mg: Mg) -> Bool {
 
 // Records the sample that followed a dose, and returns what the dose poured. It fails if something
 // other than the dose changed the weight, or the canister doesn't bear the scale out, since the
-// amounts aren't known after that.
-fn Run.record(edit self, devices: Rig, index: Size, sample: Sample) -> Int {
+// amounts aren't known after that. With `needs_level`, a canister that was refilled or removed
+// doesn't bear it out either.
+fn Run.record(edit self, devices: Rig, index: Size, sample: Sample, needs_level: Bool) -> Int {
   require index < @batch.portions.size and index < @tallies.size
 
   // It's only credited if no other canister has gone down.
@@ -372,7 +383,7 @@ fn Run.record(edit self, devices: Rig, index: Size, sample: Sample) -> Int {
   }
 
   edit tally = @tallies[index]
-  tally.add_dose(
+  is_added = tally.add_dose(
     max(excess_mg, 0),
     earlier.remaining_mg.get(pigment),
     @supply.remaining_mg.get(pigment),
@@ -380,6 +391,11 @@ fn Run.record(edit self, devices: Rig, index: Size, sample: Sample) -> Int {
   if is_too_far_apart(tally, @batch.portions[index], devices) {
     @batch.record_unexplained(sample.weight.mg)
     fail Stop.totals_differ(pigment, tally)
+  }
+
+  if needs_level and not is_added {
+    @batch.record_unexplained(sample.weight.mg)
+    fail Stop.canister_changed(pigment)
   }
 
   @open = none

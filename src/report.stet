@@ -53,6 +53,10 @@ pub fn stop(reason: Stop) -> Text {
       advice = "if the dispenser only estimates its levels, use --scale-only"
       "{credit}, but its canister fell by {tally.fallen_mg} mg ({advice})"
     }
+    :canister_changed(pigment) => {
+      change = "the canister of {pigment} was refilled or removed while its dose was open"
+      "{change}, so it can't bear the scale out (to go by the scale alone, use --scale-only)"
+    }
     :interrupted => trouble(:interrupted)
     :unsaved(e) => "can't write the record: {e}"
   }
