@@ -6,7 +6,7 @@ import server/scenarios {
   set_disk_fault, set_peer, set_peer_deadline, start_command, wait, write_file,
 }
 import ./lab { Answer, Conduct, Lab }
-import ./model { Pigment, Trial }
+import ./model { Forecast, Pigment, Trial, Visit }
 
 with scenarios
 with Peers = Lab {}
@@ -1262,21 +1262,52 @@ test "wherever the nozzle blocks, noise doesn't keep the batch going" (
 
 // ## Against a model
 
-// Runs a trial, and expects the model's doses, table and exit code.
-fn expect_forecast(trial: Trial) {
+// Runs a command, and kills it if it sends one of these doses.
+fn run_until_killed(command: Str, is_scale_only: Bool, kills: [Int]) -> CommandResult {
+  process = start_command(if is_scale_only { "{command} --scale-only" } else { command })
+  if kills.filter(dose => dose > Peers.pours.size).min() is some(dose) {
+    expect becomes_true(1h, () => process.exit_code() is not none or Peers.pours.size == dose)
+    if process.exit_code() is none { process.signal(:kill) }
+  }
+
+  outcome(process)
+}
+
+// Runs a trial, and expects the model's doses, table and exit code from each of its runs.
+fn expect_forecasts(trial: Trial) {
   parts = trial.pigments.map(pigment => (pigment.name, pigment.mg, pigment.tolerance_mg))
   write_recipe("trial.json", trial.container_mg, parts)
   Peers.canisters = Map.of(trial.pigments, pigment => (pigment.name, pigment.canister_mg))
   Peers.canisters["unused"] = 0
   Peers.min_dose_mg = trial.min_dose_mg
   Peers.mishaps = trial.mishaps
-  run = run_command(if trial.is_scale_only { "trial.json --scale-only" } else { "trial.json" })
+  command = if trial.visits.is_empty() { "trial.json" } else { "trial.json --record batch.rec" }
+  expected = model.forecasts(trial)
+  expect_forecast(trial, run_until_killed(command, trial.is_scale_only, trial.kills), expected[0])
 
-  expected = model.forecast(trial)
+  var container_mg = trial.container_mg
+  for at, forecast in expected[1..] {
+    visit = trial.visits[at]
+    container_mg += visit.more_room_mg
+    write_recipe("trial.json", container_mg, parts)
+    Peers.offset_mg += visit.nudge_mg
+    if visit.canister is some((i, mg)) {
+      name = trial.pigments[i].name
+      Peers.canisters[name] = max((Peers.canisters.get(name) else 0) + mg, 0)
+    }
+
+    file = saved_bytes()
+    run = run_until_killed("{command} --resume", visit.is_scale_only, trial.kills)
+    expect_forecast(trial, run, forecast)
+    if run.exit_code == 3 { expect saved_bytes() == file }
+  }
+}
+
+fn expect_forecast(trial: Trial, run: CommandResult, expected: Forecast) {
   expect Peers.pours.map(pour => (pour.pigment, pour.asked_mg)) == expected.doses
   expect run.exit_code == expected.exit_code
-  expect run.stdout.is_empty() == (run.exit_code is 2 | 3)
-  if run.exit_code is 2 | 3 { return }
+  expect run.stdout.is_empty() == (run.exit_code is 2 | 3 | 137)
+  if run.stdout.is_empty() { return }
 
   expect run.stdout.starts_with("Trial: mixed\n") == (run.exit_code == 0)
   for i, pigment in trial.pigments {
@@ -1297,6 +1328,7 @@ fn expect_forecast(trial: Trial) {
 
   // With a sound scale, the table is also what was really poured.
   if trial.mishaps.any((_, conduct) => conduct.misread_mg != 0) { return }
+  if trial.visits.any(visit => visit.nudge_mg != 0) { return }
   expect printed(run, "total", 3) == Peers.pours.sum(pour => pour.mg)
   if run.exit_code != 4 {
     expect expected.poured == trial.pigments.map(pigment => really_poured(pigment.name))
@@ -1338,15 +1370,13 @@ fn conduct_for(slip: Slip) -> Conduct {
   }
 }
 
-test "with any recipe, and little pigment or room to spare, a run does what the model does" (
+fn trial_of(
   shares: Shares,
   room: Spare,
   fineness: Few,
-  slips: List<(Slip, Seconds?)>,
-  sag_mg: u32,
+  slips: [(Slip, Seconds?)],
   is_scale_only: Bool,
-) {
-  set_time_limit(120s)
+) -> Trial {
   min_dose_mg = fineness + 1
   pigments = List.filled_by(shares.size, i => {
     tolerance_mg = min_dose_mg + shares[i].slack
@@ -1364,10 +1394,61 @@ test "with any recipe, and little pigment or room to spare, a run does what the 
   }
 
   container_mg = with_spare(pigments.sum(pigment => pigment.mg), room)
+  Trial { pigments, container_mg, min_dose_mg, is_scale_only, mishaps }
+}
+
+test "with any recipe, and little pigment or room to spare, a run does what the model does" (
+  shares: Shares,
+  room: Spare,
+  fineness: Few,
+  slips: List<(Slip, Seconds?)>,
+  sag_mg: u32,
+  is_scale_only: Bool,
+) {
+  set_time_limit(120s)
   in_lab(() => {
     Peers.sag_mg = sag_mg  // The model doesn't know of this, since it should change nothing.
-    expect_forecast(Trial { pigments, container_mg, min_dose_mg, is_scale_only, mishaps })
+    expect_forecasts(trial_of(shares, room, fineness, slips, is_scale_only))
   })
+}
+
+type Change =
+  | nothing
+  | flicker(Flicker)
+  | nudge(Misreading)
+  | room(u16)
+  | refill(Few, u16)
+  | drain(Few, Few)
+
+type Flicker = Int where -3 <= it <= 3  // to just past the noise
+type Changes = List<(Change, Bool)> where 1 <= it.size <= 8
+type EarlyDose = Int where 1 <= it <= 12
+
+fn visit_for(change: Change, is_scale_only: Bool, pigment_count: Int) -> Visit {
+  match change {
+    :nothing => Visit { is_scale_only }
+    :flicker(mg) => Visit { is_scale_only, nudge_mg: mg }
+    :nudge(mg) => Visit { is_scale_only, nudge_mg: mg }
+    :room(mg) => Visit { is_scale_only, more_room_mg: mg }
+    :refill(i, mg) => Visit { is_scale_only, canister: (i % pigment_count, Int(mg)) }
+    :drain(i, mg) => Visit { is_scale_only, canister: (i % pigment_count, -mg) }
+  }
+}
+
+test "however a batch is stopped, killed, meddled with and resumed, it does what the model does" (
+  shares: Shares,
+  room: Spare,
+  slips: List<(Slip, Seconds?)>,
+  is_scale_only: Bool,
+  kills: List<EarlyDose>,
+  changes: Changes,
+) {
+  set_time_limit(120s)
+  in_lab(() => expect_forecasts(Trial {
+    ..trial_of(shares, room, fineness: 4, slips: slips, is_scale_only: is_scale_only),
+    kills: kills.map(dose => Int(dose)),
+    visits: changes.map(((change, is_unchecked)) => visit_for(change, is_unchecked, shares.size)),
+  }))
 }
 
 // Wide tolerances make this five doses, so that each gets every kind of fault.
