@@ -1238,12 +1238,7 @@ test "however the doses come out, the record is true, and a mixed batch is the r
 // A drift of half the smallest dose can't be told from a weak pour.
 type Drift = Int where 0 <= it <= 4
 
-test "wherever the nozzle blocks, noise doesn't keep the batch going" (
-  blocked_at: DoseNumber,
-  drift_mg: Drift,
-  more_noise_mg: u8,
-) {
-  set_time_limit(120s)
+fn expect_stall(blocked_at: DoseNumber, drift_mg: Drift, more_noise_mg: u8) {
   in_lab(() => {
     Peers.drift_mg = drift_mg
     Peers.usual = Conduct { percent: 0 }
@@ -1256,8 +1251,27 @@ test "wherever the nozzle blocks, noise doesn't keep the batch going" (
     )
     run = run_command("wide.json --noise {noise_mg}")
     expect run.exit_code == 1 and last_line(run.stderr).contains("poured nothing")
-    expect Peers.pours.size == blocked_at + 4
+
+    // If five doses' drift can bring white within its tolerance, the count starts again with green.
+    credited_mg = really_poured("white") + drift_mg * (blocked_at - 1)
+    short_mg = 80_000 - max(200, noise_mg) - credited_mg
+    finishing = if 0 < short_mg <= 5 * drift_mg { short_mg.ceil_div(drift_mg) } else { 0 }
+    expect Peers.pours.size == blocked_at + finishing + 4
   })
+}
+
+test "wherever the nozzle blocks, noise doesn't keep the batch going" (
+  blocked_at: DoseNumber,
+  drift_mg: Drift,
+  more_noise_mg: u8,
+) {
+  set_time_limit(120s)
+  expect_stall(blocked_at, drift_mg, more_noise_mg)
+}
+
+test "a dose whose drift finishes its pigment isn't dry, so the next pigment stalls" {
+  expect_stall(blocked_at: 21, drift_mg: 2, more_noise_mg: 235)
+  expect Peers.pours.size == 30 and Peers.pours.count(pour => pour.pigment == "green") == 5
 }
 
 // ## Against a model
