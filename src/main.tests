@@ -1561,3 +1561,53 @@ test "whatever fails around an unanswered overshoot, a rescue that only just fit
     }
   })
 }
+
+// Gray's first dose overshoots, so the enlarged targets have to outlast the fault too. That comes
+// in the first run, or in the resume of one that was killed.
+fn expect_finished_by_a_resume(is_resume: Bool, run_with_faults: fn(Str) -> CommandResult) {
+  in_lab(() => {
+    write_file("one.json", gray)
+    set_peer_deadline("dispenser", 10s)
+    Peers.mishaps[1] = Conduct { percent: 300 }
+    if is_resume {
+      _ = run_until_killed(recorded, is_scale_only: false, kills: [1])
+    }
+
+    (earlier, file) = (doses_sent(), saved_bytes())
+    run = run_with_faults(if is_resume { resumed } else { recorded })
+    if run.exit_code is 2 | 3 {
+      expect doses_sent() == earlier
+
+      // The file can only be left changed if the disk fails again, as the save is being undone.
+      expect saved_bytes() == file or run.stderr.ends_with("(it may not be as it was)\n")
+    }
+
+    again = run_command(if saved_bytes() is none { recorded } else { resumed })
+    expect again.exit_code == 0 and doses_sent() == [4000, 300, 150]
+    expect printed(again, "white", 3) == 12_000 and printed(again, "black", 3) == 450
+  })
+}
+
+test "whichever message is lost, late or cut short, a resume finishes the batch" {
+  set_time_limit(120s)
+  expect_finished_by_a_resume(
+    false,
+    command => simulate(only: message_faults, () => run_command(command)),
+  )
+}
+
+test "wherever a run is killed, or its disk or power fails, a resume finishes the batch" {
+  set_time_limit(120s)
+  expect_finished_by_a_resume(
+    false,
+    command => simulate(except: message_faults, () => run_command(command)),
+  )
+}
+
+test "wherever a resume is killed, or its disk or power fails, another finishes the batch" {
+  set_time_limit(120s)
+  expect_finished_by_a_resume(
+    true,
+    command => simulate(except: message_faults, () => run_command(command)),
+  )
+}

@@ -69,21 +69,19 @@ pub fn Recorder.save(edit self, latest: Checkpoint) {
 }
 
 // A run whose first save fails has to leave the file as it was. A save may fail with the new file
-// already in place, so that's undone, if the disk allows it.
+// already in place, so that's undone. If the disk refuses that too, the failure says so.
 fn save_first(path: Path, file: [u8], found: [u8]?) {
   {
     if found is none { io.save_new(path, file) } else { io.save(path, file) }
   } catch e {
-    // `e` is the one to report.
-    if e.reason is not :exists {
-      undo(path, file, found) catch _ {}
-    }
-
+    if e.reason is :exists { fail e }  // It's another run's, even if it has the same bytes.
+    undo(path, file, found) catch _ { fail io.Error { ..e, may_be_partly_done: true } }
     fail e
   }
 }
 
 fn undo(path: Path, written: [u8], found: [u8]?) {
-  if io.read(path) != written { return }
+  held = io.read(path) catch io.Error { reason: :missing | :not_folder | :denied, .. } { return }
+  if held != written { return }
   if found is some(earlier) { io.save(path, earlier) } else { io.remove(path) }
 }

@@ -58,6 +58,7 @@ pub fn stop(reason: Stop) -> Text {
       "{change}, so it can't bear the scale out (to go by the scale alone, use --scale-only)"
     }
     :interrupted => trouble(:interrupted)
+    :unsaved(e) if e.may_be_partly_done => "can't write the record: {e} (it may not be as it was)"
     :unsaved(e) => "can't write the record: {e}"
   }
 }
