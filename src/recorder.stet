@@ -81,7 +81,10 @@ fn save_first(path: Path, file: [u8], found: [u8]?) {
 }
 
 fn undo(path: Path, written: [u8], found: [u8]?) {
-  held = io.read(path) catch io.Error { reason: :missing | :not_folder | :denied, .. } { return }
+  held = io.read(path) catch io.Error { reason: :missing | :not_folder | :denied | :invalid, .. } {
+    return
+  }
+
   if held != written { return }
   if found is some(earlier) { io.save(path, earlier) } else { io.remove(path) }
 }

@@ -14,19 +14,31 @@ TONNE = 1_000_000_000
 port = int(os.environ["PORT"])
 
 
-def dispense(rig, container_mg, ingredients):
+def start(rig, container_mg, ingredients, *options):
     keys = ("pigment", "mg", "tolerance_mg")
     ingredients = [dict(zip(keys, ingredient)) for ingredient in ingredients]
     recipe = {"name": "Trial", "container_mg": container_mg, "ingredients": ingredients}
     pathlib.Path("recipe.json").write_text(json.dumps(recipe))
     url = f"http://127.0.0.1:{rig.server_port}"
-    return subprocess.run(
-        [os.environ["PROGRAM"], "recipe.json", "--grace", "200ms"],
+    return subprocess.Popen(
+        [os.environ["PROGRAM"], "recipe.json", "--grace", "200ms", *options],
         env={**os.environ, "DISPENSER_URL": url, "SCALE_URL": url},
-        capture_output=True,
+        stdout=subprocess.PIPE,
+        stderr=subprocess.PIPE,
         text=True,
-        timeout=120,
     )
+
+
+def outcome(process):
+    try:
+        stdout, stderr = process.communicate(timeout=120)
+    finally:
+        process.kill()
+    return subprocess.CompletedProcess(process.args, process.returncode, stdout, stderr)
+
+
+def dispense(*arguments):
+    return outcome(start(*arguments))
 
 
 # The largest container, with an unanswered dose and a rescue.
@@ -55,3 +67,29 @@ rig.pour = lambda pigment, _mg: rig.canisters.update({pigment: -TONNE})
 run = dispense(rig, TONNE, [(pigment, 100, 10) for pigment in pigments])
 assert run.returncode == 4 and len(run.stdout.splitlines()) == len(pigments) + 3, run.stderr
 assert f"0 mg to pigment 0, but its canister fell by {TONNE} mg" in run.stderr, run.stderr
+
+# A record that can't be written keeps the first dose from being sent.
+rig = Rig(port + 3, dict.fromkeys(pigments, TONNE))
+run = dispense(rig, TONNE, [(pigments[0], 100, 10)], "--record", "records/long.rec")
+assert run.returncode == 3 and "records/long.rec" in run.stderr and rig.doses == 0, run
+
+
+def pour_and_kill(pigment, mg):
+    process.kill()
+    Rig.pour(rig, pigment, mg)
+
+
+# The long recipe is killed during its first dose. The resume credits that, and its own dose strays.
+os.mkdir("records")
+long_batch = (rig, TONNE, [(pigment, 100, 10) for pigment in pigments], "--record", "records/long.rec")
+rig.pour = pour_and_kill
+process = start(*long_batch)
+assert outcome(process).returncode == -9
+
+rig.pour = lambda _pigment, mg: Rig.pour(rig, pigments[-1], mg)
+run = dispense(*long_batch, "--resume")
+assert run.returncode == 4 and "pigment 99999 was poured during" in run.stderr, run.stderr
+assert run.stdout.splitlines()[2].split() == ["pigment", "0", "100", "100", "50", "-50"]
+again = dispense(*long_batch, "--resume")
+assert again.returncode == 4 and again.stdout == run.stdout and rig.doses == 2, again.stderr
+assert os.listdir("records") == ["long.rec"]
