@@ -32,7 +32,7 @@ pub fn can_be_at(batch: Batch, stage: Stage) -> Bool {
     :between_doses => batch.unexplained_mg == 0 or awaits_dose(batch)
     :stray_pour(_, _) => true
     :mixed => batch.unexplained_mg == 0
-      and batch.room_mg() >= 0
+      and batch.gain_mg() <= batch.container_mg
       and batch.portions.all(portion => not portion.is_short() and not portion.is_over())
   }
 }

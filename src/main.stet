@@ -20,58 +20,16 @@ import ./report
 import ./rig { Patience, Rig }
 import ./scale
 
-// No dose is sent until the scale has settled and been read since every earlier dose.
-claim before dispenser.Dispenser.dose(_, _, _) {
-  rig.Rig.settle returned _ and mixing.is_every_dose_weighed()
-}
-
-// The scale isn't trusted while an unanswered dose may still begin.
-claim before rig.Rig.settle(_) {
-  after dispenser.Dispenser.dose(_, _, _) returned :unanswered(_) {
-    rig.Rig.wait_for_late_dose returned _
+// A batch only goes on as it was saved.
+claim before mix(_, _, saved, _) {
+  if saved is some(earlier) {
+    last recorder.load returned loaded and identical(earlier, loaded.1)
+  } else {
+    recorder.load never called
   }
 }
 
-// A gain is credited to the pigment that was last sent, by the settled reading that followed it.
-claim before batch.Batch.record_dose(current, index, reading) {
-  last dispenser.Dispenser.dose(_, pigment, _) returned _
-    and current.portions.get(index) is some(portion)
-    and portion.ingredient.pigment == pigment
-    and last rig.Rig.settle returned settled
-    and reading == settled.weight.mg
-    and mixing.is_every_dose_weighed()
-}
-
-// The run begins with the weight and the canisters of the latest settled sample, and each rescue
-// and each dose is judged by those.
-claim before mixing.Run.finish(run, _, _) {
-  last rig.Rig.settle returned settled and mixing.agree_with(run.batch, run.supply, settled)
-}
-
-claim before plan.rescue(current, supply, _) {
-  last rig.Rig.settle returned settled and mixing.agree_with(current, supply, settled)
-}
-
-claim before mixing.Run.dose(run, _, _, _) {
-  last rig.Rig.settle returned settled and mixing.agree_with(run.batch, run.supply, settled)
-}
-
-// The harm, in the dispenser's own words: it's never asked for what it said that it can't pour.
-claim before dispenser.Dispenser.dose(_, pigment, mg) {
-  last rig.Rig.settle returned settled
-    and settled.status.remaining_mg.get(pigment) is some(left)
-    and settled.status.min_dose_mg <= mg <= left
-}
-
-// No batch is begun with a tolerance that's finer than the scale can see.
-claim before mixing.start(devices, wanted) {
-  every ingredient in wanted.ingredients { ingredient.tolerance_mg >= devices.noise_mg }
-}
-
-// Without --scale-only, no dose is sent once the scale and a canister disagree.
-claim before mixing.Run.dose(run, devices, _, _) { mixing.totals_agree(run, devices) }
-
-claim before mixing.Run.finish(_, devices, _) {
+claim before mix(devices, _, _, _) {
   last connect(options) returned _
     and devices.is_scale_only == options.scale_only
     and devices.noise_mg == options.noise
@@ -84,6 +42,7 @@ claim never uses network except [
   scale.Scale.read,
 ]
 
+claim never uses files except [files.read, Recorder.save]
 claim never uses dispenser.Dispenser.dose except [mixing.Run.dose]
 claim never uses batch.Batch.rescaled except [plan.rescue]
 
@@ -167,8 +126,15 @@ spec fn was_printed(verdict: Exit) -> Bool {
 
 fn refuse(reason: Str) -> u8 { report_error(:not_started, "nothing was poured: {reason}") }
 
+spec fn can_be_printed(wanted: Recipe, batch: Batch, stop: Stop?) -> Bool {
+  is_batch_of(batch, wanted)
+    and (stop is not none or (plan.is_mixed(batch) and batch.unexplained_mg == 0))
+}
+
 // Prints the table, and then why the batch stopped, unless it's mixed.
 fn print_outcome(wanted: Recipe, batch: Batch, stop: Stop?) -> u8 {
+  proved require can_be_printed(wanted, batch, stop)
+
   reason = stop else {
     print_batch(wanted, batch, :mixed)
     return Exit.mixed.code
@@ -180,6 +146,20 @@ fn print_outcome(wanted: Recipe, batch: Batch, stop: Stop?) -> u8 {
 
 // Saves how a run ended before printing it, since output that can't be written ends the program.
 fn conclude(wanted: Recipe, run: Run, stop: Stop?, edit file: Recorder) -> u8 {
+  proved require can_be_printed(wanted, run.batch, stop) and mixing.can_be_saved(run)
+  proved require stop is not none or run.open is none
+
+  // A stray pour is saved as one. Any other open dose is saved just as it was before it was sent.
+  claim before Recorder.save(_, latest) {
+    if stop is some(:stray_pour(dosed, other)) {
+      latest.stage == :stray_pour(dosed, other) and mixing.is_checkpoint_of(latest, run)
+    } else if run.open is some(opened) {
+      identical(latest, opened)
+    } else {
+      latest.stage is not :open(_, _) and mixing.is_checkpoint_of(latest, run)
+    }
+  }
+
   if stop is some(:unsaved(e)) { return conclude_unsaved(wanted, run.batch, none, file, e) }
   file.save(run.last_checkpoint(stop)) catch e {
     return conclude_unsaved(wanted, run.batch, stop, file, e)
@@ -190,6 +170,8 @@ fn conclude(wanted: Recipe, run: Run, stop: Stop?, edit file: Recorder) -> u8 {
 
 // Reports a failed save, after any other reason that the run had to stop.
 fn conclude_unsaved(wanted: Recipe, batch: Batch, stop: Stop?, file: Recorder, e: io.Error) -> u8 {
+  proved require is_batch_of(batch, wanted)
+
   message = report.stop(:unsaved(e))
   if stop is some(reason) and (file.has_saved or exit_for(reason) is :uncertain) {
     _ = print_outcome(wanted, batch, reason)
@@ -200,23 +182,106 @@ fn conclude_unsaved(wanted: Recipe, batch: Batch, stop: Stop?, file: Recorder, e
   if file.has_saved { print_outcome(wanted, batch, Stop.unsaved(e)) } else { refuse(message) }
 }
 
+// Whether the last dose was of this portion. If this run has sent none, that's the open one.
+spec fn was_last_sent(current: Batch, index: Int) -> Bool {
+  if dispenser.Dispenser.dose called {
+    last dispenser.Dispenser.dose(_, pigment, _) returned _
+      and current.portions.get(index) is some(portion)
+      and portion.ingredient.pigment == pigment
+  } else {
+    last mixing.restore(saved) returned _ and saved.stage is :open(at, _) and at == index
+  }
+}
+
 fn mix(devices: Rig, wanted: Recipe, saved: Checkpoint?, edit file: Recorder) -> u8 {
+  // A batch never goes on once it's mixed, or has had a stray pour.
+  proved require if saved is some(earlier) {
+    is_batch_of(earlier.batch, wanted) and earlier.stage is :open(_, _) | :between_doses
+  }
+
+  proved require wanted.first_finer_than(devices.noise_mg) is none
   claim before print_batch(printed, _, _) { printed == wanted }
   claim (result == 0) == was_printed(:mixed)
   claim if result == 0 { mixing.Run.finish returned _ }
+  claim if result is 2 | 3 { dispenser.Dispenser.dose never called }
+  claim if result is 2 | 3 { Recorder.save never returned _ }
 
   // The printed gain is from the empty container's weight. Unless it's called uncertain, it runs to
   // a settled reading that followed every dose.
   claim before print_batch(_, current, _) {
-    last mixing.start returned began and current.first_reading == began.batch.first_reading
+    if saved is some(earlier) {
+      current.first_reading == earlier.batch.first_reading
+    } else {
+      last mixing.start returned began and current.first_reading == began.batch.first_reading
+    }
   }
 
   claim before print_batch(_, current, exit) {
-    exit is :uncertain
-      or (mixing.is_every_dose_weighed()
-        and last Rig.settle returned settled
-        and current.last_reading == settled.weight.mg)
+    exit is :uncertain or (mixing.is_every_dose_weighed() and mixing.has_latest_weight(current))
   }
+
+  // No dose is sent until the scale has settled and been read since every earlier dose.
+  claim before dispenser.Dispenser.dose(_, _, _) {
+    rig.Rig.settle returned _ and mixing.is_every_dose_weighed()
+  }
+
+  // The scale isn't trusted while an unanswered dose may still begin.
+  claim before rig.Rig.settle(_) {
+    after dispenser.Dispenser.dose(_, _, _) returned :unanswered(_) {
+      rig.Rig.wait_for_late_dose returned _
+    }
+  }
+
+  // A gain is credited to the pigment that was last sent, by the settled reading that followed it.
+  claim before batch.Batch.record_dose(current, index, reading) {
+    was_last_sent(current, index)
+      and last rig.Rig.settle returned settled
+      and reading == settled.weight.mg
+      and mixing.is_every_dose_weighed()
+  }
+
+  // No dose is sent until it has been saved as open, with all that the run knew before it.
+  claim before mixing.Run.dose(run, _, index, mg) {
+    last Recorder.save(_, latest) returned _
+      and latest.stage == :open(index, mg)
+      and mixing.is_checkpoint_of(latest, run)
+      and identical(run.open, some(latest))
+  }
+
+  // The harm would be a dose that a resume knows nothing of. None is closed without a weighing.
+  claim before Recorder.save(_, latest) {
+    latest.stage is :open(_, _) or mixing.is_every_dose_weighed()
+  }
+
+  // The run begins with the weight and the canisters of the latest settled sample, and each rescue
+  // and each dose is judged by those.
+  claim before mixing.Run.finish(run, _, _) { mixing.go_by_latest_sample(run.batch, run.supply) }
+
+  claim before plan.rescue(current, supply, _) { mixing.go_by_latest_sample(current, supply) }
+
+  claim before mixing.Run.dose(run, _, _, _) { mixing.go_by_latest_sample(run.batch, run.supply) }
+
+  // The harm, in the dispenser's own words: it's never asked for what it said that it can't pour.
+  claim before dispenser.Dispenser.dose(_, pigment, mg) {
+    last rig.Rig.settle returned settled
+      and settled.status.remaining_mg.get(pigment) is some(left)
+      and settled.status.min_dose_mg <= mg <= left
+  }
+
+  // No batch is begun with a tolerance that's finer than the scale can see.
+  claim before mixing.start(used, begun) {
+    every ingredient in begun.ingredients { ingredient.tolerance_mg >= used.noise_mg }
+  }
+
+  // Without --scale-only, no dose is sent once the scale and a canister disagree.
+  claim before mixing.Run.dose(run, used, _, _) { mixing.totals_agree(run, used) }
+  claim before mixing.Run.finish(_, used, _) {
+    used.is_scale_only == devices.is_scale_only and used.noise_mg == devices.noise_mg
+  }
+
+  // A saved batch is never begun afresh.
+  claim before mixing.start(_, _) { saved is none }
+  claim before mixing.restore(earlier) { identical(saved, some(earlier)) }
 
   var run = if saved is some(earlier) {
     mixing.restore(earlier)
@@ -242,8 +307,16 @@ fn main() -> u8 {
   claim not cli.read<Options> returned _ or (result == 0) == was_printed(:mixed)
   claim before print_batch(printed, _, _) { last read_recipe returned wanted and printed == wanted }
 
-  // Exit codes 2 and 3 mean that no dose was sent.
+  // Exit codes 2 and 3 mean that no dose was sent, and nothing was saved.
   claim if result is 2 | 3 { dispenser.Dispenser.dose never called }
+  claim if result is 2 | 3 { Recorder.save never returned _ }
+
+  // So the claims of `mix` cover every dose, weighing, save, credit and rescue.
+  claim mix.calls.size <= 1
+  claim never uses network except [mix]
+  claim never uses Recorder.save except [mix]
+  claim never uses Batch.record_dose except [mix]
+  claim never uses plan.rescue except [mix]
 
   options = cli.read<Options>("dispense") catch e { return cli.report(e) }
   wanted = read_recipe(options.recipe) catch e {

@@ -3,7 +3,7 @@ import io
 import system
 import tasks
 import ./batch { Batch, Portion, continues, has_same_contents, is_batch_of, is_credited }
-import ./checkpoint { Checkpoint, Stage }
+import ./checkpoint { Checkpoint, Stage, can_be_at }
 import ./dispenser { Reply }
 import ./plan { Obstacle, Supply }
 import ./recipe { Mg, PositiveMg, Recipe }
@@ -24,9 +24,43 @@ pub data Run {
 
 // Whether a batch and a supply say what the devices said in this sample.
 pub spec fn agree_with(batch: Batch, supply: Supply, sample: Sample) -> Bool {
-  batch.last_reading == sample.weight.mg
-    and supply.min_dose_mg == sample.status.min_dose_mg
+  batch.last_reading == sample.weight.mg and has_levels_of(supply, sample)
+}
+
+spec fn has_levels_of(supply: Supply, sample: Sample) -> Bool {
+  supply.min_dose_mg == sample.status.min_dose_mg
     and identical(supply.remaining_mg, sample.status.remaining_mg)
+}
+
+// Whether a batch has the latest settled weight. Until a resume's first dose, the saved weight may
+// stand for one that's within the noise.
+pub spec fn has_latest_weight(batch: Batch) -> Bool {
+  last Rig.settle(devices) returned settled
+    and (batch.last_reading == settled.weight.mg
+      or (restore returned _
+        and dispenser.Dispenser.dose never called
+        and (settled.weight.mg - batch.last_reading).abs() <= devices.noise_mg))
+}
+
+pub spec fn go_by_latest_sample(batch: Batch, supply: Supply) -> Bool {
+  has_latest_weight(batch) and last Rig.settle returned settled and has_levels_of(supply, settled)
+}
+
+pub spec fn is_checkpoint_of(saved: Checkpoint, run: Run) -> Bool {
+  identical(saved.batch, run.batch)
+    and identical(saved.supply, run.supply)
+    and identical(saved.tallies, run.tallies)
+}
+
+// Whether a run that stopped now would have a checkpoint to save.
+pub spec fn can_be_saved(run: Run) -> Bool {
+  run.tallies.size == run.batch.portions.size
+    and (if run.open is some(saved) {
+      saved.stage is :open(_, _)
+    } else {
+      can_be_at(run.batch, :between_doses)
+    })
+    and every portion in run.batch.portions { portion.target_mg >= portion.ingredient.mg }
 }
 
 // Whether they agree with the latest settled sample, or are as they began if there has been none.
@@ -34,7 +68,9 @@ spec fn is_up_to_date(batch: Batch, supply: Supply, began: Run) -> Bool {
   if Rig.settle called {
     last Rig.settle returned settled and agree_with(batch, supply, settled)
   } else {
-    batch.last_reading == began.batch.last_reading and identical(supply, began.supply)
+    dispenser.Dispenser.dose never called
+      and batch.last_reading == began.batch.last_reading
+      and identical(supply, began.supply)
   }
 }
 
@@ -87,6 +123,12 @@ pub type Stop =
   | unsaved(io.Error)
 
 fn first_weighing(devices: Rig) -> Sample {
+  claim if succeeds {
+    last Rig.settle(used) returned settled
+      and used.noise_mg == devices.noise_mg
+      and identical(result, settled)
+  }
+
   {
     _ = devices.sample()  // A wrong address is reported at once, and not when patience runs out.
     devices.wait_for_late_dose()  // An earlier run may have been killed with a dose on its way.
@@ -118,6 +160,7 @@ pub fn start(devices: Rig, wanted: Recipe) -> Run {
       and every totals in result.tallies { totals.credited_mg == 0 and totals.fallen_mg == 0 }
   }
 
+  claim if succeeds { can_be_saved(result) and result.open is none }
   claim before Rig.settle(_) { Rig.wait_for_late_dose returned _ }
 
   sample = first_weighing(devices)
@@ -137,12 +180,54 @@ pub fn start(devices: Rig, wanted: Recipe) -> Run {
 
 // The run as it was saved. It has to `resume` before it can go on.
 pub fn restore(saved: Checkpoint) -> Run {
+  claim is_checkpoint_of(saved, result) and result.dry_doses == 0
+  claim if saved.stage is :open(_, _) {
+    identical(result.open, some(saved))
+  } else {
+    result.open is none
+  }
+
   open: Checkpoint? = if saved.stage is :open(_, _) { saved } else { none }
   Run { batch: saved.batch, supply: saved.supply, tallies: saved.tallies, open }
 }
 
 // Weighs a batch that was restored, and checks that it can go on. It pours nothing.
 pub fn Run.resume(edit self, devices: Rig) {
+  proved require can_be_saved(self)
+  proved require if @open is some(saved) { is_checkpoint_of(saved, self) }
+  claim can_be_saved(self) and @dry_doses == old @dry_doses
+  claim @batch.first_reading == old @batch.first_reading and continues(@batch, old @batch)
+  claim @batch.factor == old @batch.factor
+  claim before Rig.settle(_) { Rig.wait_for_late_dose returned _ }
+  claim if succeeds { totals_agree(self, devices) and @open is none }
+
+  // With no open dose, only the levels change, and the weight has to be within the noise.
+  claim if (old @open) is none { identical(@batch, old @batch) and @tallies == old @tallies }
+  claim if not (fails Refusal) {
+    last Rig.settle(used) returned settled
+      and has_levels_of(@supply, settled)
+      and (settled.weight.mg - @batch.last_reading).abs() <= used.noise_mg
+  }
+
+  // An open dose is credited once, to its own pigment, with all of the gain since before it.
+  claim if succeeds and (old @open)?.stage is some(:open(index, _)) {
+    last Rig.settle returned settled
+      and agree_with(@batch, @supply, settled)
+      and @tallies.get(index) is some(totals)
+      and is_tallied(totals, old self, index, settled)
+      and is_credited(
+        @batch.portions,
+        old @batch.portions,
+        index,
+        max(settled.weight.mg - old @batch.last_reading + old @batch.unexplained_mg, 0),
+      )
+  }
+
+  // Or else it stays open, as it was, and nothing is credited.
+  claim if @open is not none {
+    identical(@open, old @open) and @batch.portions == old @batch.portions
+  }
+
   sample = first_weighing(devices)
   if @open?.stage is some(:open(index, mg)) {
     poured_mg = @record(devices, index, sample, needs_level: not devices.is_scale_only)
@@ -159,6 +244,9 @@ pub fn Run.resume(edit self, devices: Rig) {
 
 // An earlier run may have had --scale-only, or more --noise.
 fn Run.check_totals(self, devices: Rig) {
+  proved require @tallies.size == @batch.portions.size
+  claim succeeds == totals_agree(self, devices)
+
   for index, portion in @batch.portions {
     if is_too_far_apart(@tallies[index], portion, devices) {
       fail Stop.totals_differ(portion.ingredient.pigment, @tallies[index])
@@ -172,7 +260,8 @@ fn is_too_far_apart(totals: Tally, portion: Portion, devices: Rig) -> Bool {
 
 // Doses until the batch is mixed. If it fails, the batch has all that was weighed until then.
 pub fn Run.finish(edit self, devices: Rig, edit file: Recorder) {
-  proved require @batch.unexplained_mg == 0 and totals_agree(self, devices)
+  proved require can_be_saved(self) and @open is none and totals_agree(self, devices)
+  claim can_be_saved(self) and (fails or @open is none)
   claim if succeeds { plan.is_mixed(@batch) and @batch.unexplained_mg == 0 }
   claim @batch.first_reading == old @batch.first_reading and continues(@batch, old @batch)
 
@@ -202,20 +291,32 @@ pub fn Run.finish(edit self, devices: Rig, edit file: Recorder) {
   claim before plan.rescue(current, supply, _) { is_up_to_date(current, supply, old self) }
   claim before Run.dose(run, _, _, _) { is_up_to_date(run.batch, run.supply, old self) }
 
+  claim before dispenser.Dispenser.dose(_, pigment, mg) {
+    if Rig.settle called {
+      last Rig.settle returned settled
+        and settled.status.remaining_mg.get(pigment) is some(left)
+        and settled.status.min_dose_mg <= mg <= left
+    } else {
+      (old @supply).remaining_mg.get(pigment) is some(left)
+        and old @supply.min_dose_mg <= mg <= left
+    }
+  }
+
   // Neither a rescue nor another dose comes between a dose and its weighing.
   claim before plan.rescue(_, _, _) { is_every_dose_weighed() }
   claim before dispenser.Dispenser.dose(_, _, _) { is_every_dose_weighed() }
 
+  // Every dose follows a save.
+  claim file.has_saved or (Recorder.save never returned _ and dispenser.Dispenser.dose never called)
+
   loop {
+    invariant file.has_saved
+      or (Recorder.save never returned _ and dispenser.Dispenser.dose never called)
     invariant is_up_to_date(@batch, @supply, old self)
     invariant continues(@batch, old @batch)
     invariant totals_agree(self, devices)
     invariant plan.rescue returned _ or @batch.factor == old @batch.factor
-
-    // Only a dose that poured nothing leaves a dip, and its pigment is then still short.
-    invariant @batch.unexplained_mg == 0
-      or (@batch.portions.any(portion => portion.is_short())
-        and not @batch.portions.any(portion => portion.is_over()))
+    invariant can_be_saved(self) and @open is none
 
     match plan.next_step(@batch, @supply) {
       :done => return
@@ -234,10 +335,18 @@ pub fn Run.finish(edit self, devices: Rig, edit file: Recorder) {
   }
 }
 
-fn Run.checkpoint(self, stage: Stage) -> Checkpoint { Checkpoint(@batch, @supply, @tallies, stage) }
+fn Run.checkpoint(self, stage: Stage) -> Checkpoint {
+  proved require can_be_saved(self) and can_be_at(@batch, stage)
+  claim is_checkpoint_of(result, self) and result.stage == stage
+
+  Checkpoint(@batch, @supply, @tallies, stage)
+}
 
 // What to save once the run has ended, with this stop or with the batch mixed.
 pub fn Run.last_checkpoint(self, stop: Stop?) -> Checkpoint {
+  proved require can_be_saved(self)
+  proved require if stop is none { plan.is_mixed(@batch) and @batch.unexplained_mg == 0 }
+
   reason = stop else return @checkpoint(:mixed)
   if reason is :stray_pour(dosed, other) { return @checkpoint(:stray_pour(dosed, other)) }
   @open else @checkpoint(:between_doses)
@@ -270,8 +379,13 @@ fn Run.dose(edit self, devices: Rig, index: Size, mg: PositiveMg) {
 
   claim @batch.first_reading == old @batch.first_reading and continues(@batch, old @batch)
   claim @batch.factor == old @batch.factor
-  claim if succeeds {
-    @batch.unexplained_mg == 0 or @batch.portions == old @batch.portions
+
+  // The dose stays open if, and only if, it couldn't be weighed or credited.
+  claim @tallies.size == old @tallies.size
+  claim if succeeds or fails :stalled(_, _) {
+    @open is none and (@batch.unexplained_mg == 0 or @batch.portions == old @batch.portions)
+  } else {
+    identical(@open, old @open)
   }
 
   // Whether the batch can be saved is for the plan to say.
@@ -357,6 +471,7 @@ fn Run.record(edit self, devices: Rig, index: Size, sample: Sample, needs_level:
     is_credited(@batch.portions, old @batch.portions, index, result)
       and -devices.noise_mg <= @batch.unexplained_mg <= 0
       and (result == 0 or @batch.unexplained_mg == 0)
+      and (result != 0 or @batch.portions == old @batch.portions)
   }
 
   // Unless there was a stray pour or the weight fell, the dose is tallied. It then stops if, and
@@ -368,6 +483,7 @@ fn Run.record(edit self, devices: Rig, index: Size, sample: Sample, needs_level:
   }
 
   claim if fails { @batch.portions == old @batch.portions }
+  claim if fails { identical(@open, old @open) } else { @open is none }
 
   pigment = copy @batch.portions[index].ingredient.pigment
   earlier = replace(edit @supply, sample.status.supply())

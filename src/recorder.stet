@@ -3,6 +3,7 @@ import bytes { Bytes }
 import crc
 import io
 import tasks
+import ./batch { is_batch_of }
 import ./checkpoint { Checkpoint }
 import ./recipe { Name, Recipe }
 
@@ -20,6 +21,11 @@ fn decode(file: [u8]) -> Contents? {
   checksum = try file.be32(0)
   if checksum != crc.crc32(0, file[4..]) { return none }
   bytes.try_decode<Contents>(file[4..])
+}
+
+pub proof fn what_is_written_reads_back(recipe_name: Name, latest: Checkpoint) {
+  claim decode(encode(Contents { recipe_name, checkpoint: latest }))
+    == Contents { recipe_name, checkpoint: latest }
 }
 
 pub type Recorder {
@@ -46,6 +52,10 @@ pub fn for_new_batch(path: Path?, wanted: Recipe) -> Recorder {
 
 // Reads the batch that was saved for this recipe, and gives it the recipe's container.
 pub fn load(path: Path, wanted: Recipe) -> (Recorder, Checkpoint) {
+  claim if succeeds {
+    is_batch_of(result.1.batch, wanted) and not result.0.has_saved
+  }
+
   found = io.read(path) catch e { fail Problem.unreadable(e) }
   Contents { recipe_name, checkpoint: saved } = decode(found) else fail Problem.damaged
   ingredients = saved.batch.portions.map(portion => portion.ingredient)
@@ -59,11 +69,21 @@ pub fn load(path: Path, wanted: Recipe) -> (Recorder, Checkpoint) {
 
 // Once this returns, the checkpoint outlasts a kill or a power cut. It works after Ctrl-C too.
 pub fn Recorder.save(edit self, latest: Checkpoint) {
-  path = @path else return
-  file = encode(Contents { recipe_name: @recipe_name, checkpoint: latest })
-  tasks.uncanceled(forever, () => {
-    if @has_saved { io.save(path, file) } else { save_first(path, file, @found) }
-  })
+  claim @has_saved == (succeeds or old @has_saved) and identical(@path, old @path)
+  claim if succeeds and @path is some(path) {
+    last encode(contents) returned file
+      and identical(contents.checkpoint, latest)
+      and (any io.save(to, written, is_durable) returned _ {
+        to == path and written == file and is_durable
+      } or any io.save_new(to, written, _) returned _ { to == path and written == file })
+  }
+
+  if @path is some(path) {
+    file = encode(Contents { recipe_name: @recipe_name, checkpoint: latest })
+    tasks.uncanceled(forever, () => {
+      if @has_saved { io.save(path, file) } else { save_first(path, file, @found) }
+    })
+  }
 
   @has_saved = true
 }
