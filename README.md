@@ -30,8 +30,8 @@ container can hold, and `ingredients`, each with a `pigment`, its `mg` and a `to
 are whole milligrams, up to a tonne.
 
 To check a recipe away from the rig, run it with no addresses set. Mistakes in the options and the
-recipe are reported first, so `DISPENSER_URL isn't set` means that none was found. Whether the batch
-fits the container and the canisters is only checked at the rig.
+recipe are reported first, so `DISPENSER_URL isn't set` means that none was found. Whether the
+canisters hold enough is only checked at the rig.
 
 | Option | Default | Meaning |
 |-|-|-|
@@ -39,13 +39,15 @@ fits the container and the canisters is only checked at the rig.
 | `--patience TIME` | 2m | How long to wait for a settled reading. At least 2s |
 | `--noise N` | 2 | How many milligrams the scale may flicker by at rest. No tolerance may be less |
 | `--scale-only` | off | Don't check the scale against the canisters, for a dispenser that only estimates its levels |
+| `--record FILE` | none | Keep the batch in FILE as it goes. A new batch refuses a FILE that exists |
+| `--resume` | off | Go on with the batch in FILE |
 
 | Exit code | Meaning |
 |-|-|
 | 0 | The batch is mixed. |
-| 1 | It can't be finished. The table says what's in the container. |
-| 2 | The command line, an address or the recipe is wrong. |
-| 3 | Nothing was poured: a device isn't ready, the container isn't empty, or the recipe doesn't fit. |
+| 1 | It can't be finished as things are. The table says what's in the container. |
+| 2 | The command line, an address, the recipe or FILE is wrong. This run sent no dose. |
+| 3 | This run sent no dose: a device isn't ready, the container isn't empty or as it was saved, the dispenser can't make the recipe, or FILE can't be written. |
 | 4 | It was stopped, and what's in the container isn't known. The table has what was weighed. |
 
 If the table can't be written, the run ends with 101, or by SIGPIPE if its reader has gone, whether or
@@ -62,6 +64,32 @@ differ by more than the pigment's tolerance plus `--noise`, the batch stops with
 dose's gain is `unexplained`, and earlier credits stay. Otherwise the table goes by the scale alone.
 
 A dose after which the canister is higher, or missing, is left out of both totals.
+
+## Resuming a batch
+
+With `--record`, a batch that stops or is killed can go on once you've fixed the cause. On a fresh
+pretend rig, this ends with the same table as above:
+
+    tmp/main examples/sage.json --record tmp/sage.rec             # press Ctrl-C after a few doses
+    tmp/main examples/sage.json --record tmp/sage.rec --resume
+
+A resume goes by its own options. The recipe's name and ingredients can't change, but `container_mg`
+may grow, and a rescue that didn't fit is tried again. Credits, enlarged targets and the two totals
+carry over, and the table covers the whole batch. Dry doses are counted afresh. The totals are kept
+under `--scale-only` too, and a resume without it exits with 4 if they're already too far apart.
+
+A dose is *open* if it may have been sent and its weighing wasn't saved, or if it stopped the batch
+with exit 4.
+
+| FILE has | A resume |
+|-|-|
+| A mixed batch | Prints the table again and exits with 0. It needs no addresses. |
+| A stray pour, where another canister went down during a dose | Repeats that table and message, and exits with 4. It needs no addresses. |
+| An open dose | Waits for `--grace`, weighs, and judges the dose against the weight and levels from before it. Without `--scale-only`, it also fails if its canister is higher or missing. A dose that fails stays open, with exit 4. |
+| No open dose | Waits for `--grace`, weighs, and exits with 3 unless that's within `--noise` of the saved weight. The difference goes into the next dose's gain. The levels are taken afresh. |
+
+If FILE can't be written, the run stops before any further dose: with exit 3 if it has sent none, and
+otherwise with the table and exit 1, unless 4 applies. Exits 2 and 3 leave FILE as it was.
 
 ## What the devices have to do
 
@@ -86,11 +114,18 @@ second of its end.
 - **A refill that's no larger than the pour can't be told from a fault.** If the canister that's being
   dosed is topped up by that little, it seems to have poured less than the scale shows, which may stop
   the batch. After a larger refill, nothing checks the scale for that dose.
+- **Don't zero the scale before resuming.** The gain is counted from the empty container.
+- **Don't use the dispenser while a dose is open.** What leaves that dose's canister is put down to the
+  dose, and a fall in any other is a stray pour, which is final.
+- **A resume only knows what was saved.** If a stray pour couldn't be saved, its dose is just open. And
+  a disk that fails a save partway may refuse to undo it too, so that exit 3 leaves FILE changed. The
+  message then says so, and that FILE can still be resumed.
 
 ## What's proved
 
 A *weighing* here is three samples in a row, each of the dispenser and then the scale, that are idle,
-stable and within `--noise` of each other. The last one counts.
+stable and within `--noise` of each other. The last one counts. Until a resume's first dose, the saved
+weight may stand for a weighing that's within `--noise` of it.
 
 - No dose is sent until there has been a weighing since every earlier dose of the run. After any
   answer but a 200, that weighing waits for `--grace` first. The HTTP client never sends a dose a
@@ -98,12 +133,13 @@ stable and within `--noise` of each other. The last one counts.
 - The recorded milligrams add up exactly to the gain since the empty container was weighed. In a
   mixed batch they all belong to pigments. A stopped one may have an `unexplained` amount too. Unless
   the verdict says that the container may hold more or less, every dose has been weighed.
-- A gain is only credited to the pigment that the request named, and not even to that one if another
-  canister went down.
+- A gain is only credited to the pigment that the request named, or that was saved as open, and not
+  even to that one if another canister went down.
 - Without `--scale-only`, no dose is sent, no rescue is begun and no batch is called mixed while any
   pigment's two totals differ by more than its tolerance plus `--noise`. The comparison lets anything
   less pass. The totals start at zero, each dose adds to them as described above, and a rescue leaves
-  them alone. A dose that puts them too far apart is credited to no pigment.
+  them alone. A dose that puts them too far apart is credited to no pigment. A batch that was saved as
+  mixed is printed again without comparing them.
 - No batch is begun with a tolerance below `--noise`.
 - Only a rescue enlarges the batch. It's only attempted if the container and the canisters allow it,
   by the latest weighing, and only refused if its smallest enlargement doesn't fit. It keeps the
@@ -116,10 +152,20 @@ stable and within `--noise` of each other. The last one counts.
   recipe's container, and has each pigment within its tolerance of its target. The targets are the
   recipe times one factor, rounded down to whole milligrams, and none is below the recipe. So no two
   pigments are out of ratio by more than their tolerances and that rounding.
-- Exit code 0 means mixed, except after `--help`. Exit codes 2 and 3 mean that no dose was sent.
+- Exit code 0 means mixed, except after `--help`. Exit codes 2 and 3 mean that this run sent no dose,
+  and completed no save.
+- With `--record`, no dose is sent until a save has succeeded that has it as open, with the credits,
+  targets, levels and totals from before it. It's only saved as closed after a weighing. A run that
+  ends with it still open saves it just as it was, or as a stray pour if it was one.
+- The bytes that are saved decode to the same batch. A resume goes on from the batch that it read, only
+  with the same ingredients, and never from one that's mixed or has had a stray pour.
+- A resume waits for `--grace` and weighs before any dose. It only goes on once an open dose has been
+  credited, once, with the gain since before it, less any earlier dip. With no open dose, that
+  weighing changes no credit and no total.
 
 The proofs stop at what the devices say. They can't show that the scale is right, or that a late dose
-begins within `--grace`, and they're about one run, so they don't cover two that share a rig.
+begins within `--grace`, and each is about one run, from the batch that it reads to those that it
+saves. So they don't cover two runs that share a rig or a FILE.
 
 ## What's only tested
 
@@ -131,9 +177,14 @@ begins within `--grace`, and they're about one run, so they don't cover two that
   is proved.
 - That batches get finished, that a rescue prefers to make the overshot pigment exact, and the
   handling of stalls, a falling weight, `--patience` and Ctrl-C.
+- That FILE is the one that `--record` names, holds the last save after a kill or a power cut, and is
+  put back after a run's first save fails. That a run saves how it ended, so that a stray pour is final.
+- Refusing a FILE that exists or is damaged, another name or a smaller container, and an open dose
+  whose canister is higher or missing.
 
 The tests run the whole command against fake devices, with partial and late pours, canisters that run
-low or are refilled, and a scale that drifts, freezes or misreads. Runs of generated recipes are
-compared, dose by dose, with a plain model. `stet test --thorough` also tries every single fault that
-the simulator has for two short batches, such as a lost request or reply, an outage or a kill. It
-hasn't been tried on real hardware.
+low or are refilled, and a scale that drifts, freezes or misreads. Runs of generated recipes, with
+kills and resumes, are compared dose by dose with a plain model. `stet test --thorough` also tries every
+single fault that the simulator has for a few short batches, such as a lost request or reply, an outage,
+a kill, a failing disk or a power cut, and has a resume finish those that were recorded. It hasn't been
+tried on real hardware.
