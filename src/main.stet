@@ -200,7 +200,7 @@ fn mix(devices: Rig, wanted: Recipe, saved: Checkpoint?, edit file: Recorder) ->
   }
 
   proved require wanted.first_finer_than(devices.noise_mg) is none
-  claim before print_batch(printed, _, _) { printed == wanted }
+  claim before print_batch(printed, _, _) { identical(printed, wanted) }
   claim (result == 0) == was_printed(:mixed)
   claim if result == 0 { mixing.Run.finish returned _ }
   claim if result is 2 | 3 { dispenser.Dispenser.dose never called }
@@ -256,9 +256,7 @@ fn mix(devices: Rig, wanted: Recipe, saved: Checkpoint?, edit file: Recorder) ->
   // The run begins with the weight and the canisters of the latest settled sample, and each rescue
   // and each dose is judged by those.
   claim before mixing.Run.finish(run, _, _) { mixing.go_by_latest_sample(run.batch, run.supply) }
-
   claim before plan.rescue(current, supply, _) { mixing.go_by_latest_sample(current, supply) }
-
   claim before mixing.Run.dose(run, _, _, _) { mixing.go_by_latest_sample(run.batch, run.supply) }
 
   // The harm, in the dispenser's own words: it's never asked for what it said that it can't pour.
@@ -305,7 +303,9 @@ fn mix(devices: Rig, wanted: Recipe, saved: Checkpoint?, edit file: Recorder) ->
 fn main() -> u8 {
   // Apart from --help, exit code 0 means that the recipe that was read has been mixed.
   claim not cli.read<Options> returned _ or (result == 0) == was_printed(:mixed)
-  claim before print_batch(printed, _, _) { last read_recipe returned wanted and printed == wanted }
+  claim before print_batch(printed, _, _) {
+    last read_recipe returned wanted and identical(printed, wanted)
+  }
 
   // Exit codes 2 and 3 mean that no dose was sent, and nothing was saved.
   claim if result is 2 | 3 { dispenser.Dispenser.dose never called }
