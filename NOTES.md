@@ -1,11 +1,9 @@
 # Notes
 
 ## Open questions about the spec
-- **Should a resume judge a mixed batch again?** One that was mixed with `--scale-only`, or with more
-  `--noise`, may have totals that are too far apart for the resume's options. It exits with 0, and not
-  4, since it only repeats a verdict that kept to rule 6 when it was given.
-- **Does 4 outrank 3 when FILE can't be written?** A resume that has sent no dose may find a reason for
-  exit 4, and then fail to save. It prints the table and both messages, and exits with 4.
+- **What should `--finish` ask for when all that's lacking doesn't fit?** Rule 4 forbids that dose. It
+  asks for the least that reaches the tolerance, as when half doesn't fit, and stops if that doesn't fit
+  either. It doesn't go back to halving, which can strand a pigment that one dose would have finished.
 
 ## Rules that must always hold
 These hold across all of a batch's runs, with the gain counted from the empty container. FILE is the one
@@ -20,11 +18,13 @@ that `--record` names.
    them enlarged by the same factor.
 6. Without `--scale-only`, no dose is sent and no batch is called mixed once a pigment's two totals,
    what the scale credits to it and how far its canister fell, differ by more than its tolerance plus
-   `--noise`.
+   `--noise`. A resume prints a batch that was saved as mixed without judging it again.
 7. With `--record`, no dose is sent until FILE has it as open, so no kill can make a resume repeat it
    unweighed, lose it or credit it twice.
 8. A stray pour is final: no resume of a FILE that has one sends a dose.
 9. A run that exits with 2 or 3 has sent no dose, leaves FILE as it was, and creates none.
+10. A pigment that lacks `--finish` times its tolerance or less, by its current target, is asked for all
+    of that in one dose, if rule 4 allows. Without `--finish`, that never applies.
 
 ## Other rules
 - Pigments are poured in the recipe's order, and each is left alone once it's within its tolerance.
@@ -49,8 +49,9 @@ that `--record` names.
 - A tolerance stays the same number of milligrams when the batch is enlarged.
 - The canisters' levels are taken afresh at each weighing, so a refill or a removal counts from then.
   If one runs low during a batch, dosing goes on until it can't supply the next dose.
-- If there isn't the room or the pigment for half of what's lacking, the dose is the least that
-  reaches the tolerance. If that doesn't fit either, the batch stops, and the reason goes by that dose.
+- If there isn't the room or the pigment for half of what's lacking, or for all of it where `--finish`
+  applies, the dose is the least that reaches the tolerance. If that doesn't fit either, the batch
+  stops, and the reason goes by that dose.
 - Five doses in a row that pour nothing stop the batch. A dose counts as that too if its gain is within
   `--noise`, is under half of what was asked, and leaves the pigment short. The gain is still recorded.
 - A dip of up to `--noise` below what has been poured is made up before any pigment is credited. A
@@ -65,6 +66,8 @@ that `--record` names.
   its exit codes.
 - FILE is written before each dose, and before the table is printed. So a new batch only finds that it
   can't be written after its first weighing.
+- Exit 4 outranks exit 3 when FILE can't be written. A resume that has sent no dose, finds a reason for
+  exit 4 and then fails to save prints the table and both messages.
 - A batch whose last save fails isn't called mixed until a resume has saved it.
 - Putting the ingredients in another order changes the recipe. Laying out its JSON differently doesn't.
 - `container_mg` can't be less than it was when FILE was last written.
