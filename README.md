@@ -1,8 +1,9 @@
 # dispense
 
 Mixes a batch of paint with a networked pigment dispenser and a scale. Each dose asks for half of
-what a pigment still lacks, and only the scale says what was poured. If a pigment overshoots, the
-others are enlarged to match. It prints the actual recipe, or why the batch can't be saved.
+what a pigment still lacks, or with `--finish` for all of it once the target is close. Only the scale
+says what was poured. If a pigment overshoots, the others are enlarged to match. It prints the actual
+recipe, or why the batch can't be saved.
 
 ## Running it
 
@@ -38,6 +39,7 @@ canisters hold enough is only checked at the rig.
 | `--grace TIME` | 10s | How late the dispenser may begin a dose that went unanswered |
 | `--patience TIME` | 2m | How long to wait for a settled reading. At least 2s |
 | `--noise N` | 2 | How many milligrams the scale may flicker by at rest. No tolerance may be less |
+| `--finish N` | 1 | Ask for the rest in one dose once a pigment lacks N times its tolerance or less. From 1 to 1000 |
 | `--scale-only` | off | Don't check the scale against the canisters, for a dispenser that only estimates its levels |
 | `--record FILE` | none | Keep the batch in FILE as it goes. A new batch refuses a FILE that exists |
 | `--resume` | off | Go on with the batch in FILE |
@@ -55,6 +57,17 @@ not the batch was mixed. The log on standard error still has each dose that was 
 
 Ctrl-C stops once the current dose has been weighed, and prints the table. A second one quits at
 once. Neither stops a pour that has begun.
+
+## Landing on the target
+
+Halving all the way, as the default `--finish 1` does, leaves each pigment near the bottom of its
+tolerance. For 800 mg with a tolerance of 10, it sends 400, 200, 100, 50, 25, 12 and 10, and ends with
+797 mg. With `--finish 10`, it sends 400, 200, 100 and 100.
+
+A larger N takes fewer doses but overshoots more often. A dose for the rest is judged like any other:
+if it leaves the pigment short, the next asks for the rest again, and if it overshoots, the batch is
+rescued. What's lacking goes by the current target, so this applies after a rescue too. N isn't saved
+in FILE.
 
 ## When the scale and a canister disagree
 

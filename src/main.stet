@@ -13,7 +13,7 @@ import ./dispenser
 import ./batch { Batch, is_batch_of }
 import ./checkpoint { Checkpoint }
 import ./mixing { Run, Stop }
-import ./plan
+import ./plan { Finish }
 import ./recipe { Mg, Recipe }
 import ./recorder { Recorder }
 import ./report
@@ -33,6 +33,7 @@ claim before mix(devices, _, _, _) {
   last connect(options) returned _
     and devices.is_scale_only == options.scale_only
     and devices.noise_mg == options.noise
+    and devices.finish == options.finish
 }
 
 // Nothing else talks to the devices, and only the checked paths pour or change the targets.
@@ -52,6 +53,7 @@ data Options {
   noise: Mg = 2,            // how many milligrams the scale may flicker by at rest
   patience: Patience = 2m,  // how long to wait for a settled reading, at least 2s
   grace: Duration = 10s,    // how late the dispenser may begin a dose that went unanswered
+  finish: Finish = 1,       // ask for the rest once a pigment lacks at most N times its tolerance
   scale_only: Bool,         // don't check the scale against the canisters' levels
   record: cli.File?,        // keep the batch in this file as it goes
   resume: Bool,             // go on with the batch that --record has kept
@@ -94,6 +96,7 @@ fn connect(options: Options) -> Rig {
     result.grace == options.grace
       and result.noise_mg == options.noise
       and result.is_scale_only == options.scale_only
+      and result.finish == options.finish
   }
 
   dispenser_url =
@@ -106,6 +109,7 @@ fn connect(options: Options) -> Rig {
     patience: options.patience,
     grace: options.grace,
     is_scale_only: options.scale_only,
+    finish: options.finish,
   }
 }
 
@@ -276,6 +280,9 @@ fn mix(devices: Rig, wanted: Recipe, saved: Checkpoint?, edit file: Recorder) ->
   claim before mixing.Run.finish(_, used, _) {
     used.is_scale_only == devices.is_scale_only and used.noise_mg == devices.noise_mg
   }
+
+  // Every dose is planned by this run's own --finish.
+  claim before plan.next_step(_, _, finish) { finish == devices.finish }
 
   // A saved batch is never begun afresh.
   claim before mixing.start(_, _) { saved is none }

@@ -1189,6 +1189,81 @@ test "an open dose that fails exits with 4, even if that can't be saved" {
   })
 }
 
+// ## Finishing doses
+
+test "--finish is a whole number from 1 to 1000, and is checked before the recipe" {
+  scenarios.run(main, autostart: false, () => {
+    write_recipe("r.json", 10_000, [("white", 800, 10)])
+    for wrong in ["0", "1001", "2.5", "-1", "ten", "99999999999999999999", ""] {
+      expect_bad_input("r.json --finish {wrong}", "--finish")
+    }
+
+    expect_bad_input("missing.json --finish 0", "--finish")
+    expect_bad_input("r.json --finish 1", "DISPENSER_URL")
+    expect_bad_input("r.json --finish 1000", "DISPENSER_URL")
+    expect run_command("--help").stdout.contains("--finish N")
+  })
+}
+
+test "--finish says how close a pigment has to be before it's asked for the rest" {
+  in_lab(() => {
+    prepare_one_pigment("white", 800, 10)
+    (finish, doses, mg): (Int, List<Int>, Int) = each(
+      (10, [400, 200, 100, 100], 800),
+      (9, [400, 200, 100, 50, 50], 800),
+      (80, [800], 800),
+      (1, [400, 200, 100, 50, 25, 12, 10], 797),
+    )
+    expect printed(expect_run("one.json --finish {finish}", 0, doses), "white", 3) == mg
+  })
+}
+
+test "a finishing dose is followed by another only if it leaves its pigment short" {
+  in_lab(() => {
+    prepare_one_pigment("white", 800, 10)
+    (percent, doses, mg): (Int, List<Int>, Int) =
+      each((80, [400, 200, 100, 100, 20], 800), (90, [400, 200, 100, 100], 790))
+    Peers.mishaps[4] = Conduct { percent, answer: each(:when_done, :hang_up) }
+    expect printed(expect_run("one.json --finish 10", 0, doses), "white", 3) == mg
+  })
+}
+
+test "a finishing dose that overshoots is rescued, and --finish goes by the new targets" {
+  in_lab(() => {
+    write_recipe("two.json", 10_000, [("white", 800, 10), ("black", 100, 10)])
+    Peers.canisters["white"] = 10_000
+    Peers.mishaps[5] = Conduct { percent: 120 }
+    run = expect_run("two.json --finish 10", 0, [400, 200, 100, 100, 100, 80, 80])
+    expect printed(run, "white", 2) == 960 and printed(run, "black", 2) == 120
+    expect printed(run, "white", 3) == 960 and printed(run, "black", 3) == 120
+    expect really_poured("white") == 960 and really_poured("black") == 120
+  })
+}
+
+test "a canister without all that's lacking may still have enough to finish" {
+  in_lab(() => {
+    prepare_one_pigment("white", 800, 10)
+    Peers.canisters["white"] = 800
+    Peers.mishaps[1] = Conduct { wasted_mg: 5 }
+    expect printed(expect_run("one.json --finish 10", 0, [400, 200, 100, 90]), "white", 3) == 790
+  })
+}
+
+test "a resume goes by its own --finish" {
+  in_lab(() => {
+    prepare_one_pigment("white", 800, 10)
+    Peers.mishaps[4] = Conduct { percent: 60 }
+    killed = run_until_killed("{recorded} --finish 10", is_scale_only: false, kills: [4])
+    expect killed.exit_code == 137 and doses_sent() == [400, 200, 100, 100]
+
+    (option, doses, mg): (Str, List<Int>, Int) =
+      each(("--finish 4", [40], 800), ("", [20, 10], 790))
+    run = expect_run("{resumed} {option}", 0, doses)
+    expect run.stderr.starts_with("white: asked for 100 mg, weighed 60 mg\n")
+    expect printed(run, "white", 3) == mg
+  })
+}
+
 // ## Whatever fails
 
 // Judged from what was really poured: some multiple of the recipe, of at least one, is within each

@@ -275,7 +275,10 @@ pub fn Run.finish(edit self, devices: Rig, edit file: Recorder) {
     last plan.next_step returned step and step == :dose(index, mg)
   }
 
-  claim before plan.next_step(current, supply) { is_up_to_date(current, supply, old self) }
+  claim before plan.next_step(current, supply, finish) {
+    is_up_to_date(current, supply, old self) and finish == devices.finish
+  }
+
   claim if fails :blocked(_) { last plan.next_step returned :blocked(_) }
   claim if fails :beyond_rescue(_, _) { plan.rescue failed _ }
 
@@ -318,7 +321,7 @@ pub fn Run.finish(edit self, devices: Rig, edit file: Recorder) {
     invariant plan.rescue returned _ or @batch.factor == old @batch.factor
     invariant can_be_saved(self) and @open is none
 
-    match plan.next_step(@batch, @supply) {
+    match plan.next_step(@batch, @supply, devices.finish) {
       :done => return
       :blocked(obstacle) => fail Stop.blocked(obstacle)
       :overshot(index) => @rescue(index)

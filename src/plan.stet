@@ -31,6 +31,9 @@ pub type Obstacle =
   | low_canister(pigment: Text, needed_mg: Int, remaining_mg: Int)
   | too_fine(pigment: Text, tolerance_mg: Int, min_dose_mg: Int)
 
+// A pigment that lacks this many times its tolerance, or less, is asked for the rest in one dose.
+pub type Finish = Int where 1 <= it <= 1000
+
 pub type Step = dose(index: Size, mg: PositiveMg) | overshot(index: Size) | blocked(Obstacle) | done
 
 // Whether the container and the canisters allow every short pigment to be brought to its target.
@@ -122,24 +125,40 @@ spec fn is_finished_by(portion: Portion, mg: Int) -> Bool {
   (portion.poured_mg + mg - portion.target_mg).abs() <= portion.ingredient.tolerance_mg
 }
 
+// What a dose asks for if it fits: all that's lacking once that's little enough, and otherwise
+// half.
+spec fn preferred_mg(portion: Portion, supply: Supply, finish: Int) -> Int {
+  if lack(portion) <= finish * portion.ingredient.tolerance_mg {
+    lack(portion)
+  } else {
+    max(lack(portion) / 2, supply.min_dose_mg)
+  }
+}
+
 // Pigments are poured in the recipe's order.
-pub fn next_step(batch: Batch, supply: Supply) -> Step {
+pub fn next_step(batch: Batch, supply: Supply, finish: Finish) -> Step {
   claim (result is :done) == is_mixed(batch)
   claim if result is :dose(index, mg) { is_safe_dose(batch, supply, index, mg) }
   claim if result is :dose(index, _) {
     batch.portions[index].is_short() and not batch.portions.any(portion => portion.is_over())
   }
 
-  // It's for the first pigment that's short, and for half of what that lacks, if it can be. If that
+  // It's for the first pigment that's short, and for the preferred amount, if it can be. If that
   // doesn't fit, it's a smaller dose that finishes the pigment.
   claim if result is :dose(index, _) { is_next(batch, index) }
   claim if result is :dose(index, mg) {
-    half_mg = max(lack(batch.portions[index]) / 2, supply.min_dose_mg)
-    if is_safe_dose(batch, supply, index, half_mg) {
-      mg == half_mg
+    full_mg = preferred_mg(batch.portions[index], supply, finish)
+    if is_safe_dose(batch, supply, index, full_mg) {
+      mg == full_mg
     } else {
-      mg < half_mg and is_finished_by(batch.portions[index], mg)
+      mg < full_mg and is_finished_by(batch.portions[index], mg)
     }
+  }
+
+  // With a `finish` of 1, it always prefers half.
+  claim if finish == 1 and result is :dose(index, _) {
+    preferred_mg(batch.portions[index], supply, finish)
+      == max(lack(batch.portions[index]) / 2, supply.min_dose_mg)
   }
 
   claim if result is :overshot(index) {
@@ -169,7 +188,7 @@ pub fn next_step(batch: Batch, supply: Supply) -> Step {
 
   index = batch.portions.find_where(portion => portion.is_short()) else return :done
   portion = batch.portions[index]
-  mg = dose_size(portion, batch.room_mg(), supply)
+  mg = dose_size(portion, batch.room_mg(), supply, finish)
   if supply_obstacle(portion, mg, supply) is some(found) { return :blocked(found) }
   if mg > batch.room_mg() {
     return :blocked(:no_room(batch.poured_mg() + mg, batch.container_mg))
@@ -178,13 +197,15 @@ pub fn next_step(batch: Batch, supply: Supply) -> Step {
   :dose(index, mg)
 }
 
-// Half of what's lacking, so that even a dose that comes out double doesn't pass the target.
-// Without the room or the pigment for that, it's the least that reaches the tolerance, which may
-// still fit.
-fn dose_size(portion: Portion, room_mg: Int, supply: Supply) -> Int {
-  half_mg = max(portion.lacking_mg() / 2, supply.min_dose_mg)
-  if half_mg <= room_mg and supply_obstacle(portion, half_mg, supply) is none { return half_mg }
-  max(portion.lacking_mg() - portion.ingredient.tolerance_mg, supply.min_dose_mg)
+// Half of what's lacking, so that even a dose that comes out double doesn't pass the target, or all
+// of it once the target is close. Without the room or the pigment for that, it's the least that
+// reaches the tolerance, which may still fit.
+fn dose_size(portion: Portion, room_mg: Int, supply: Supply, finish: Finish) -> Int {
+  lacking_mg = portion.lacking_mg()
+  is_close = lacking_mg <= finish * portion.ingredient.tolerance_mg
+  mg = if is_close { lacking_mg } else { max(lacking_mg / 2, supply.min_dose_mg) }
+  if mg <= room_mg and supply_obstacle(portion, mg, supply) is none { return mg }
+  max(lacking_mg - portion.ingredient.tolerance_mg, supply.min_dose_mg)
 }
 
 // Enlarges the batch around a pigment that overshot. If there isn't room or pigment to make that

@@ -1,6 +1,7 @@
 // The dispenser and the scale together, and how to get a reading that can be trusted.
 import tasks
 import ./dispenser { Dispenser, Status }
+import ./plan { Finish }
 import ./recipe { Mg }
 import ./scale { Scale, Weight }
 
@@ -18,6 +19,7 @@ pub data Rig {
   patience: Patience,
   grace: Duration,
   is_scale_only: Bool,  // the dispenser only estimates its levels, so they can't check the scale
+  finish: Finish,
 }
 
 pub data Sample { status: Status, weight: Weight }

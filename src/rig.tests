@@ -29,6 +29,7 @@ fn devices() -> Rig {
     patience: 5s,
     grace: 10s,
     is_scale_only: false,
+    finish: 1,
   }
 }
 
