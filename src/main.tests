@@ -1283,11 +1283,9 @@ fn expect_sage() {
 type DoseNumber = Int where 1 <= it <= 30
 type Percent = Int where 0 <= it <= 400
 type Seconds = Int where 0 <= it <= 9
+type Mishaps = List<(DoseNumber, Percent, u8, Seconds?)>
 
-test "however the doses come out, the record is true, and a mixed batch is the right color" (
-  mishaps: List<(DoseNumber, Percent, u8, Seconds?)>,
-) {
-  set_time_limit(120s)
+fn expect_true_record_and_color(command: Str, mishaps: Mishaps) {
   in_lab(() => {
     for (dose, percent, extra_mg, lateness) in mishaps {
       conduct = Conduct { percent, extra_mg }
@@ -1298,7 +1296,7 @@ test "however the doses come out, the record is true, and a mixed batch is the r
       }
     }
 
-    run = run_command("sage.json")
+    run = run_command(command)
     expect_true_record(run)
     if run.exit_code == 0 { return expect_sage() }
 
@@ -1308,6 +1306,21 @@ test "however the doses come out, the record is true, and a mixed batch is the r
     expect run.exit_code == 1
     expect reason.contains(if is_stalled { "poured nothing" } else { "the container holds 150000" })
   })
+}
+
+test "however the doses come out, the record is true, and a mixed batch is the right color" (
+  mishaps: Mishaps,
+) {
+  set_time_limit(120s)
+  expect_true_record_and_color("sage.json", mishaps)
+}
+
+test "the record is true and the color is right with any --finish too" (
+  mishaps: Mishaps,
+  finish: plan.Finish,
+) {
+  set_time_limit(120s)
+  expect_true_record_and_color("sage.json --finish {finish}", mishaps)
 }
 
 // A drift of half the smallest dose can't be told from a weak pour.
@@ -1362,6 +1375,10 @@ fn run_until_killed(command: Str, is_scale_only: Bool, kills: [Int]) -> CommandR
   outcome(process)
 }
 
+fn with_finish(command: Str, finish: Int?) -> Text {
+  if finish is some(times) { "{command} --finish {times}" } else { command }
+}
+
 // Runs a trial, and expects the model's doses, table and exit code from each of its runs.
 fn expect_forecasts(trial: Trial) {
   parts = trial.pigments.map(pigment => (pigment.name, pigment.mg, pigment.tolerance_mg))
@@ -1372,7 +1389,8 @@ fn expect_forecasts(trial: Trial) {
   Peers.mishaps = trial.mishaps
   command = if trial.visits.is_empty() { "trial.json" } else { "trial.json --record batch.rec" }
   expected = model.forecasts(trial)
-  expect_forecast(trial, run_until_killed(command, trial.is_scale_only, trial.kills), expected[0])
+  first = run_until_killed(with_finish(command, trial.finish), trial.is_scale_only, trial.kills)
+  expect_forecast(trial, first, expected[0])
 
   var container_mg = trial.container_mg
   for at, forecast in expected[1..] {
@@ -1386,7 +1404,8 @@ fn expect_forecasts(trial: Trial) {
     }
 
     file = saved_bytes()
-    run = run_until_killed("{command} --resume", visit.is_scale_only, trial.kills)
+    resume = with_finish("{command} --resume", visit.finish)
+    run = run_until_killed(resume, visit.is_scale_only, trial.kills)
     expect_forecast(trial, run, forecast)
     if run.exit_code == 3 { expect saved_bytes() == file }
   }
@@ -1537,6 +1556,28 @@ test "however a batch is stopped, killed, meddled with and resumed, it does what
     ..trial_of(shares, room, fineness: 4, slips: slips, is_scale_only: is_scale_only),
     kills: kills.map(dose => Int(dose)),
     visits: changes.map(((change, is_unchecked)) => visit_for(change, is_unchecked, shares.size)),
+  }))
+}
+
+// Each resume has its own --finish, or none.
+type Finishes = List<plan.Finish?> where 1 <= it.size <= 4
+
+test "with any --finish, and another for each resume, a batch does what the model does" (
+  shares: Shares,
+  room: Spare,
+  fineness: Few,
+  slips: List<(Slip, Seconds?)>,
+  is_scale_only: Bool,
+  kills: List<EarlyDose>,
+  finish: plan.Finish,
+  later: Finishes,
+) {
+  set_time_limit(120s)
+  in_lab(() => expect_forecasts(Trial {
+    ..trial_of(shares, room, fineness, slips, is_scale_only),
+    finish,
+    kills: kills.map(dose => Int(dose)),
+    visits: later.map(its_own => Visit { is_scale_only, finish: its_own }),
   }))
 }
 

@@ -10,6 +10,7 @@ pub data Trial {
   container_mg: Int,
   min_dose_mg: Int,
   is_scale_only: Bool,
+  finish: Int? = none,         // what --finish says, if it's given
   mishaps: Map<Int, Conduct>,  // by the number of the dose, from 1
   kills: List<Int> = [],       // the numbers of the doses during which a run is killed
   visits: List<Visit> = [],
@@ -18,6 +19,7 @@ pub data Trial {
 // What someone changes at the rig before they resume the batch.
 pub data Visit {
   is_scale_only: Bool,
+  finish: Int? = none,
   nudge_mg: Int = 0,
   more_room_mg: Int = 0,
   // which pigment's is fitted if it's missing, and what's added to it
@@ -139,8 +141,9 @@ fn World.go_on(edit self) -> Int {
 
     tolerance_mg = @trial.pigments[index].tolerance_mg
     most = min(@left[index] else 0, @trial.container_mg - @poured.sum())
-    sizes =
-      [lacks[index] / 2, lacks[index] - tolerance_mg].map(size => max(size, @trial.min_dose_mg))
+    is_last = @trial.finish is some(times) and lacks[index].ceil_div(tolerance_mg) <= times
+    share = if is_last { lacks[index] } else { lacks[index] / 2 }
+    sizes = [share, lacks[index] - tolerance_mg].map(size => max(size, @trial.min_dose_mg))
     asked = sizes.first_where(size => size <= most) else break
 
     @send(index, asked)
@@ -157,6 +160,7 @@ fn World.go_on(edit self) -> Int {
 // Returns the exit code.
 fn World.resume(edit self, visit: Visit) -> Int {
   @trial.is_scale_only = visit.is_scale_only
+  @trial.finish = visit.finish
   @trial.container_mg += visit.more_room_mg
   @weight_mg += visit.nudge_mg
   if visit.canister is some((i, mg)) { @levels[i] = max((@levels[i] else 0) + mg, 0) }
