@@ -157,10 +157,11 @@ weight may stand for a weighing that's within `--noise` of it.
 - Only a rescue enlarges the batch. It's only attempted if the container and the canisters allow it,
   by the latest weighing, and only refused if its smallest enlargement doesn't fit. It keeps the
   recipe's proportions, and lowers no target.
-- A dose asks for half of what the first short pigment lacks, or for the smallest dose if that's
-  more. If there isn't the room or the pigment for that, it asks for less, provided that some dose
-  that fits would bring the pigment within its tolerance. By the latest weighing, it's never more
-  than the pigment lacks, the container has room for, or the canister holds.
+- A dose asks for all that the first short pigment lacks, if that's at most this run's `--finish` times
+  its tolerance. Otherwise, and always with `--finish 1`, it asks for half, or for the smallest dose if
+  that's more. If there isn't the room or the pigment for its amount, it asks for less, provided that
+  some dose that fits would bring the pigment within its tolerance. By the latest weighing, it's never
+  more than the pigment lacks, the container has room for, or the canister holds.
 - A batch is only called mixed if it has the ingredients of the recipe that was read, fits that
   recipe's container, and has each pigment within its tolerance of its target. The targets are the
   recipe times one factor, rounded down to whole milligrams, and none is below the recipe. So no two
@@ -183,8 +184,8 @@ saves. So they don't cover two runs that share a rig or a FILE.
 ## What's only tested
 
 - Reading the command line, the recipe and the devices' replies, and that each request goes to the
-  right address. That includes the least `--patience`, the order in which mistakes are reported, and
-  counting a level below zero as zero.
+  right address. That includes the least `--patience`, the default and the range of `--finish`, the
+  order in which mistakes are reported, and counting a level below zero as zero.
 - Turning the record into the printed table and messages, and which stops exit with 1 or with 4.
 - That a wait lasts as long as it should. Asking for `--grace`, and for half a second between samples,
   is proved.
