@@ -93,3 +93,10 @@ assert run.stdout.splitlines()[2].split() == ["pigment", "0", "100", "100", "50"
 again = dispense(*long_batch, "--resume")
 assert again.returncode == 4 and again.stdout == run.stdout and rig.doses == 2, again.stderr
 assert os.listdir("records") == ["long.rec"]
+
+# The largest --finish fills the largest container exactly, though its second dose is cut short.
+rig = Rig(port + 4, {"white": TONNE, "green": TONNE})
+ingredients = [("white", TONNE - 1_000_000, TONNE - 1_000_001), ("green", 1_000_000, 1000)]
+run = dispense(rig, TONNE, ingredients, "--finish", "1000")
+assert run.returncode == 0 and rig.doses == 3, run
+assert rig.poured == {"white": TONNE - 1_000_000, "green": 1_000_000}, (run, rig.poured)
