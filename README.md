@@ -136,50 +136,66 @@ second of its end.
 
 ## What's proved
 
-A *weighing* here is three samples in a row, each of the dispenser and then the scale, that are idle,
-stable and within `--noise` of each other. The last one counts. Until a resume's first dose, the saved
-weight may stand for a weighing that's within `--noise` of it.
+A *weighing* is three samples in a row in which the dispenser is idle, and the scale is stable and
+varies by no more than `--noise`. The last sample gives the weight and the canisters' levels. Until a
+resume's first dose, the saved weight may stand for a weighing that's within `--noise` of it.
 
-- No dose is sent until there has been a weighing since every earlier dose of the run. After any
-  answer but a 200, that weighing waits for `--grace` first. The HTTP client never sends a dose a
-  second time.
+**Doses**
+
+- No dose is sent until every earlier dose of the run has been weighed. If a dose doesn't get a 200, the
+  run waits for a late pour before it weighs. The HTTP client never sends a dose a second time.
+- No dose asks for more than its pigment lacks, the container has room for, or the canister holds.
+- Each dose is for the first pigment that's short. It asks for all that's lacking, if that's at most
+  this run's `--finish` times the tolerance. Otherwise, and always with `--finish 1`, it asks for half,
+  or for the smallest dose if that's more.
+- It only asks for less if there isn't the room or the pigment for that amount. It then asks for enough
+  to bring the pigment within its tolerance.
+
+**The record**
+
 - The recorded milligrams add up exactly to the gain since the empty container was weighed. In a
   mixed batch they all belong to pigments. A stopped one may have an `unexplained` amount too. Unless
   the verdict says that the container may hold more or less, every dose has been weighed.
-- A gain is only credited to the pigment that the request named, or that was saved as open, and not
-  even to that one if another canister went down.
-- Without `--scale-only`, no dose is sent, no rescue is begun and no batch is called mixed while any
-  pigment's two totals differ by more than its tolerance plus `--noise`. The comparison lets anything
-  less pass. The totals start at zero, each dose adds to them as described above, and a rescue leaves
-  them alone. A dose that puts them too far apart is credited to no pigment. A batch that was saved as
-  mixed is printed again without comparing them.
+- A gain is only credited to the pigment that was asked for. It's credited to none if another canister
+  is lower at the dose's weighing than at the one before.
+- Without `--scale-only`, no dose is sent, no rescue is begun and no batch is called mixed while the
+  scale and a canister disagree. That's when a pigment's two totals, counted as described above, differ
+  by more than its tolerance plus `--noise`. A dose that makes them disagree is credited to no pigment.
+  A batch that was saved as mixed is printed again without this check.
+
+**The result**
+
 - No batch is begun with a tolerance below `--noise`.
-- Only a rescue enlarges the batch. It's only attempted if the container and the canisters allow it,
-  by the latest weighing, and only refused if its smallest enlargement doesn't fit. It keeps the
-  recipe's proportions, and lowers no target.
-- A dose asks for all that the first short pigment lacks, if that's at most this run's `--finish` times
-  its tolerance. Otherwise, and always with `--finish 1`, it asks for half, or for the smallest dose if
-  that's more. If there isn't the room or the pigment for its amount, it asks for less, provided that
-  some dose that fits would bring the pigment within its tolerance. By the latest weighing, it's never
-  more than the pigment lacks, the container has room for, or the canister holds.
-- A batch is only called mixed if it has the ingredients of the recipe that was read, fits that
-  recipe's container, and has each pigment within its tolerance of its target. The targets are the
-  recipe times one factor, rounded down to whole milligrams, and none is below the recipe. So no two
-  pigments are out of ratio by more than their tolerances and that rounding.
+- Only a rescue enlarges the batch. It keeps the recipe's proportions, and lowers no target. It's only
+  attempted if the container and the dispenser allow every short pigment to reach its new target, and
+  only refused if they don't allow even the smallest enlargement.
+- A batch is only called mixed if it has the recipe's ingredients, fits its container, and has each
+  pigment within its tolerance of its target. The targets are the recipe times one factor, rounded down
+  to whole milligrams, and none is below the recipe. So no two pigments are out of ratio by more than
+  their tolerances and that rounding.
 - Exit code 0 means mixed, except after `--help`. Exit codes 2 and 3 mean that this run sent no dose,
   and completed no save.
-- With `--record`, no dose is sent until a save has succeeded that has it as open, with the credits,
-  targets, levels and totals from before it. It's only saved as closed after a weighing. A run that
-  ends with it still open saves it just as it was, or as a stray pour if it was one.
-- The bytes that are saved decode to the same batch. A resume goes on from the batch that it read, only
-  with the same ingredients, and never from one that's mixed or has had a stray pour.
-- A resume waits for `--grace` and weighs before any dose. It only goes on once an open dose has been
-  credited, once, with the gain since before it, less any earlier dip. With no open dose, that
-  weighing changes no credit and no total.
 
-The proofs stop at what the devices say. They can't show that the scale is right, or that a late dose
-begins within `--grace`, and each is about one run, from the batch that it reads to those that it
-saves. So they don't cover two runs that share a rig or a FILE.
+**Saving and resuming**
+
+- A run that keeps a record sends no dose until it has saved that dose as open, with the credits,
+  targets, levels and totals from before it. Only a weighing can close the dose. A run that ends with
+  it still open can only save it just as it was, or as a stray pour.
+- A resume only goes on with the same ingredients, and never with a batch that it loaded as mixed or as
+  having had a stray pour.
+- A resume waits for a late pour, and weighs, before any dose. It only goes on once an open dose has
+  been credited, once, with the gain since before it, less any earlier dip in the weight. With no open
+  dose, that weighing changes no credit and no total.
+- FILE's format loses nothing of a batch. That a resume loads the batch unchanged is only tested.
+
+**Where the proofs stop**
+
+- They go by what the devices say at each weighing. They can't show that the scale is right, or that a
+  late dose begins within `--grace`. So the paint in a mixed batch can be further off than its table.
+- A stray pour is missed if its canister already showed zero, or is refilled or removed before the
+  weighing, even one that a resume takes. It can then be credited to the pigment that was asked for.
+- Each is about one run, from the batch that it loaded to those that it saves. So they don't cover two
+  runs that share a rig or a FILE.
 
 ## What's only tested
 
@@ -187,12 +203,15 @@ saves. So they don't cover two runs that share a rig or a FILE.
   right address. That includes the least `--patience`, the default and the range of `--finish`, the
   order in which mistakes are reported, and counting a level below zero as zero.
 - Turning the record into the printed table and messages, and which stops exit with 1 or with 4.
-- That a wait lasts as long as it should. Asking for `--grace`, and for half a second between samples,
-  is proved.
-- That batches get finished, that a rescue prefers to make the overshot pigment exact, and the
-  handling of stalls, a falling weight, `--patience` and Ctrl-C.
-- That FILE is the one that `--record` names, holds the last save after a kill or a power cut, and is
-  put back after a run's first save fails. That a run saves how it ended, so that a stray pour is final.
+- That the wait for a late pour lasts for `--grace`, and that samples are half a second apart.
+- That batches get finished, even where only a smaller dose fits, and that a rescue prefers to make the
+  overshot pigment exact.
+- The handling of dry doses, a falling weight, `--patience` and Ctrl-C.
+- That `--record` makes a run keep a record, in the FILE that it names. That FILE holds the last save
+  after a kill or a power cut, and is put back after a run's first save fails. That a run saves how it
+  ended, so that a stray pour that it reported is final.
+- That a resume loads the credits, targets and totals that were saved, and whether the batch had an open
+  dose, had a stray pour or was mixed.
 - Refusing a FILE that exists or is damaged, another name or a smaller container, and an open dose
   whose canister is higher or missing.
 
