@@ -65,3 +65,70 @@ These limits are already settled, and do what README.md warns of:
 - Zeroing the scale before a `--scale-only` resume gave `mixed` with 797 mg, when 1197 was poured.
 - A fall of 1 mg in an unused canister, while a dose was open, ended the batch for good.
 - A refill of 100 mg during a pour of 800 stopped a good batch with exit 4.
+
+## 2027-01-08, at bb03501
+
+The code is as it was, so both bugs above are still open. I ran the built command where that review didn't.
+
+- **A terminal:** Ctrl-C, Ctrl-S, Ctrl-Z, a hang-up, `nohup`, and 108 signals timed to land in a weighing.
+- **A lifelike rig:** 150 generated batches with a scale that lags and flickers, slow and late pours,
+  kills and resumes. No two of the 890 doses overlapped, and each total was within `--noise` of the truth.
+- **HTTP:** kept-alive, chunked, gzipped, cacheable, doubled and trickled replies, HTTP/1.0, 1xx and 429.
+- **FILE:** one saved before `--finish` existed, a pipe, a size limit, odd paths, and a folder that's
+  renamed during a run. README.md's example of a resume gives its table.
+
+Unless it says otherwise, the recipe is white 800 mg with a tolerance of 10, with exact doses and no options.
+
+### Bugs, worst first
+
+**1. A paused run sends a new dose after Ctrl-C or SIGTERM.**
+
+- *Input:* on a terminal, press Ctrl-S during the first dose, which pauses the output. Six seconds later,
+  with that dose weighed and the dispenser idle, press Ctrl-C.
+- *Right answer:* no further dose, and a table with 400 mg. README.md says that Ctrl-C "stops once the
+  current dose has been weighed", and NOTES.md says the same of SIGTERM. Pigment can't be taken back out.
+- *What it did:* sent a dose of 200 after the Ctrl-C, and stopped with 600 mg, in four tries of four.
+- *Also:* run `examples/sage.json` with a scale that takes 0.2 s to reply. Press Ctrl-Z during the last read
+  of the empty container, and type `kill %1` ten seconds later. It then poured 40000 mg of white.
+  With `--record`, neither kind of pause led to a dose after the signal.
+
+**2. No dose reaches a dispenser that closes each connection just after its reply.**
+
+- *Input:* a dispenser that answers as README.md asks, with `HTTP/1.1 200` and a `Content-Length`. It
+  takes one request for each connection, and closes it 1 ms after replying, with no `Connection: close`.
+- *Right answer:* mixed with 797 mg, as when that header is there. HTTP expects the header of such a
+  server, but README.md doesn't ask for it. The command's own reads work, and so does a dose from curl.
+- *What it did:* lost all five doses, and exited with 1 after 66 s, saying "5 doses of white in a row poured
+  nothing". With 10 ms before the close, so did a run with `--record`, and its resume.
+
+**3. A steady scale is reported as "the scale doesn't settle".**
+
+- *Input:* press Ctrl-Z during the first read after a dose, and type `fg` 125 s later. Or, from the first
+  dose on, have every third `/status` answer 503. Every reading is stable, at 400 mg.
+- *Right answer:* after `fg`, finish the weighing and go on, or at least don't blame the scale. With the
+  503s, name the dispenser. SPEC.md has it explain why it stopped, and the scale did nothing wrong.
+- *What it did:* exited with 4 and that message, which loses the batch if there's no `--record`. With the
+  503s, two runs of three never mentioned the dispenser.
+
+**4. A second SIGTERM or SIGHUP doesn't quit.** This one is small, and it may be NOTES.md that's wrong.
+
+- *Input:* the scale stays unstable after the first dose. Send either signal three times, 2 s apart.
+- *Right answer:* the second ends the run at once, as a second Ctrl-C does. NOTES.md says that they're
+  "handled like Ctrl-C".
+- *What it did:* waited out the two minutes of `--patience`, and printed the table.
+
+### For the owner to decide
+
+- **Should an old weighing be taken again before a dose?** I paused the output with Ctrl-S, took the
+  container off, and pressed Ctrl-Q three minutes later. It poured 200 mg with no container there, before
+  reading either device, and then exited with 4. It did so with `--record` too.
+- **Should a canister that's fitted during a dose be watched?** With white 8000, tolerance 200, red
+  appeared at 10000 mg and fell by 150 into the container. It said `mixed`, with the red credited to white.
+  README.md's list of missed stray pours doesn't have this one.
+- **Should an exact rescue leave some room to spare?** Take white 800 (tolerance 20), black 100 (10) and
+  red 100 (10), with `--finish 20`. Black pours 111, and red pours 1 mg extra. That's mixed in a container
+  of 1109, but "can't be saved" in one of 1110, which the exact rescue fills to the brim.
+- **Should a full container allow for `--noise`?** With `--finish 10`, a container of 800, exactly 800 mg
+  poured and a reading of 801, the batch "can't be saved". A resume with the scale at 800 says the same.
+- **Should a knock on the scale cut short the wait for a long pour?** With `--patience 10s`, a brief knock
+  of 1000 mg left no new high to reach. It exited with 4 while the weight was still rising steadily.
