@@ -1,9 +1,7 @@
 # Notes
 
 ## Open questions about the spec
-- **What should `--finish` ask for when all that's lacking doesn't fit?** Rule 4 forbids that dose. It
-  asks for the least that reaches the tolerance, as when half doesn't fit, and stops if that doesn't fit
-  either. It doesn't go back to halving, which can strand a pigment that one dose would have finished.
+None.
 
 ## Rules that must always hold
 These hold across all of a batch's runs, with the gain counted from the empty container. FILE is the one
@@ -53,7 +51,8 @@ that `--record` names.
   applies, the dose is the least that reaches the tolerance. If that doesn't fit either, the batch
   stops, and the reason goes by that dose.
 - Five doses in a row that pour nothing stop the batch. A dose counts as that too if its gain is within
-  `--noise`, is under half of what was asked, and leaves the pigment short. The gain is still recorded.
+  `--noise`, is under half of what was asked, rounded down, and leaves the pigment short. The gain is
+  still recorded.
 - A dip of up to `--noise` below what has been poured is made up before any pigment is credited. A
   deeper one stops the batch.
 - If another canister goes down during a dose, the batch stops, and that gain is `unexplained`.
@@ -62,8 +61,8 @@ that `--record` names.
   poured nothing.
 - `--scale-only` turns off just the comparison of the totals, and the check of a resumed dose's canister.
   The levels still limit doses and rescues, and still show a stray pour.
-- SIGTERM and SIGHUP are handled like Ctrl-C. The run then ends by that signal, and not with one of
-  its exit codes.
+- SIGTERM and SIGHUP are handled like a first Ctrl-C. The run then ends by that signal, and not with one
+  of its exit codes. Only Ctrl-C quits at once when it's repeated.
 - FILE is written before each dose, and before the table is printed. So a new batch only finds that it
   can't be written after its first weighing.
 - Exit 4 outranks exit 3 when FILE can't be written. A resume that has sent no dose, finds a reason for

@@ -126,7 +126,17 @@ second of its end.
   their own, and one may still say `mixed`.
 - **A refill that's no larger than the pour can't be told from a fault.** If the canister that's being
   dosed is topped up by that little, it seems to have poured less than the scale shows, which may stop
-  the batch. After a larger refill, nothing checks the scale for that dose.
+  the batch. After a larger refill or a removal, nothing checks the scale for that dose, and there's no
+  warning.
+- **The canisters' allowance comes on top of the tolerance.** A scale that's wrong by no more than the
+  tolerance plus `--noise` passes, so a small ingredient can be called mixed though none was poured.
+- **A fall below zero isn't seen,** so it isn't taken for a stray pour.
+- **A resume doesn't first check that the rest still fits.** It may pour more of one pigment, and only
+  then stop for want of another.
+- **A tight container leaves no margin.** `--finish` keeps no room for later pigments, an exact rescue
+  may fill it to the brim, and a reading above `container_mg` ends the batch, even within `--noise`.
+- **A knock on the scale can cut short the wait for a long pour,** since `--patience` only starts afresh
+  at a new highest weight.
 - **Don't zero the scale before resuming.** The gain is counted from the empty container.
 - **Don't use the dispenser while a dose is open.** What leaves that dose's canister is put down to the
   dose, and a fall in any other is a stray pour, which is final.
