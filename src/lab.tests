@@ -34,10 +34,12 @@ pub shared type Lab {
   pub sag_mg: Int = 0,  // an empty canister shows this far below zero, and more with each dose
   pub is_jammed: Bool = false,  // the dispenser stays busy
   pub is_frozen: Bool = false,  // the scale stays at zero
+  pub is_shaking: Bool = false,  // the scale stays unstable
   pub scale_lag: Duration = 400ms,  // the scale shows how things were this long ago
   pub offset_mg: Int = 0,  // what the scale shows beyond the pigment
   pub flicker_mg: Int = 0,  // added to every other reading
   pub drift_mg: Int = 0,  // the scale creeps up by this much with each dose
+  pub statuses: Int = 0,
   pub readings: Int = 0,
 }
 
@@ -53,7 +55,8 @@ pub Lab is Peers {
   }
 }
 
-fn Lab.status(self, now: Moment) -> FakeResponse {
+fn Lab.status(edit self, now: Moment) -> FakeResponse {
+  @statuses += 1
   empty_mg = -@sag_mg * (@pours.size + 1)
   levels = @canisters.map((pigment, mg) => (pigment, if mg == 0 { empty_mg } else { mg }))
   FakeResponse {
@@ -91,7 +94,8 @@ fn Lab.dose(edit self, pigment: Str, asked_mg: Int, now: Moment) -> FakeResponse
 fn Lab.reading(edit self, now: Moment) -> FakeResponse {
   seen = now - @scale_lag
   @readings += 1
-  var mg = @offset_mg + @flicker_mg * (@readings % 2) + @drift_mg * @pours.size, is_stable = true
+  var mg = @offset_mg + @flicker_mg * (@readings % 2) + @drift_mg * @pours.size
+  var is_stable = not @is_shaking
   for pour in @pours {
     if pour.begins > seen or pour.mg == 0 { continue }
     mg += min((seen - pour.begins).ms() * mg_per_ms, pour.mg)

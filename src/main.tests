@@ -1189,6 +1189,119 @@ test "an open dose that fails exits with 4, even if that can't be saved" {
   })
 }
 
+// ## Stray pours
+
+const usual_doses: [Int] = [400, 200, 100, 50, 25, 12, 10]
+
+fn set_red(level: Int?) {
+  if level is some(mg) { Peers.canisters["red"] = mg } else { Peers.canisters.swap_remove("red") }
+}
+
+// Waits until a status has shown red at this level, or missing.
+fn show_red(level: Int?) {
+  set_red(level)
+  statuses = Peers.statuses
+  expect becomes_true(1m, () => Peers.statuses > statuses)
+}
+
+// Starts on 800 mg of white, and keeps the scale from settling after the first dose.
+fn start_shaking(command: Str, red: Int? = 10_000) -> HostProcess {
+  prepare_one_pigment("white", 800, 10)
+  set_red(red)
+  process = start_command(command)
+  wait_for_dose(1)
+  Peers.is_shaking = true
+  process
+}
+
+fn expect_stray_red(run: CommandResult) {
+  expect run.exit_code == 4 and doses_sent() == [400] and printed(run, "white", 3) == 0
+  expect last_line(run.stderr).contains("red was poured during a dose of white")
+}
+
+// Even with red refilled and the scale at rest, a resume only reports the stray pour.
+fn expect_stray_red_is_final(options: Str = "") -> CommandResult {
+  set_red(10_000)
+  Peers.is_shaking = false
+  run = run_command("{resumed} {options}")
+  expect_stray_red(run)
+  run
+}
+
+test "a stray pour is reported, and is final, though the scale doesn't settle" {
+  in_lab(() => {
+    options = each("--patience 3s", "--patience 3s --scale-only")
+    process = start_shaking("{recorded} {options}")
+    for _ in 0..5 {
+      wait(1s)
+      Peers.canisters["red"] -= 2
+      Peers.offset_mg += 2
+    }
+
+    run = outcome(process)
+    expect_stray_red(run)
+    expect expect_stray_red_is_final(options) == run
+  })
+}
+
+test "a stray pour counts though its canister is refilled, or was only just fitted" {
+  in_lab(() => {
+    process = start_shaking("one.json", red: each(some(10_000), none))
+    for level in [10_000, 9992, 10_000] { show_red(level) }
+    Peers.offset_mg = 8
+    Peers.is_shaking = false
+    run = outcome(process)
+    expect_stray_red(run)
+    expect_unexplained(run, 0, 408)
+  })
+}
+
+test "a canister that's fitted during the wait, and never falls, is no stray pour" {
+  in_lab(() => {
+    process = start_shaking("one.json", red: none)
+    for level in [none, some(10_000), some(10_000)] { show_red(level) }
+    Peers.is_shaking = false
+    expect outcome(process).exit_code == 0 and doses_sent() == usual_doses
+  })
+}
+
+test "a stray pour is final though the run is killed as it waits for the scale" {
+  in_lab(() => {
+    process = start_shaking(recorded)
+    show_red(9992)
+    wait(1s)
+    process.signal(:kill)
+    _ = expect_stray_red_is_final()
+  })
+}
+
+test "a stray pour in a resume's first status counts, even with the scale off" {
+  in_lab(() => {
+    start_shaking(recorded).signal(:kill)
+    set_peer("scale", :down)
+    process = start_command(resumed)
+    show_red(9992)
+    set_red(10_000)
+    expect_stray_red(outcome(process))
+
+    set_peer("scale", :ok)
+    _ = expect_stray_red_is_final()
+  })
+}
+
+test "Ctrl-C doesn't keep a stray pour from being weighed" {
+  in_lab(() => {
+    process = start_shaking("one.json")
+    process.signal(:int)
+    show_red(9992)
+    Peers.offset_mg = 8
+    Peers.is_shaking = false
+    run = outcome(process)
+    expect run.exit_code == 130 and run.stderr.contains("red was poured")
+    expect_unexplained(run, 0, 408)
+  })
+}
+
 // ## Finishing doses
 
 test "--finish is a whole number from 1 to 1000, and is checked before the recipe" {
