@@ -1302,6 +1302,65 @@ test "Ctrl-C doesn't keep a stray pour from being weighed" {
   })
 }
 
+// What each status shows of red, which is none while its canister is out.
+type RedLevel = Int where 0 <= it <= 3
+type Sightings = List<RedLevel?> where it.size <= 4
+
+// How the first run's wait ends. Unless the scale settles, a resume takes it up.
+type Ending = settles | never_settles | scale_fails | killed
+
+fn has_fallen(sightings: [RedLevel?]) -> Bool {
+  not sightings.filter_map(level => level).is_sorted()
+}
+
+fn show_each(sightings: [RedLevel?]) {
+  for level in sightings { show_red(level) }
+  wait(100ms)
+  set_red(none)
+}
+
+test "whatever the statuses show until a dose is weighed, it's a stray pour if a level fell" (
+  at_first: RedLevel?,
+  in_run: Sightings,
+  ending: Ending,
+  in_resume: Sightings,
+) {
+  set_time_limit(120s)
+  in_lab(() => {
+    var process = start_shaking("{recorded} --patience 5s", red: at_first)
+    if ending is :scale_fails { set_peer("scale", :down) }
+    show_each(in_run)
+
+    var seen: List<RedLevel?> = [at_first] + in_run
+    if ending is not :settles {
+      if ending is :killed { process.signal(:kill) }
+      expect outcome(process).stderr.contains("red was poured")
+        == (has_fallen(seen) and ending is not :killed)
+      if has_fallen(seen) {
+        set_peer("scale", :ok)
+        _ = expect_stray_red_is_final()
+        return
+      }
+
+      if ending is :killed { seen = [at_first] }  // A resume only knows what was saved.
+      set_peer("scale", :ok)
+      process = start_command(resumed)
+      show_each(in_resume)
+      seen += in_resume
+    }
+
+    Peers.is_shaking = false
+    run = outcome(process)
+    if has_fallen(seen) {
+      expect_stray_red(run)
+      expect_unexplained(run, 0, 400)
+      expect expect_stray_red_is_final().stdout == run.stdout
+    } else {
+      expect run.exit_code == 0 and doses_sent() == usual_doses
+    }
+  })
+}
+
 // ## Finishing doses
 
 test "--finish is a whole number from 1 to 1000, and is checked before the recipe" {
