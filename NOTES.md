@@ -19,7 +19,8 @@ that `--record` names.
    `--noise`. A resume prints a batch that was saved as mixed without judging it again.
 7. With `--record`, no dose is sent until FILE has it as open, so no kill can make a resume repeat it
    unweighed, lose it or credit it twice.
-8. A stray pour is final: no resume of a FILE that has one sends a dose.
+8. A stray pour is final: a batch in which a run saw one, and could save that, gets no further dose and
+   is never called mixed.
 9. A run that exits with 2 or 3 has sent no dose, leaves FILE as it was, and creates none.
 10. A pigment that lacks `--finish` times its tolerance or less, by its current target, is asked for all
     of that in one dose, if rule 4 allows. Without `--finish`, that never applies.
@@ -55,7 +56,13 @@ that `--record` names.
   still recorded.
 - A dip of up to `--noise` below what has been poured is made up before any pigment is credited. A
   deeper one stops the batch.
-- If another canister goes down during a dose, the batch stops, and that gain is `unexplained`.
+- From a dose until its weighing, a resume's included, any status that shows another canister lower than
+  when it was last read is a stray pour, even if the scale can't be read just then. A canister that was
+  missing at the weighing before the dose counts from the first status that shows it.
+- A stray pour is saved as soon as it's seen. The run then tries to weigh, with its `--patience` afresh,
+  and that gain is `unexplained`. If it can't weigh, it still reports only the stray pour.
+- A run that exits with 4 and leaves a dose open saves the levels at which it last read the other
+  canisters, so a resume goes by those.
 - If a dose gives several reasons to stop, the first of these is reported: another canister went down,
   the weight fell, the two totals differ, a resumed dose's canister is higher or missing, and five doses
   poured nothing.
@@ -63,8 +70,8 @@ that `--record` names.
   The levels still limit doses and rescues, and still show a stray pour.
 - SIGTERM and SIGHUP are handled like a first Ctrl-C. The run then ends by that signal, and not with one
   of its exit codes. Only Ctrl-C quits at once when it's repeated.
-- FILE is written before each dose, and before the table is printed. So a new batch only finds that it
-  can't be written after its first weighing.
+- FILE is written before each dose, at a stray pour, and before the table is printed. So a new batch only
+  finds that it can't be written after its first weighing.
 - Exit 4 outranks exit 3 when FILE can't be written. A resume that has sent no dose, finds a reason for
   exit 4 and then fails to save prints the table and both messages.
 - A batch whose last save fails isn't called mixed until a resume has saved it.

@@ -12,7 +12,7 @@ pub type Stage =
   | mixed
 
 // While a dose is open, the other fields are from before it. So it can be weighed any number of
-// times, and only the weighing that closes it counts.
+// times, and only the weighing that closes it counts. The other canisters may have newer levels.
 pub type Checkpoint {
   pub readonly batch: Batch,
   pub readonly supply: Supply,
@@ -47,6 +47,24 @@ pub fn Checkpoint.new(batch: Batch, supply: Supply, tallies: [Tally], stage: Sta
   proved require every portion in batch.portions { portion.target_mg >= portion.ingredient.mg }
 
   Checkpoint { batch, supply, tallies, stage }
+}
+
+// The same open dose, with the other canisters that have been refilled or fitted since it was sent.
+pub fn Checkpoint.with_levels_seen(self, seen: Supply) -> Checkpoint {
+  :open(index, _) = @stage else return self
+  var supply = @supply
+  supply.raise_others(seen, @batch.portions[index].ingredient.pigment)
+  Checkpoint { ..self, supply }
+}
+
+// Whether a checkpoint has the same open dose as an earlier one, and all that it's judged by.
+pub spec fn keeps_open(latest: Checkpoint, opened: Checkpoint) -> Bool {
+  latest.stage == opened.stage
+    and identical(latest.batch, opened.batch)
+    and identical(latest.tallies, opened.tallies)
+    and opened.stage is :open(index, _)
+    and opened.batch.portions.get(index) is some(portion)
+    and plan.is_raised(latest.supply, opened.supply, portion.ingredient.pigment)
 }
 
 // The same batch, in a container that's now said to hold this much.

@@ -9,6 +9,7 @@ import printf
 import settings
 import sockets
 import system
+import tasks
 import ./dispenser
 import ./batch { Batch, is_batch_of }
 import ./checkpoint { Checkpoint }
@@ -153,12 +154,12 @@ fn conclude(wanted: Recipe, run: Run, stop: Stop?, edit file: Recorder) -> u8 {
   proved require can_be_printed(wanted, run.batch, stop) and mixing.can_be_saved(run)
   proved require stop is not none or run.open is none
 
-  // A stray pour is saved as one. Any other open dose is saved just as it was before it was sent.
+  // A stray pour is saved as one. Any other open dose is saved as it was before it was sent.
   claim before Recorder.save(_, latest) {
     if stop is some(:stray_pour(dosed, other)) {
       latest.stage == :stray_pour(dosed, other) and mixing.is_checkpoint_of(latest, run)
     } else if run.open is some(opened) {
-      identical(latest, opened)
+      checkpoint.keeps_open(latest, opened)
     } else {
       latest.stage is not :open(_, _) and mixing.is_checkpoint_of(latest, run)
     }
@@ -170,6 +171,13 @@ fn conclude(wanted: Recipe, run: Run, stop: Stop?, edit file: Recorder) -> u8 {
   }
 
   print_outcome(wanted, run.batch, stop)
+}
+
+// A stray pour is saved before it's weighed, since the run may be killed while it waits.
+fn save_stray_pour(run: Run, stop: Stop, edit file: Recorder) {
+  proved require mixing.can_be_saved(run) and stop is :stray_pour(_, _)
+
+  file.save(run.last_checkpoint(stop)) catch _ {}  // `conclude` tries again, and reports a failure.
 }
 
 // Reports a failed save, after any other reason that the run had to stop.
@@ -252,9 +260,10 @@ fn mix(devices: Rig, wanted: Recipe, saved: Checkpoint?, edit file: Recorder) ->
       and identical(run.open, some(latest))
   }
 
-  // The harm would be a dose that a resume knows nothing of. None is closed without a weighing.
+  // The harm would be a dose that a resume knows nothing of. None is closed without a weighing,
+  // except by a stray pour, which is final.
   claim before Recorder.save(_, latest) {
-    latest.stage is :open(_, _) or mixing.is_every_dose_weighed()
+    latest.stage is :open(_, _) | :stray_pour(_, _) or mixing.is_every_dose_weighed()
   }
 
   // The run begins with the weight and the canisters of the latest settled sample, and each rescue
@@ -298,12 +307,27 @@ fn mix(devices: Rig, wanted: Recipe, saved: Checkpoint?, edit file: Recorder) ->
     run.resume(devices) catch e {
       return match e {
         mixing.Refusal(refusal) => refuse(report.refusal(refusal))
-        Stop(stop) => conclude(wanted, run, stop, edit file)
+        Stop(stop) => {
+          if stop is :stray_pour(_, _) {
+            save_stray_pour(run, stop, edit file)
+            run.weigh_stray_pour(devices, may_be_late: true)
+          }
+
+          conclude(wanted, run, stop, edit file)
+        }
       }
     }
   }
 
-  run.finish(devices, edit file) catch stop { return conclude(wanted, run, stop, edit file) }
+  run.finish(devices, edit file) catch stop {
+    if stop is :stray_pour(_, _) {
+      save_stray_pour(run, stop, edit file)
+      tasks.uncanceled(forever, () => run.weigh_stray_pour(devices, may_be_late: false))
+    }
+
+    return conclude(wanted, run, stop, edit file)
+  }
+
   conclude(wanted, run, none, edit file)
 }
 

@@ -8,7 +8,7 @@ import ./dispenser { Reply }
 import ./plan { Obstacle, Supply }
 import ./recipe { Mg, PositiveMg, Recipe }
 import ./recorder { Recorder }
-import ./rig { Rig, Sample, Trouble }
+import ./rig { Rig, Sample, Trouble, Watch }
 import ./tally { Tally }
 
 // After this many doses in a row that pour nothing, the nozzle or the network is taken for broken.
@@ -20,6 +20,7 @@ pub data Run {
   tallies: List<Tally>,  // one for each of the batch's portions
   dry_doses: Int = 0,
   open: Checkpoint? = none,  // from before the dose that's open, if there is one
+  watch: Watch? = none,      // on the other canisters, while it's open
 }
 
 // Whether a batch and a supply say what the devices said in this sample.
@@ -122,21 +123,22 @@ pub type Stop =
   | interrupted
   | unsaved(io.Error)
 
-fn first_weighing(devices: Rig) -> Sample {
+fn first_weighing(devices: Rig, edit watch: Watch?) -> Sample {
   claim if succeeds {
     last Rig.settle(used) returned settled
       and used.noise_mg == devices.noise_mg
       and identical(result, settled)
   }
 
-  {
-    _ = devices.sample()  // A wrong address is reported at once, and not when patience runs out.
-    devices.wait_for_late_dose()  // An earlier run may have been killed with a dose on its way.
-    devices.settle()
-  } catch trouble {
-    // A read that was canceled fails as if its device hadn't answered.
-    fail Refusal.no_reading(if tasks.is_canceled() { :interrupted } else { trouble })
-  }
+  // A wrong address is reported at once, and not when patience runs out.
+  _ = devices.sample(edit watch)
+  devices.wait_for_late_dose()  // An earlier run may have been killed with a dose on its way.
+  devices.settle(edit watch)
+}
+
+// A read that was canceled fails as if its device hadn't answered.
+fn real_cause(trouble: Trouble) -> Trouble {
+  if tasks.is_canceled() { :interrupted } else { trouble }
 }
 
 // Checks that the recipe can be made, and weighs the empty container. It pours nothing.
@@ -163,7 +165,10 @@ pub fn start(devices: Rig, wanted: Recipe) -> Run {
   claim if succeeds { can_be_saved(result) and result.open is none }
   claim before Rig.settle(_) { Rig.wait_for_late_dose returned _ }
 
-  sample = first_weighing(devices)
+  var watch: Watch? = none
+  sample = first_weighing(devices, edit watch) catch trouble {
+    fail Refusal.no_reading(real_cause(trouble))
+  }
 
   // Whatever is in the container would be missing from the record, and from the room that's left.
   if sample.weight.mg.abs() > devices.noise_mg { fail Refusal.not_empty(sample.weight.mg) }
@@ -203,7 +208,7 @@ pub fn Run.resume(edit self, devices: Rig) {
 
   // With no open dose, only the levels change, and the weight has to be within the noise.
   claim if (old @open) is none { identical(@batch, old @batch) and @tallies == old @tallies }
-  claim if not (fails Refusal) {
+  claim if not (fails Refusal) and not (fails Stop.stray_pour(_, _)) {
     last Rig.settle(used) returned settled
       and has_levels_of(@supply, settled)
       and (settled.weight.mg - @batch.last_reading).abs() <= used.noise_mg
@@ -228,7 +233,12 @@ pub fn Run.resume(edit self, devices: Rig) {
     identical(@open, old @open) and @batch.portions == old @batch.portions
   }
 
-  sample = first_weighing(devices)
+  if @open?.stage is some(:open(index, _)) { @begin_watch(index) }
+  sample = first_weighing(devices, edit @watch) catch trouble {
+    if trouble is :stray_pour(dosed, other) { fail Stop.stray_pour(dosed, other) }
+    fail Refusal.no_reading(real_cause(trouble))
+  }
+
   if @open?.stage is some(:open(index, mg)) {
     poured_mg = @record(devices, index, sample, needs_level: not devices.is_scale_only)
     log_dose(@batch.portions[index].ingredient.pigment, mg, poured_mg)
@@ -240,6 +250,27 @@ pub fn Run.resume(edit self, devices: Rig) {
   }
 
   @check_totals(devices)
+}
+
+fn Run.begin_watch(edit self, index: Size) {
+  require index < @batch.portions.size
+
+  @watch = Watch { dosed: @batch.portions[index].ingredient.pigment, highest: @supply }
+}
+
+// Weighs what's in the container after a stray pour, if it can, and credits none of it.
+pub fn Run.weigh_stray_pour(edit self, devices: Rig, may_be_late: Bool) {
+  claim @batch.portions == old @batch.portions
+
+  @watch = none
+  sample = {
+    if may_be_late { devices.wait_for_late_dose() }
+    devices.settle(edit @watch)
+  } catch _ {
+    return  // The stray pour is still the reason to report.
+  }
+
+  @batch.record_unexplained(sample.weight.mg)
 }
 
 // An earlier run may have had --scale-only, or more --noise.
@@ -286,7 +317,7 @@ pub fn Run.finish(edit self, devices: Rig, edit file: Recorder) {
   claim plan.rescue returned _ or @batch.factor == old @batch.factor
 
   // However it ends, unless a dose couldn't be weighed, the record is complete.
-  claim if not (fails :unweighed(_, _, _)) {
+  claim if not (fails :unweighed(_, _, _)) and not (fails :stray_pour(_, _)) {
     is_every_dose_weighed() and is_up_to_date(@batch, @supply, old self)
   }
 
@@ -352,7 +383,9 @@ pub fn Run.last_checkpoint(self, stop: Stop?) -> Checkpoint {
 
   reason = stop else return @checkpoint(:mixed)
   if reason is :stray_pour(dosed, other) { return @checkpoint(:stray_pour(dosed, other)) }
-  @open else @checkpoint(:between_doses)
+
+  opened = @open else return @checkpoint(:between_doses)
+  if @watch is some(watch) { opened.with_levels_seen(watch.highest) } else { opened }
 }
 
 fn Run.rescue(edit self, index: Size) {
@@ -400,10 +433,10 @@ fn Run.dose(edit self, devices: Rig, index: Size, mg: PositiveMg) {
     at == index or @batch.portions.get(at) == portion
   }
 
-  // If another canister has gone down since before the dose, it stops, and nothing is credited.
-  claim every Rig.settle(_) returned settled {
+  // If any status has another canister lower than before the dose, it stops and credits nothing.
+  claim every dispenser.Dispenser.status(_) returned status {
     dosed = (old @batch).portions[index].ingredient.pigment
-    if plan.has_other_fallen(settled.status.remaining_mg, old @supply.remaining_mg, dosed) {
+    if plan.has_other_fallen(status.remaining_mg, old @supply.remaining_mg, dosed) {
       fails :stray_pour(_, _) and @batch.portions == old @batch.portions
     }
   }
@@ -419,13 +452,14 @@ fn Run.dose(edit self, devices: Rig, index: Size, mg: PositiveMg) {
 
   // Every settled reading goes in the record, even one that stops the batch.
   claim every Rig.settle(_) returned settled { agree_with(@batch, @supply, settled) }
-  claim if not (fails :unweighed(_, _, _)) {
+  claim if not (fails :unweighed(_, _, _)) and not (fails :stray_pour(_, _)) {
     is_every_dose_weighed()
       and last Rig.settle returned settled
       and agree_with(@batch, @supply, settled)
   }
 
   pigment = copy @batch.portions[index].ingredient.pigment
+  @begin_watch(index)
   reply = devices.dispenser.dose(pigment, mg)
   if reply is :unanswered(reason) {
     shown = system.unquoted_line(pigment)
@@ -434,8 +468,9 @@ fn Run.dose(edit self, devices: Rig, index: Size, mg: PositiveMg) {
 
   sample = {
     if reply is :unanswered(_) { devices.wait_for_late_dose() }
-    devices.settle()
+    devices.settle(edit @watch)
   } catch trouble {
+    if trouble is :stray_pour(dosed, other) { fail Stop.stray_pour(dosed, other) }
     fail Stop.unweighed(pigment, mg, trouble)
   }
 
@@ -464,12 +499,6 @@ fn is_dry(asked_mg: PositiveMg, gain_mg: Int, noise_mg: Mg) -> Bool {
 fn Run.record(edit self, devices: Rig, index: Size, sample: Sample, needs_level: Bool) -> Int {
   require index < @batch.portions.size and index < @tallies.size
 
-  // It's only credited if no other canister has gone down.
-  claim (fails :stray_pour(_, _)) == plan.has_other_fallen(
-    sample.status.remaining_mg,
-    old @supply.remaining_mg,
-    (old @batch).portions[index].ingredient.pigment,
-  )
   claim if succeeds {
     is_credited(@batch.portions, old @batch.portions, index, result)
       and -devices.noise_mg <= @batch.unexplained_mg <= 0
@@ -477,9 +506,9 @@ fn Run.record(edit self, devices: Rig, index: Size, sample: Sample, needs_level:
       and (result != 0 or @batch.portions == old @batch.portions)
   }
 
-  // Unless there was a stray pour or the weight fell, the dose is tallied. It then stops if, and
-  // only if, the totals are too far apart, and earlier credits stay as they were.
-  claim if not (fails :stray_pour(_, _)) and not (fails :weight_fell(_)) {
+  // Unless the weight fell, the dose is tallied. It then stops if, and only if, the totals are too
+  // far apart, and earlier credits stay as they were.
+  claim if not (fails :weight_fell(_)) {
     is_tallied(@tallies[index], old self, index, sample)
       and (fails :totals_differ(_, _))
         != is_acceptable(@tallies[index], @batch.portions[index], devices)
@@ -490,11 +519,6 @@ fn Run.record(edit self, devices: Rig, index: Size, sample: Sample, needs_level:
 
   pigment = copy @batch.portions[index].ingredient.pigment
   earlier = replace(edit @supply, sample.status.supply())
-  if @supply.other_pigment_used(earlier, pigment) is some(other) {
-    @batch.record_unexplained(sample.weight.mg)
-    fail Stop.stray_pour(pigment, other)
-  }
-
   excess_mg = @batch.excess_mg(sample.weight.mg)
   if excess_mg < -devices.noise_mg {
     @batch.record_unexplained(sample.weight.mg)
@@ -518,5 +542,6 @@ fn Run.record(edit self, devices: Rig, index: Size, sample: Sample, needs_level:
   }
 
   @open = none
+  @watch = none
   @batch.record_dose(index, sample.weight.mg)
 }

@@ -37,7 +37,7 @@ pub data Forecast {
 data World {
   trial: Trial,
   levels: List<Int?>,
-  left: List<Int?>,  // the levels at the last weighing that passed
+  left: List<Int?>,  // at the last weighing that passed, or as last read during another's dose
   targets: List<Int>,
   poured: List<Int>,
   gaps: List<Int>,  // what's been credited to each pigment, less what its canister fell by
@@ -85,7 +85,10 @@ fn World.send(edit self, index: Int, asked: Int) {
 fn World.weigh(edit self, index: Int, is_resuming: Bool) -> Int? {
   @weighed_mg = @weight_mg
   for i, level in @levels {
-    if i != index and level is some(now) and @left[i] is some(was) and now < was { @verdict = 4 }
+    now = level else continue
+    if i == index { continue }
+    if @left[i] is some(was) and now < was { @verdict = 4 }
+    @left[i] = now
   }
 
   if @verdict is not none { return none }

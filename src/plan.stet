@@ -24,6 +24,26 @@ pub fn Supply.other_pigment_used(self, earlier: Supply, dosed: Str) -> Text? {
   none
 }
 
+// Whether no canister has gone down or missing, and the one that was dosed is just as it was.
+pub spec fn is_raised(supply: Supply, earlier: Supply, dosed: Str) -> Bool {
+  supply.min_dose_mg == earlier.min_dose_mg
+    and supply.remaining_mg.get(dosed) == earlier.remaining_mg.get(dosed)
+    and every pigment, had in earlier.remaining_mg {
+      supply.remaining_mg.get(pigment) is some(left) and left >= had
+    }
+}
+
+// Takes in the canisters other than `dosed` that have been refilled or fitted.
+pub fn Supply.raise_others(edit self, seen: Supply, dosed: Str) {
+  claim is_raised(self, old self, dosed)
+
+  for pigment, mg in seen.remaining_mg {
+    if pigment != dosed and (@remaining_mg.get(pigment) is not some(had) or had < mg) {
+      @remaining_mg[pigment] = mg
+    }
+  }
+}
+
 // Why a batch can't be finished.
 pub type Obstacle =
   | no_room(total_mg: Int, container_mg: Int)

@@ -46,8 +46,7 @@ pub fn stop(reason: Stop) -> Text {
     }
     :unweighed(pigment, mg, found) => "a dose of {mg} mg of {pigment} couldn't be weighed, and isn't in the record: {trouble(found)}"
     :weight_fell(mg) => "the weight fell by {mg} mg, so the container was moved or has spilled"
-    :stray_pour(dosed, other) =>
-      "{other} was poured during a dose of {dosed}, and the scale can't tell them apart"
+    :stray_pour(dosed, other) => trouble(:stray_pour(dosed, other))
     :totals_differ(pigment, tally) => {
       credit = "the scale credits {tally.credited_mg} mg to {pigment}"
       advice = "if the dispenser only estimates its levels, use --scale-only"
@@ -105,10 +104,14 @@ fn obstacle(found: Obstacle) -> Text {
   }
 }
 
-table trouble(found: Trouble) -> Text {
-  :dispenser_failed(reason) => "can't read the dispenser: {reason}"
-  :scale_failed(reason)     => "can't read the scale: {reason}"
-  :still_pouring            => "the dispenser stays busy"
-  :still_moving             => "the scale doesn't settle"
-  :interrupted              => "the run was interrupted"
+fn trouble(found: Trouble) -> Text {
+  match found {
+    :dispenser_failed(reason) => "can't read the dispenser: {reason}"
+    :scale_failed(reason) => "can't read the scale: {reason}"
+    :still_pouring => "the dispenser stays busy"
+    :still_moving => "the scale doesn't settle"
+    :stray_pour(dosed, other) =>
+      "{other} was poured during a dose of {dosed}, and the scale can't tell them apart"
+    :interrupted => "the run was interrupted"
+  }
 }

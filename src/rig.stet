@@ -1,7 +1,7 @@
 // The dispenser and the scale together, and how to get a reading that can be trusted.
 import tasks
 import ./dispenser { Dispenser, Status }
-import ./plan { Finish }
+import ./plan { Finish, Supply }
 import ./recipe { Mg }
 import ./scale { Scale, Weight }
 
@@ -30,9 +30,22 @@ pub type Trouble =
   | scale_failed(Text)
   | still_pouring
   | still_moving
+  | stray_pour(dosed: Text, other: Text)
   | interrupted
 
-pub fn Rig.sample(self) -> Sample {
+// From a dose until its weighing, no other canister may fall below the most that it has shown.
+pub data Watch { dosed: Text, highest: Supply }
+
+fn Watch.see(edit self, status: Status) {
+  seen = status.supply()
+  if seen.other_pigment_used(@highest, @dosed) is some(other) {
+    fail Trouble.stray_pour(@dosed, other)
+  }
+
+  @highest.raise_others(seen, @dosed)
+}
+
+pub fn Rig.sample(self, edit watch: Watch?) -> Sample {
   claim if succeeds { last Scale.read returned weight and weight == result.weight }
   claim if succeeds {
     last Dispenser.status returned status and identical(status, result.status)
@@ -42,6 +55,7 @@ pub fn Rig.sample(self) -> Sample {
   claim before Scale.read(_) { Dispenser.status returned _ }
 
   status = @dispenser.status() catch e { fail Trouble.dispenser_failed(e.operator_message()) }
+  if edit watch is some(canisters) { canisters.see(status) }
   weight = @scale.read() catch e { fail Trouble.scale_failed(e.operator_message()) }
   Sample { status, weight }
 }
@@ -65,8 +79,9 @@ fn is_at_rest(samples: [Sample], noise_mg: Mg) -> Bool {
     and recent.all(a => recent.all(b => a.weight.mg - b.weight.mg <= noise_mg))
 }
 
-// Waits until the dispenser is idle and the scale has settled, and returns the last sample.
-pub fn Rig.settle(self) -> Sample {
+// Waits until the dispenser is idle and the scale has settled, and returns the last sample. With a
+// watch, it fails as soon as a status shows a stray pour.
+pub fn Rig.settle(self, edit watch: Watch?) -> Sample {
   claim if succeeds { result.weight.is_stable and not result.status.is_busy }
 
   // It took three samples in a row that show rest, with no failed one between them.
@@ -101,7 +116,8 @@ pub fn Rig.settle(self) -> Sample {
         and identical(taken, kept)
     }
 
-    sample = @sample() catch trouble {
+    sample = @sample(edit watch) catch trouble {
+      if trouble is :stray_pour(_, _) { fail trouble }
       recent.clear()
       pause(deadline, trouble)
       continue

@@ -37,7 +37,8 @@ fn devices() -> Rig {
 fn settle_on(polls: [Poll]) -> Int {
   script = polls.flat_map(poll => replies(poll))
   var http = web.FakeHttp { replies: script }
-  mg = with Http = edit http { devices().settle().weight.mg }
+  var watch: Watch? = none
+  mg = with Http = edit http { devices().settle(edit watch).weight.mg }
   expect http.sent.size == script.size
   mg
 }
