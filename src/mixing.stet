@@ -79,6 +79,15 @@ pub spec fn is_every_dose_weighed() -> Bool {
   after dispenser.Dispenser.dose(_, _, _) returned _ { Rig.settle returned _ }
 }
 
+// A signal is only delivered at a wait. This says that the run has slept undisturbed since all that
+// can hold it up: a weighing, a line of the log and a save.
+spec fn has_heard_no_signal() -> Bool {
+  last rig.wait returned _
+    and after Rig.settle(_, _) returned _ { rig.wait returned _ }
+    and after Log.line(_) returned _ { rig.wait returned _ }
+    and after Recorder.save(_, _) returned _ { rig.wait returned _ }
+}
+
 // Whether every pigment's two totals are within its tolerance plus the noise, if they have to be.
 pub spec fn totals_agree(run: Run, devices: Rig) -> Bool {
   run.tallies.size == run.batch.portions.size
@@ -339,6 +348,9 @@ pub fn Run.finish(edit self, devices: Rig, edit file: Recorder) {
   // Neither a rescue nor another dose comes between a dose and its weighing.
   claim before plan.rescue(_, _, _) { is_every_dose_weighed() }
   claim before dispenser.Dispenser.dose(_, _, _) { is_every_dose_weighed() }
+
+  // No dose follows an interrupt.
+  claim before dispenser.Dispenser.dose(_, _, _) { has_heard_no_signal() }
 
   // Every dose follows a save.
   claim file.has_saved or (Recorder.save never returned _ and dispenser.Dispenser.dose never called)
