@@ -24,6 +24,7 @@ that `--record` names.
 9. A run that exits with 2 or 3 has sent no dose, leaves FILE as it was, and creates none.
 10. A pigment that lacks `--finish` times its tolerance or less, by its current target, is asked for all
     of that in one dose, if rule 4 allows. Without `--finish`, that never applies.
+11. No dose follows Ctrl-C, SIGTERM or SIGHUP, unless that comes in the instant before it's sent.
 
 ## Other rules
 - Pigments are poured in the recipe's order, and each is left alone once it's within its tolerance.

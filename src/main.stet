@@ -13,6 +13,7 @@ import tasks
 import ./dispenser
 import ./batch { Batch, is_batch_of }
 import ./checkpoint { Checkpoint }
+import ./interrupts { Interrupts }
 import ./mixing { Run, Stop }
 import ./plan { Finish }
 import ./recipe { Mg, Recipe }
@@ -205,7 +206,13 @@ spec fn was_last_sent(current: Batch, index: Int) -> Bool {
   }
 }
 
-fn mix(devices: Rig, wanted: Recipe, saved: Checkpoint?, edit file: Recorder) -> u8 {
+fn mix(
+  devices: Rig,
+  wanted: Recipe,
+  saved: Checkpoint?,
+  edit file: Recorder,
+  signals: Interrupts,
+) -> u8 {
   // A batch never goes on once it's mixed, or has had a stray pour.
   proved require if saved is some(earlier) {
     is_batch_of(earlier.batch, wanted) and earlier.stage is :open(_, _) | :between_doses
@@ -319,7 +326,7 @@ fn mix(devices: Rig, wanted: Recipe, saved: Checkpoint?, edit file: Recorder) ->
     }
   }
 
-  run.finish(devices, edit file) catch stop {
+  run.finish(devices, edit file, signals) catch stop {
     if stop is :stray_pour(_, _) {
       save_stray_pour(run, stop, edit file)
       tasks.uncanceled(forever, () => run.weigh_stray_pour(devices, may_be_late: false))
@@ -379,9 +386,11 @@ fn main() -> u8 {
   }
 
   devices = connect(options) catch e { return io.report(Exit.bad_input.code, "dispense: {e}") }
-  (exit_code, received) = sockets.until_signal([:int, :term, :hup], forever, () => {
+  (exit_code, received) = sockets.until_signal(interrupts.signals, forever, () => {
     // The client would otherwise log every failed poll.
-    with Http = client.new_pool(quiet: true) { mix(devices, wanted, saved, edit file) }
+    with Http = client.new_pool(quiet: true) {
+      interrupts.listen(signals => mix(devices, wanted, saved, edit file, signals))
+    }
   })
 
   if received is some(signal) { Signals.exit_with_signal(signal) }

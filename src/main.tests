@@ -577,7 +577,7 @@ test "a canister may be refilled during a batch" {
 test "a second run leaves the batch that's under way alone" {
   in_lab(() => {
     first = start_command("sage.json")
-    wait(each(1ms, 100ms, 1s, 12s, 1m))
+    wait(each(20ms, 100ms, 1s, 12s, 1m))  // Any sooner, and both may weigh before either doses.
     second = start_command("sage.json")
     run = outcome(first)
     expect run.exit_code == 0 and outcome(second).exit_code == 3

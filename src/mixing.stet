@@ -5,6 +5,7 @@ import tasks
 import ./batch { Batch, Portion, continues, has_same_contents, is_batch_of, is_credited }
 import ./checkpoint { Checkpoint, Stage, can_be_at }
 import ./dispenser { Reply }
+import ./interrupts { Interrupts }
 import ./plan { Obstacle, Supply }
 import ./recipe { Mg, PositiveMg, Recipe }
 import ./recorder { Recorder }
@@ -79,13 +80,13 @@ pub spec fn is_every_dose_weighed() -> Bool {
   after dispenser.Dispenser.dose(_, _, _) returned _ { Rig.settle returned _ }
 }
 
-// A signal is only delivered at a wait. This says that the run has slept undisturbed since all that
-// can hold it up: a weighing, a line of the log and a save.
+// Whether the run has found that no signal has come, since all that can hold it up: a weighing, a
+// line of the log and a save.
 spec fn has_heard_no_signal() -> Bool {
-  last rig.wait returned _
-    and after Rig.settle(_, _) returned _ { rig.wait returned _ }
-    and after Log.line(_) returned _ { rig.wait returned _ }
-    and after Recorder.save(_, _) returned _ { rig.wait returned _ }
+  last Interrupts.have_come returned false
+    and after Rig.settle(_, _) returned _ { Interrupts.have_come returned false }
+    and after Log.line(_) returned _ { Interrupts.have_come returned false }
+    and after Recorder.save(_, _) returned _ { Interrupts.have_come returned false }
 }
 
 // Whether every pigment's two totals are within its tolerance plus the noise, if they have to be.
@@ -299,7 +300,7 @@ fn is_too_far_apart(totals: Tally, portion: Portion, devices: Rig) -> Bool {
 }
 
 // Doses until the batch is mixed. If it fails, the batch has all that was weighed until then.
-pub fn Run.finish(edit self, devices: Rig, edit file: Recorder) {
+pub fn Run.finish(edit self, devices: Rig, edit file: Recorder, signals: Interrupts) {
   proved require can_be_saved(self) and @open is none and totals_agree(self, devices)
   claim can_be_saved(self) and (fails or @open is none)
   claim if succeeds { plan.is_mixed(@batch) and @batch.unexplained_mg == 0 }
@@ -371,7 +372,7 @@ pub fn Run.finish(edit self, devices: Rig, edit file: Recorder) {
       :dose(index, mg) => {
         opened = @checkpoint(:open(index, mg))
         file.save(opened) catch e { fail Stop.unsaved(e) }
-        if tasks.is_canceled() { fail Stop.interrupted }
+        if signals.have_come() { fail Stop.interrupted }
         @open = opened
 
         // A dose that has been sent is weighed even after Ctrl-C, so that the record is complete.

@@ -64,6 +64,7 @@ class Bench(http.server.ThreadingHTTPServer):
         self.doses = []
         self.readings = 0  # since the last dose
         self.before_reply = lambda _path: None
+        self.on_signal = signal.SIG_DFL  # what the run inherits, whatever this script did
         self.folder = pathlib.Path(tempfile.mkdtemp(dir="."))
         (self.folder / "r.json").write_text(json.dumps(RECIPE))
         threading.Thread(target=self.serve_forever, daemon=True).start()
@@ -78,7 +79,7 @@ class Bench(http.server.ThreadingHTTPServer):
         def take_terminal():
             fcntl.ioctl(0, termios.TIOCSCTTY, 0)
             for stop in signal.SIGINT, signal.SIGTERM, signal.SIGHUP:
-                signal.signal(stop, signal.SIG_DFL)  # Whoever runs the tests may ignore it.
+                signal.signal(stop, self.on_signal)
 
         self.process = subprocess.Popen(
             [os.environ["PROGRAM"], "r.json", "--grace", "200ms", *options],
@@ -123,6 +124,11 @@ class Bench(http.server.ThreadingHTTPServer):
             while piece := os.read(self.keyboard, 4096):
                 shown += piece
         return exit_code, " ".join(shown.decode().split())
+
+    def expect_usual_batch(self):
+        exit_code, shown = self.outcome()
+        assert exit_code == 0 and self.doses == [400, 200, 100, 50, 25, 12, 10], (self.doses, shown)
+        assert "Grey 1: mixed" in shown and "white 800 800 797 -3" in shown, shown
 
 
 def run_side_by_side(cases):

@@ -31,7 +31,13 @@ def signal_while_suspended(bench, stop, seconds, options):
     assert bench.doses == [] and exit_code == -stop, (bench.doses, shown)
 
 
-cases = []
+def ignored_signal(bench, stop):
+    bench.on_signal = signal.SIG_IGN  # as after nohup, or a script's &
+    bench.start_until(lambda path: path == "/doses", lambda: bench.process.send_signal(stop))
+    bench.expect_usual_batch()
+
+
+cases = [(ignored_signal, signal.SIGINT), (ignored_signal, signal.SIGHUP)]
 for options in (), RECORD:
     cases.append((ctrl_c_after_ctrl_s, options))
     for stop in signal.SIGINT, signal.SIGTERM, signal.SIGHUP:
