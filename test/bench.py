@@ -14,7 +14,7 @@ import termios
 import threading
 import time
 
-CTRL_C, CTRL_S = b"\x03", b"\x13"
+CTRL_C, CTRL_Q, CTRL_S = b"\x03", b"\x11", b"\x13"
 RECORD = ("--record", "batch.rec")
 RECIPE = {
     "name": "Grey 1",

@@ -5,7 +5,7 @@ import sys
 import time
 
 sys.dont_write_bytecode = True
-from bench import CTRL_C, CTRL_S, RECORD, run_side_by_side
+from bench import CTRL_C, CTRL_Q, CTRL_S, RECORD, run_side_by_side
 
 
 def hold_output_during_first_dose(bench, options):
@@ -37,9 +37,43 @@ def ignored_signal(bench, stop):
     bench.expect_usual_batch()
 
 
+def hold_output_and_meddle(bench, options, lifted_mg=0, white_mg=9600):
+    hold_output_during_first_dose(bench, options)
+    time.sleep(15)
+    assert bench.readings == 3  # The dose has been weighed.
+    bench.weight_mg -= lifted_mg
+    bench.canisters["white"] = white_mg
+    time.sleep(5)
+    bench.press(CTRL_Q)
+
+
+def container_taken_off(bench, options):
+    hold_output_and_meddle(bench, options, lifted_mg=5000)
+    exit_code, shown = bench.outcome()
+    assert bench.doses == [400] and exit_code == 4, (bench.doses, shown)
+    assert "white 800 800 400 -400 unexplained -5000 total 800 800 -4600" in shown, shown
+    if options == RECORD:
+        bench.weight_mg = 400
+        bench.start(*RECORD, "--resume")
+        bench.expect_usual_batch()
+
+
+def nothing_touched(bench, options):
+    hold_output_and_meddle(bench, options)
+    bench.expect_usual_batch()
+
+
+def canister_changed(bench, options):
+    hold_output_and_meddle(bench, options, white_mg=100)
+    exit_code, shown = bench.outcome()
+    assert bench.doses == [400] and exit_code == 1, (bench.doses, shown)
+    assert "of white, but the dispenser has 100 mg left" in shown, shown
+
+
 cases = [(ignored_signal, signal.SIGINT), (ignored_signal, signal.SIGHUP)]
 for options in (), RECORD:
-    cases.append((ctrl_c_after_ctrl_s, options))
+    for case in ctrl_c_after_ctrl_s, container_taken_off, nothing_touched, canister_changed:
+        cases.append((case, options))
     for stop in signal.SIGINT, signal.SIGTERM, signal.SIGHUP:
         cases += [(signal_while_suspended, stop, seconds, options) for seconds in (1, 10)]
 
