@@ -41,6 +41,9 @@ pub shared type Lab {
   pub drift_mg: Int = 0,  // the scale creeps up by this much with each dose
   pub statuses: Int = 0,
   pub readings: Int = 0,
+  pub reply_delay: Duration = 0s,  // how long a status or a reading takes to arrive
+  pub status_at: Moment? = none,
+  pub oldest_basis: Duration = 0s,  // the longest from a status to a dose that followed it
 }
 
 pub Lab is Peers {
@@ -57,6 +60,7 @@ pub Lab is Peers {
 
 fn Lab.status(edit self, now: Moment) -> FakeResponse {
   @statuses += 1
+  @status_at = now
   empty_mg = -@sag_mg * (@pours.size + 1)
   levels = @canisters.map((pigment, mg) => (pigment, if mg == 0 { empty_mg } else { mg }))
   FakeResponse {
@@ -65,6 +69,7 @@ fn Lab.status(edit self, now: Moment) -> FakeResponse {
       .put("min_dose_mg", @min_dose_mg)
       .put("remaining_mg", Map.of_pairs(levels))
       .finish(),
+    delay_ms: @reply_delay.ms(),
   }
 }
 
@@ -72,6 +77,7 @@ fn Lab.dose(edit self, pigment: Str, asked_mg: Int, now: Moment) -> FakeResponse
   // No dose is sent until the scale has settled and been read.
   expect @is_weighed
   @is_weighed = false
+  if @status_at is some(asked_at) { @oldest_basis = max(@oldest_basis, now - asked_at) }
 
   edit left = @canisters.get(pigment) else panic("only a loaded pigment is dosed")
   expect @min_dose_mg <= asked_mg <= left
@@ -107,5 +113,6 @@ fn Lab.reading(edit self, now: Moment) -> FakeResponse {
 
   if is_stable and @pours.all(pour => pour.ends() <= seen) { @is_weighed = true }
   if @is_frozen { mg = 0 }
-  FakeResponse { body: json.object().put("mg", mg).put("stable", is_stable).finish() }
+  body = json.object().put("mg", mg).put("stable", is_stable).finish()
+  FakeResponse { body, delay_ms: @reply_delay.ms() }
 }

@@ -1361,6 +1361,50 @@ test "whatever the statuses show until a dose is weighed, it's a stray pour if a
   })
 }
 
+// ## Pauses
+
+// Ctrl-Z stops the run, and `fg` continues it. Meanwhile, the test may change the rig.
+fn suspend(process: HostProcess, time: Duration, meddle: fn()) {
+  process.signal(:stop)
+  meddle()
+  wait(time)
+  process.signal(:cont)
+}
+
+type Reads = Int where 1 <= it <= 12
+type PauseSeconds = Int where 1 <= it <= 30
+type Pauses = List<(Reads, PauseSeconds)> where it.size <= 5
+
+// Pauses a run on 800 mg of white during some of its reads, each so many after the last.
+fn run_with_pauses(command: Str, pauses: Pauses) -> CommandResult {
+  prepare_one_pigment("white", 800, 10)
+  Peers.reply_delay = 450ms  // `becomes_true` looks every 400 ms.
+  process = start_command(command)
+  wait(11s)  // Its first sample, which isn't tried again, is over.
+  for (reads, seconds) in pauses {
+    due = Peers.statuses + Peers.readings + reads
+    if not becomes_true(2m, () => Peers.statuses + Peers.readings >= due) { break }
+    suspend(process, 1s * seconds, () => {})
+  }
+
+  outcome(process)
+}
+
+type SaveSeconds = Int where 0 <= it <= 7  // for each of a save's two steps
+
+test "however a run is paused, and however slowly it saves, no dose goes by an old weighing" (
+  pauses: Pauses,
+  save_seconds: SaveSeconds,
+) {
+  set_time_limit(120s)
+  in_lab(() => {
+    if save_seconds > 0 { set_disk_fault(:slow(1s * save_seconds)) }
+    run = run_with_pauses(recorded, pauses)
+    expect run.exit_code == 0 and doses_sent() == usual_doses
+    expect Peers.oldest_basis <= 10s + 50ms  // The dose takes a moment to arrive.
+  })
+}
+
 // ## Finishing doses
 
 test "--finish is a whole number from 1 to 1000, and is checked before the recipe" {
