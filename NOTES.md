@@ -24,7 +24,8 @@ that `--record` names.
 9. A run that exits with 2 or 3 has sent no dose, leaves FILE as it was, and creates none.
 10. A pigment that lacks `--finish` times its tolerance or less, by its current target, is asked for all
     of that in one dose, if rule 4 allows. Without `--finish`, that never applies.
-11. No dose follows Ctrl-C, SIGTERM or SIGHUP, unless that comes in the instant before it's sent.
+11. No dose follows Ctrl-C, SIGTERM or SIGHUP, or goes by a weighing that's over 10 s old. Only the
+    instant before a dose is sent can't be covered.
 
 ## Other rules
 - Pigments are poured in the recipe's order, and each is left alone once it's within its tolerance.
@@ -42,6 +43,10 @@ that `--record` names.
 - Once a run is waiting for that, failed reads are tried again until `--patience` runs out. It starts
   afresh whenever the dispenser is busy and the weight reaches a new high. Settling takes a second,
   which counts toward it.
+- A weighing's age counts from when its last sample was begun, since that gives the levels as well as
+  the weight. Time that the computer spends asleep counts.
+- An old weighing is taken again before a rescue too, but not before the batch is called mixed, or is
+  stopped for want of room or pigment. That doesn't wait for `--grace`, or count dry doses afresh.
 - A rescue makes the overshot pigment exact. If that doesn't fit, it enlarges the batch just enough
   to leave that pigment at the top of its tolerance.
 - A recipe or a rescue fits if each short pigment can reach its full target. It doesn't count on

@@ -76,6 +76,7 @@ table exit_for(stop: Stop) -> Exit {
   :interrupted or :unsaved(_)                                 => :unfinished
   :unweighed(_, _, _) or :weight_fell(_) or :stray_pour(_, _) => :uncertain
   :totals_differ(_, _) or :canister_changed(_)                => :uncertain
+  :unconfirmed(_) or :disturbed(_, _)                         => :uncertain
 }
 
 fn report_error(exit: Exit, message: Str) -> u8 {
@@ -146,7 +147,11 @@ fn print_outcome(wanted: Recipe, batch: Batch, stop: Stop?) -> u8 {
     return Exit.mixed.code
   }
 
-  print_batch(wanted, batch, exit_for(reason))
+  // This difference is printed but never saved, so a resume goes on once the container is back.
+  var shown = batch
+  if reason is :disturbed(mg, _) { shown.record_unexplained(mg) }
+
+  print_batch(wanted, shown, exit_for(reason))
   report_error(exit_for(reason), report.stop(reason))
 }
 

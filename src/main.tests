@@ -1371,6 +1371,79 @@ fn suspend(process: HostProcess, time: Duration, meddle: fn()) {
   process.signal(:cont)
 }
 
+// Starts a run whose saves take 12 s, and returns while it saves what follows this many doses.
+fn hold_up_after(doses: Int) -> HostProcess {
+  set_disk_fault(:slow(6s))
+  process = start_command(recorded)
+  wait_for_dose(doses)
+  wait(if doses == 0 { 15s } else { 6s })
+  process
+}
+
+test "a weight that changes while a run is held up is unexplained, until it's put right" {
+  in_lab(() => {
+    prepare_one_pigment("white", 800, 10)
+    (doses, white_mg) = each((0, 0), (1, 400))
+    change_mg = each(-5000, -3, 3)
+    process = hold_up_after(doses)
+    Peers.offset_mg = change_mg
+    run = outcome(process)
+    expect run.exit_code == 4 and Peers.pours.size == doses
+    expect run.stderr.contains("the weight went from {white_mg} mg to {white_mg + change_mg} mg")
+    expect_unexplained(run, white_mg, change_mg)
+
+    _ = expect_run(resumed, 3)
+    Peers.offset_mg = 0
+    expect printed(expect_run(resumed, 0, usual_doses[doses..]), "white", 3) == 797
+  })
+}
+
+test "a run that was held up goes on by the old weight and the new levels" {
+  in_lab(() => {
+    prepare_one_pigment("white", 800, 10)
+    process = hold_up_after(1)
+    Peers.offset_mg = 2
+    Peers.canisters["white"] = 5000
+    Peers.canisters["black"] = 1
+    run = outcome(process)
+    expect run.exit_code == 0 and doses_sent() == [400, 200, 99, 49, 25, 12, 10]
+    expect run.stderr.contains("asked for 200 mg, weighed 202 mg")
+  })
+}
+
+test "a run that was held up, and can't weigh again, sends no dose" {
+  in_lab(() => {
+    prepare_one_pigment("white", 800, 10)
+    process = hold_up_after(1)
+    Peers.is_shaking = true
+    is_interrupted = each(false, true)
+    if is_interrupted {
+      wait(20s)
+      process.signal(:int)
+    }
+
+    run = outcome(process)
+    (exit_code, reason) = if is_interrupted { (130, "interrupted") } else { (4, "doesn't settle") }
+    expect run.exit_code == exit_code and last_line(run.stderr).ends_with(reason)
+    expect run.stdout.contains("may hold more or less") and printed(run, "total", 3) == 400
+
+    Peers.is_shaking = false
+    _ = expect_run(resumed, 0, usual_doses[1..])
+  })
+}
+
+test "time that the computer spends asleep makes a weighing old too" {
+  in_lab(() => {
+    prepare_one_pigment("white", 800, 10)
+    set_disk_fault(:slow(2s))
+    process = start_command(recorded)
+    wait(13s)
+    scenarios.main_host().move_clock(1h)
+    Peers.offset_mg = -5000
+    expect outcome(process).exit_code == 4 and Peers.pours.is_empty()
+  })
+}
+
 type Reads = Int where 1 <= it <= 12
 type PauseSeconds = Int where 1 <= it <= 30
 type Pauses = List<(Reads, PauseSeconds)> where it.size <= 5

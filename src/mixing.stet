@@ -2,14 +2,14 @@
 import io
 import system
 import tasks
-import ./batch { Batch, Portion, continues, has_same_contents, is_batch_of, is_credited }
+import ./batch { Batch, Portion, Reading, continues, has_same_contents, is_batch_of, is_credited }
 import ./checkpoint { Checkpoint, Stage, can_be_at }
 import ./dispenser { Reply }
 import ./interrupts { Interrupts }
 import ./plan { Obstacle, Supply }
 import ./recipe { Mg, PositiveMg, Recipe }
 import ./recorder { Recorder }
-import ./rig { Rig, Sample, Trouble, Watch }
+import ./rig { Rig, Sample, Stamp, Trouble, Watch }
 import ./tally { Tally }
 
 // After this many doses in a row that pour nothing, the nozzle or the network is taken for broken.
@@ -19,6 +19,7 @@ pub data Run {
   batch: Batch,
   supply: Supply,
   tallies: List<Tally>,  // one for each of the batch's portions
+  weighed_at: Stamp? = none,
   dry_doses: Int = 0,
   open: Checkpoint? = none,  // from before the dose that's open, if there is one
   watch: Watch? = none,      // on the other canisters, while it's open
@@ -130,6 +131,8 @@ pub type Stop =
   | stray_pour(dosed: Text, other: Text)
   | totals_differ(pigment: Text, Tally)
   | canister_changed(pigment: Text)
+  | unconfirmed(Trouble)                     // an old weighing couldn't be taken again
+  | disturbed(mg: Reading, earlier_mg: Int)  // or it came out otherwise
   | interrupted
   | unsaved(io.Error)
 
@@ -187,6 +190,7 @@ pub fn start(devices: Rig, wanted: Recipe) -> Run {
     batch: Batch.new(wanted, sample.weight.mg),
     supply: sample.status.supply(),
     tallies: List.filled(wanted.ingredients.size, Tally {}),
+    weighed_at: sample.asked_at,
   }
 
   if plan.obstacle(run.batch, run.supply) is some(obstacle) { fail Refusal.impossible(obstacle) }
@@ -252,14 +256,29 @@ pub fn Run.resume(edit self, devices: Rig) {
   if @open?.stage is some(:open(index, mg)) {
     poured_mg = @record(devices, index, sample, needs_level: not devices.is_scale_only)
     log_dose(@batch.portions[index].ingredient.pigment, mg, poured_mg)
-  } else if (sample.weight.mg - @batch.last_reading).abs() <= devices.noise_mg {
-    // The saved weight stands, so the difference goes into the next dose's gain.
-    @supply = sample.status.supply()
-  } else {
+  } else if not @confirm(devices, sample) {
     fail Refusal.weight_changed(sample.weight.mg, @batch.last_reading)
   }
 
   @check_totals(devices)
+}
+
+// Goes on by a sample's levels, if its weight is within the noise of the batch's. The batch's
+// weight stands, so the difference goes into the next dose's gain.
+fn Run.confirm(edit self, devices: Rig, sample: Sample) -> Bool {
+  if (sample.weight.mg - @batch.last_reading).abs() > devices.noise_mg { return false }
+  @supply = sample.status.supply()
+  @weighed_at = sample.asked_at
+  true
+}
+
+fn Run.is_stale(self) -> Bool { @weighed_at is not some(stamp) or stamp.is_stale() }
+
+// Checks that the container is as it was before the run was held up.
+fn Run.weigh_again(edit self, devices: Rig) {
+  var watch: Watch? = none
+  sample = devices.settle(edit watch) catch trouble { fail Stop.unconfirmed(real_cause(trouble)) }
+  if not @confirm(devices, sample) { fail Stop.disturbed(sample.weight.mg, @batch.last_reading) }
 }
 
 fn Run.begin_watch(edit self, index: Size) {
@@ -368,17 +387,31 @@ pub fn Run.finish(edit self, devices: Rig, edit file: Recorder, signals: Interru
     match plan.next_step(@batch, @supply, devices.finish) {
       :done => return
       :blocked(obstacle) => fail Stop.blocked(obstacle)
+      :overshot(_) if @is_stale() => @weigh_again(devices)
       :overshot(index) => @rescue(index)
       :dose(index, mg) => {
         opened = @checkpoint(:open(index, mg))
         file.save(opened) catch e { fail Stop.unsaved(e) }
-        if signals.have_come() { fail Stop.interrupted }
+        if not @is_ready_to_dose(devices, signals) { continue }
         @open = opened
 
         // A dose that has been sent is weighed even after Ctrl-C, so that the record is complete.
         tasks.uncanceled(forever, () => @dose(devices, index, mg))
       }
     }
+  }
+}
+
+// The last check before a dose. It returns false if the levels have changed, so that the dose has
+// to be planned and saved again. If every dose were, a slow disk could keep each weighing stale.
+fn Run.is_ready_to_dose(edit self, devices: Rig, signals: Interrupts) -> Bool {
+  loop {
+    if signals.have_come() { fail Stop.interrupted }
+    if not @is_stale() { return true }
+
+    earlier = copy @supply
+    @weigh_again(devices)
+    if @supply != earlier { return false }
   }
 }
 
@@ -532,6 +565,7 @@ fn Run.record(edit self, devices: Rig, index: Size, sample: Sample, needs_level:
 
   pigment = copy @batch.portions[index].ingredient.pigment
   earlier = replace(edit @supply, sample.status.supply())
+  @weighed_at = sample.asked_at
   excess_mg = @batch.excess_mg(sample.weight.mg)
   if excess_mg < -devices.noise_mg {
     @batch.record_unexplained(sample.weight.mg)

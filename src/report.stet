@@ -56,6 +56,11 @@ pub fn stop(reason: Stop) -> Text {
       change = "the canister of {pigment} was refilled or removed while its dose was open"
       "{change}, so it can't bear the scale out (to go by the scale alone, use --scale-only)"
     }
+    :unconfirmed(found) => "the run was held up, and then couldn't weigh again: {trouble(found)}"
+    :disturbed(mg, earlier_mg) => {
+      change = "the weight went from {earlier_mg} mg to {mg} mg while the run was held up"
+      "{change}, so the container was moved or disturbed"
+    }
     :interrupted => trouble(:interrupted)
     :unsaved(e) if e.may_be_partly_done => "can't write the record: {e} (it may not be as it was)"
     :unsaved(e) => "can't write the record: {e}"

@@ -9,6 +9,9 @@ import ./scale { Scale, Weight }
 const samples_to_settle = 3
 const sample_interval = 500ms
 
+// No dose goes by an older weighing.
+const max_age = 10s
+
 // The samples alone take a second, and the scale needs time to come to rest before them.
 pub type Patience = Duration where it >= 2s, "must be at least 2s"
 
@@ -22,7 +25,14 @@ pub data Rig {
   finish: Finish,
 }
 
-pub data Sample { status: Status, weight: Weight }
+pub data Sample { status: Status, weight: Weight, asked_at: Stamp }
+
+// A time by both clocks. One stands still while the computer sleeps, and the other can be set back.
+pub data Stamp { monotonic: MonotonicTime, wall: Moment }
+
+pub fn Stamp.is_stale(self) -> Bool {
+  Clock.now() - @wall > max_age or Clock.monotonic() - @monotonic > max_age
+}
 
 // Why there is no reading to go by.
 pub type Trouble =
@@ -54,10 +64,11 @@ pub fn Rig.sample(self, edit watch: Watch?) -> Sample {
   // An idle dispenser only vouches for a weight that's read afterward.
   claim before Scale.read(_) { Dispenser.status returned _ }
 
+  asked_at = Stamp { monotonic: Clock.monotonic(), wall: Clock.now() }
   status = @dispenser.status() catch e { fail Trouble.dispenser_failed(e.operator_message()) }
   if edit watch is some(canisters) { canisters.see(status) }
   weight = @scale.read() catch e { fail Trouble.scale_failed(e.operator_message()) }
-  Sample { status, weight }
+  Sample { status, weight, asked_at }
 }
 
 // Whether nothing was pouring or moving in any of these samples, and their weights agree.

@@ -1,11 +1,12 @@
 #!/usr/bin/env python3
 # Pauses the built command with real signals and a real terminal.
+import json
 import signal
 import sys
 import time
 
 sys.dont_write_bytecode = True
-from bench import CTRL_C, CTRL_Q, CTRL_S, RECORD, run_side_by_side
+from bench import CTRL_C, CTRL_Q, CTRL_S, RECIPE, RECORD, run_side_by_side
 
 
 def hold_output_during_first_dose(bench, options):
@@ -70,7 +71,26 @@ def canister_changed(bench, options):
     assert "of white, but the dispenser has 100 mg left" in shown, shown
 
 
+def rescue_after_canister_changed(bench):
+    red = {"pigment": "red", "mg": 100, "tolerance_mg": 10}
+    recipe = {**RECIPE, "ingredients": [*RECIPE["ingredients"], red]}
+    (bench.folder / "r.json").write_text(json.dumps(recipe))
+
+    def overshoot():
+        bench.press(CTRL_S)
+        bench.weight_mg += 600
+        bench.canisters["white"] -= 600
+
+    bench.start_until(lambda path: path == "/doses", overshoot)
+    time.sleep(15)
+    bench.canisters["red"] = 100
+    bench.press(CTRL_Q)
+    exit_code, shown = bench.outcome()
+    assert bench.doses == [400] and exit_code == 1 and "batch grows" not in shown, (bench.doses, shown)
+
+
 cases = [(ignored_signal, signal.SIGINT), (ignored_signal, signal.SIGHUP)]
+cases.append((rescue_after_canister_changed,))
 for options in (), RECORD:
     for case in ctrl_c_after_ctrl_s, container_taken_off, nothing_touched, canister_changed:
         cases.append((case, options))
