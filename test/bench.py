@@ -51,6 +51,9 @@ class Handler(http.server.BaseHTTPRequestHandler):
         self.server.before_reply(self.path)
         body = json.dumps(value).encode()
         self.wfile.write(b"HTTP/1.1 200 OK\r\nContent-Length: %d\r\n\r\n%s" % (len(body), body))
+        if self.server.closes_after is not None:
+            time.sleep(self.server.closes_after)
+            self.close_connection = True
 
     def log_message(self, *_):
         pass
@@ -64,6 +67,7 @@ class Bench(http.server.ThreadingHTTPServer):
         self.doses = []
         self.readings = 0  # since the last dose
         self.before_reply = lambda _path: None
+        self.closes_after = None  # seconds from a reply to the end of its connection
         self.on_signal = signal.SIG_DFL  # what the run inherits, whatever this script did
         self.folder = pathlib.Path(tempfile.mkdtemp(dir="."))
         (self.folder / "r.json").write_text(json.dumps(RECIPE))
