@@ -114,7 +114,7 @@ otherwise with the table and exit 1, unless 4 applies. Exits 2 and 3 leave FILE 
 
 The dispenser has to be `busy` while it pours, and a canister's `remaining_mg` may only fall when
 that pigment is poured. A level below zero counts as zero. The scale has to notice a pour within a
-second of its end.
+second of its end. Each request is sent on a connection of its own, which the device may then close.
 
 ## Limits
 

@@ -1,6 +1,7 @@
 // The dispenser's HTTP API.
 import json { Json }
 import web
+import ./device
 import ./plan { Supply }
 import ./recipe { Mg, PositiveMg, max_mg }
 
@@ -16,9 +17,7 @@ pub fn Status.supply(self) -> Supply {
   Supply { min_dose_mg: @min_dose_mg, remaining_mg: @remaining_mg }
 }
 
-pub fn at(url: Url) -> Dispenser {
-  Dispenser { api: web.Client { site: web.site(url), timeout: 5s } }
-}
+pub fn at(url: Url) -> Dispenser { Dispenser { api: device.client(url) } }
 
 pub fn Dispenser.status(self) -> Status {
   claim never uses network except [web.Client.get_json]  // So it can't send a dose.

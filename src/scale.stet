@@ -2,6 +2,7 @@
 import json { Json }
 import web
 import ./batch { Reading }
+import ./device
 
 pub type Scale { api: web.Client }
 
@@ -9,9 +10,7 @@ pub data Weight { mg: Reading, is_stable: Bool }
 
 pub Weight is Json { is_stable as "stable" }
 
-pub fn at(url: Url) -> Scale {
-  Scale { api: web.Client { site: web.site(url), timeout: 5s } }
-}
+pub fn at(url: Url) -> Scale { Scale { api: device.client(url) } }
 
 pub fn Scale.read(self) -> Weight {
   claim never uses network except [web.Client.get_json]  // So it can't send a dose.
