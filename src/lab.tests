@@ -33,6 +33,7 @@ pub shared type Lab {
   pub min_dose_mg: Int = 10,
   pub sag_mg: Int = 0,  // an empty canister shows this far below zero, and more with each dose
   pub is_jammed: Bool = false,  // the dispenser stays busy
+  pub is_flaky: Bool = false,  // every third status is a 503
   pub is_frozen: Bool = false,  // the scale stays at zero
   pub is_shaking: Bool = false,  // the scale stays unstable
   pub scale_lag: Duration = 400ms,  // the scale shows how things were this long ago
@@ -60,6 +61,8 @@ pub Lab is Peers {
 
 fn Lab.status(edit self, now: Moment) -> FakeResponse {
   @statuses += 1
+  if @is_flaky and @statuses % 3 == 0 { return FakeResponse { status: 503 } }
+
   @status_at = now
   empty_mg = -@sag_mg * (@pours.size + 1)
   levels = @canisters.map((pigment, mg) => (pigment, if mg == 0 { empty_mg } else { mg }))

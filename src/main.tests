@@ -1444,6 +1444,38 @@ test "time that the computer spends asleep makes a weighing old too" {
   })
 }
 
+test "a pause that's longer than --patience doesn't end the wait" {
+  in_lab(() => {
+    Peers.reply_delay = 450ms
+    process = start_shaking("one.json --patience 5s")
+    wait(each(0s, 450ms, 900ms))
+    suspend(process, each(5s, 8s, 125s), () => { Peers.reply_delay = 0s })
+    wait(each(0s, 3s))
+    Peers.is_shaking = false
+    expect outcome(process).exit_code == 0 and doses_sent() == usual_doses
+  })
+}
+
+test "a steady scale isn't blamed for a dispenser whose reads fail" {
+  in_lab(() => {
+    prepare_one_pigment("white", 800, 10)
+    process = start_command("one.json --patience {each("4s", "4500ms", "5s")}")
+    wait_for_dose(1)
+    Peers.is_flaky = true
+    run = outcome(process)
+    expect run.exit_code == 4 and doses_sent() == [400]
+    expect run.stderr.contains("can't read the dispenser") and not run.stderr.contains("scale")
+  })
+}
+
+test "a steady scale isn't blamed for slow replies" {
+  in_lab(() => {
+    prepare_one_pigment("white", 800, 10)
+    Peers.reply_delay = 4900ms
+    _ = expect_run("one.json --patience 2s", 0, usual_doses)
+  })
+}
+
 type Reads = Int where 1 <= it <= 12
 type PauseSeconds = Int where 1 <= it <= 30
 type Pauses = List<(Reads, PauseSeconds)> where it.size <= 5

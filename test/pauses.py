@@ -89,7 +89,15 @@ def rescue_after_canister_changed(bench):
     assert bench.doses == [400] and exit_code == 1 and "batch grows" not in shown, (bench.doses, shown)
 
 
+def suspended_for_longer_than_patience(bench, path):
+    bench.start_until(lambda asked: bench.doses and asked == path, bench.suspend, "--patience", "5s")
+    time.sleep(8)
+    bench.go_on()
+    bench.expect_usual_batch()
+
+
 cases = [(ignored_signal, signal.SIGINT), (ignored_signal, signal.SIGHUP)]
+cases += [(suspended_for_longer_than_patience, path) for path in ("/status", "/reading")]
 cases.append((rescue_after_canister_changed,))
 for options in (), RECORD:
     for case in ctrl_c_after_ctrl_s, container_taken_off, nothing_touched, canister_changed:
