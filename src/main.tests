@@ -1495,6 +1495,14 @@ fn run_with_pauses(command: Str, pauses: Pauses) -> CommandResult {
   outcome(process)
 }
 
+test "however a run is paused, a steady rig is weighed" (pauses: Pauses) {
+  set_time_limit(120s)
+  in_lab(() => {
+    expect run_with_pauses("one.json --patience 10s", pauses).exit_code == 0
+    expect doses_sent() == usual_doses
+  })
+}
+
 type SaveSeconds = Int where 0 <= it <= 7  // for each of a save's two steps
 
 test "however a run is paused, and however slowly it saves, no dose goes by an old weighing" (

@@ -1,5 +1,6 @@
 import tasks
 import web
+import ./report
 
 const idle = `{"busy": false, "min_dose_mg": 5, "remaining_mg": {}}`
 const busy = `{"busy": true, "min_dose_mg": 5, "remaining_mg": {}}`
@@ -87,4 +88,39 @@ test "settling takes a second, and the wait for a late dose takes all of the gra
 
 test "a wait that's cut short doesn't count" {
   expect tasks.limit_waits(9s, () => devices().wait_for_late_dose()) fails :interrupted
+}
+
+type Fault = fine | apart | unstable | busy | scale_down | dispenser_down
+type Cycle = List<Fault> where 1 <= it.size <= 6
+
+fn poll_for(fault: Fault) -> Poll {
+  match fault {
+    :fine => :stable(7)
+    :apart => :stable(10)
+    :unstable => :moving(7)
+    :busy => :pouring(7)
+    :scale_down => :scale_says("<html>")
+    :dispenser_down => :dispenser_down
+  }
+}
+
+test "whichever faults keep coming, only those are blamed, and failed statuses always are" (
+  cycle: Cycle,
+) {
+  var http = web.FakeHttp {
+    replies: List.filled(20, cycle).flat_map(faults => faults).flat_map(f => replies(poll_for(f))),
+  }
+
+  var watch: Watch? = none
+  rig = devices()
+  _ = with Http = edit http { rig.settle(edit watch) } catch trouble {
+    said = report.refusal(:no_reading(trouble))
+    if said.contains("the scale doesn't settle") {
+      expect cycle.has(:unstable) or cycle.has(:apart)
+    }
+
+    if said.contains("can't read the scale") { expect cycle.has(:scale_down) }
+    if said.contains("stays busy") { expect cycle.has(:busy) }
+    expect said.contains("can't read the dispenser") == cycle.has(:dispenser_down)
+  }
 }
