@@ -41,8 +41,11 @@ that `--record` names.
 - The scale has settled when three samples in a row, half a second apart, are stable and within
   `--noise` of each other, with the dispenser idle. The last one is recorded.
 - Once a run is waiting for that, failed reads are tried again until `--patience` runs out. It starts
-  afresh whenever the dispenser is busy and the weight reaches a new high. Settling takes a second,
-  which counts toward it.
+  afresh whenever the dispenser is busy and the weight reaches a new high, and when a run that was
+  suspended is continued. Settling takes a second, which counts toward it.
+- When patience has run out, the wait ends at the next sample that shows a fault, and that's the reason
+  given. So a steady rig is weighed however slowly it replies. If any of the dispenser's reads failed
+  during the wait, that's reported too.
 - A weighing's age counts from when its last sample was begun, since that gives the levels as well as
   the weight. Time that the computer spends asleep counts.
 - An old weighing is taken again before a rescue too, but not before the batch is called mixed, or is

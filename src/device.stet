@@ -1,7 +1,7 @@
 // How the dispenser and the scale are called.
 import web
 
-pub const read_timeout = 5s
+const read_timeout = 5s
 
 // Each call has its own connection. A device may close one just after replying, which would lose a
 // dose that was sent on it. Or it may serve one at a time, so none is left idle either.

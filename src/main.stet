@@ -183,7 +183,8 @@ fn conclude(wanted: Recipe, run: Run, stop: Stop?, edit file: Recorder) -> u8 {
 fn save_stray_pour(run: Run, stop: Stop, edit file: Recorder) {
   proved require mixing.can_be_saved(run) and stop is :stray_pour(_, _)
 
-  file.save(run.last_checkpoint(stop)) catch _ {}  // `conclude` tries again, and reports a failure.
+  // If this fails, `conclude` tries again, and reports it.
+  file.save(run.last_checkpoint(copy stop)) catch _ {}
 }
 
 // Reports a failed save, after any other reason that the run had to stop.
@@ -192,7 +193,7 @@ fn conclude_unsaved(wanted: Recipe, batch: Batch, stop: Stop?, file: Recorder, e
 
   message = report.stop(:unsaved(e))
   if stop is some(reason) and (file.has_saved or exit_for(reason) is :uncertain) {
-    _ = print_outcome(wanted, batch, reason)
+    _ = print_outcome(wanted, batch, stop)
     return report_error(exit_for(reason), message)
   }
 

@@ -115,6 +115,8 @@ fn trouble(found: Trouble) -> Text {
     :scale_failed(reason) => "can't read the scale: {reason}"
     :still_pouring => "the dispenser stays busy"
     :still_moving => "the scale doesn't settle"
+    :dispenser_failed_too(other, reason) =>
+      "{trouble(other)}, and at times the run {trouble(:dispenser_failed(reason))}"
     :stray_pour(dosed, other) =>
       "{other} was poured during a dose of {dosed}, and the scale can't tell them apart"
     :interrupted => "the run was interrupted"

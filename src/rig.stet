@@ -1,4 +1,5 @@
 // The dispenser and the scale together, and how to get a reading that can be trusted.
+import sockets
 import tasks
 import ./dispenser { Dispenser, Status }
 import ./plan { Finish, Supply }
@@ -40,6 +41,7 @@ pub type Trouble =
   | scale_failed(Text)
   | still_pouring
   | still_moving
+  | dispenser_failed_too(Trouble, reason: Text)
   | stray_pour(dosed: Text, other: Text)
   | interrupted
 
@@ -86,8 +88,13 @@ fn is_at_rest(samples: [Sample], noise_mg: Mg) -> Bool {
 
   recent = samples.last_items(samples_to_settle)
   recent.size == samples_to_settle
-    and recent.all(sample => sample.weight.is_stable and not sample.status.is_busy)
-    and recent.all(a => recent.all(b => a.weight.mg - b.weight.mg <= noise_mg))
+    and recent.all(sample => not sample.status.is_busy)
+    and is_steady(recent, noise_mg)
+}
+
+fn is_steady(samples: [Sample], noise_mg: Mg) -> Bool {
+  samples.all(sample => sample.weight.is_stable)
+    and samples.all(a => samples.all(b => a.weight.mg - b.weight.mg <= noise_mg))
 }
 
 // Waits until the dispenser is idle and the scale has settled, and returns the last sample. With a
@@ -118,34 +125,62 @@ pub fn Rig.settle(self, edit watch: Watch?) -> Sample {
     last Dispenser.status returned status and identical(status, result.status)
   }
 
-  var recent = List<Sample>(), highest: Int? = none
-  var deadline = Clock.monotonic() + @patience
-  loop {
-    invariant recent.size <= 3 and recent.size <= Rig.sample.calls.size
-    invariant every at, kept in recent {
-      Rig.sample.calls[Rig.sample.calls.size - recent.size + at].result is some(taken)
-        and identical(taken, kept)
+  sockets.receive_signals([:cont], pauses => {
+    var recent = List<Sample>(), highest: Int? = none
+    var waiting = Waiting { patience: @patience, began: Clock.monotonic() }
+    loop {
+      invariant recent.size <= 3 and recent.size <= Rig.sample.calls.size
+      invariant every at, kept in recent {
+        Rig.sample.calls[Rig.sample.calls.size - recent.size + at].result is some(taken)
+          and identical(taken, kept)
+      }
+
+      sample = @sample(edit watch) catch trouble {
+        if trouble is :stray_pour(_, _) { fail trouble }
+        recent.clear()
+        waiting.go_on(trouble, pauses)
+        continue
+      }
+
+      if recent.size == samples_to_settle { _ = recent.remove(0) }
+      recent.push(sample)
+      if is_at_rest(recent, @noise_mg) { return sample }
+
+      // A large dose takes as long as it takes, provided that the pigment keeps arriving.
+      if sample.status.is_busy and (highest is not some(mg) or sample.weight.mg > mg) {
+        highest = sample.weight.mg
+        waiting.began = Clock.monotonic()
+      }
+
+      if sample.status.is_busy {
+        waiting.go_on(Trouble.still_pouring, pauses)
+      } else if is_steady(recent, @noise_mg) {
+        waiting.go_on(none, pauses)
+      } else {
+        waiting.go_on(Trouble.still_moving, pauses)
+      }
     }
+  })
+}
 
-    sample = @sample(edit watch) catch trouble {
-      if trouble is :stray_pour(_, _) { fail trouble }
-      recent.clear()
-      pause(deadline, trouble)
-      continue
-    }
+// A wait for a settled reading. `failed_read` is why the dispenser last couldn't be read.
+type Waiting { patience: Patience, began: MonotonicTime, failed_read: Text? = none }
 
-    if recent.size == samples_to_settle { _ = recent.remove(0) }
-    recent.push(sample)
-    if is_at_rest(recent, @noise_mg) { return sample }
-
-    // A large dose takes as long as it takes, provided that the pigment keeps arriving.
-    if sample.status.is_busy and (highest is not some(mg) or sample.weight.mg > mg) {
-      highest = sample.weight.mg
-      deadline = Clock.monotonic() + @patience
-    }
-
-    pause(deadline, if sample.status.is_busy { :still_pouring } else { :still_moving })
+// Waits for the next sample, or fails with the last one's trouble if the time is up. A sample with
+// none is on the way to a weighing, and ends nothing.
+fn Waiting.go_on(edit self, trouble: Trouble?, pauses: sockets.SignalQueue) {
+  is_late = Clock.monotonic() - @began >= @patience
+  if pauses.next(wait: 0s) is not none {
+    @began = Clock.monotonic()  // The run was suspended, which may even have made a read time out.
+  } else if trouble is some(:dispenser_failed(reason)) {
+    if is_late { fail Trouble.dispenser_failed(reason) }
+    @failed_read = reason
+  } else if is_late and trouble is some(found) {
+    if @failed_read is some(reason) { fail Trouble.dispenser_failed_too(found, reason) }
+    fail found
   }
+
+  wait(sample_interval)
 }
 
 // Waits until a dose that went unanswered has begun, if it ever will. Until then, an idle dispenser
@@ -154,12 +189,6 @@ pub fn Rig.wait_for_late_dose(self) {
   claim if succeeds { wait(@grace) returned _ }
 
   wait(@grace)
-}
-
-// Waits for the next sample, or fails with `trouble` if the time is up.
-fn pause(deadline: MonotonicTime, trouble: Trouble) {
-  if Clock.monotonic() >= deadline { fail trouble }
-  wait(sample_interval)
 }
 
 fn wait(time: Duration) {

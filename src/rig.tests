@@ -1,6 +1,9 @@
+import sockets
 import tasks
 import web
 import ./report
+
+with Signals = sockets.FakeSignals.new()
 
 const idle = `{"busy": false, "min_dose_mg": 5, "remaining_mg": {}}`
 const busy = `{"busy": true, "min_dose_mg": 5, "remaining_mg": {}}`
