@@ -9,7 +9,7 @@ pub const signals: [unix.SignalKind] = [:int, :term, :hup]
 pub type Interrupts { level: Int? }
 
 // `sockets.receive_signals` won't do, since it catches even a signal that the run should ignore.
-pub fn listen(f: fn(Interrupts) -> u8) -> u8 {
+pub inline fn listen(f: fn(Interrupts) -> u8) -> u8 {
   level: Int? = if Signals.catch(signals, false, forever.ms()) is :held(id, _) { id } else { none }
   exit_code = f(Interrupts { level })
   if level is some(held) { _ = Signals.release(held, false) }

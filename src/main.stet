@@ -251,11 +251,7 @@ fn mix(
   }
 
   // The scale isn't trusted while an unanswered dose may still begin.
-  claim before rig.Rig.settle(_) {
-    after dispenser.Dispenser.dose(_, _, _) returned :unanswered(_) {
-      rig.Rig.wait_for_late_dose returned _
-    }
-  }
+  claim before rig.Rig.settle(_) { mixing.has_waited_for_late_doses() }
 
   // A gain is credited to the pigment that was last sent, by the settled reading that followed it.
   claim before batch.Batch.record_dose(current, index, reading) {
@@ -266,11 +262,13 @@ fn mix(
   }
 
   // No dose is sent until it has been saved as open, with all that the run knew before it.
-  claim before mixing.Run.dose(run, _, index, mg) {
-    last Recorder.save(_, latest) returned _
-      and latest.stage == :open(index, mg)
-      and mixing.is_checkpoint_of(latest, run)
-      and identical(run.open, some(latest))
+  claim before mixing.Run.dose(run, _, index, mg) { mixing.is_saved_as_open(run, index, mg) }
+
+  // No dose follows an interrupt, or goes by a stale weighing.
+  claim before mixing.Run.dose(run, _, _, _) {
+    mixing.has_just_checked(run.weighed_at)
+      and last rig.Rig.settle returned settled
+      and run.weighed_at == settled.asked_at
   }
 
   // The harm would be a dose that a resume knows nothing of. None is closed without a weighing,

@@ -35,13 +35,18 @@ spec fn has_levels_of(supply: Supply, sample: Sample) -> Bool {
     and identical(supply.remaining_mg, sample.status.remaining_mg)
 }
 
-// Whether a batch has the latest settled weight. Until a resume's first dose, the saved weight may
-// stand for one that's within the noise.
+// Whether the run has had to weigh again since its last dose, or since it began.
+spec fn was_weighed_again() -> Bool {
+  Run.weigh_again returned _
+    and after dispenser.Dispenser.dose(_, _, _) returned _ { Run.weigh_again returned _ }
+}
+
+// Whether a batch has the latest settled weight. After a resume or a hold-up, and until the next
+// dose, the batch's weight may stand for one that's within the noise.
 pub spec fn has_latest_weight(batch: Batch) -> Bool {
   last Rig.settle(devices) returned settled
     and (batch.last_reading == settled.weight.mg
-      or (restore returned _
-        and dispenser.Dispenser.dose never called
+      or ((was_weighed_again() or (restore returned _ and dispenser.Dispenser.dose never called))
         and (settled.weight.mg - batch.last_reading).abs() <= devices.noise_mg))
 }
 
@@ -68,12 +73,41 @@ pub spec fn can_be_saved(run: Run) -> Bool {
 
 // Whether they agree with the latest settled sample, or are as they began if there has been none.
 spec fn is_up_to_date(batch: Batch, supply: Supply, began: Run) -> Bool {
-  if Rig.settle called {
-    last Rig.settle returned settled and agree_with(batch, supply, settled)
-  } else {
-    dispenser.Dispenser.dose never called
+  (Rig.settle never called
+      and dispenser.Dispenser.dose never called
       and batch.last_reading == began.batch.last_reading
-      and identical(supply, began.supply)
+      and identical(supply, began.supply))
+    or (last Rig.settle(devices) returned settled
+      and has_levels_of(supply, settled)
+      and (batch.last_reading == settled.weight.mg
+        or (was_weighed_again()
+          and (settled.weight.mg - batch.last_reading).abs() <= devices.noise_mg)))
+}
+
+// Whether a run knows when its latest weighing was, or is as it began if there has been none.
+spec fn is_dated(run: Run, began: Run) -> Bool {
+  if Rig.settle called {
+    last Rig.settle returned settled and run.weighed_at == settled.asked_at
+  } else {
+    run.weighed_at == began.weighed_at
+  }
+}
+
+// Whether a dose is saved as open, with all that the run knew before it.
+pub spec fn is_saved_as_open(run: Run, index: Int, mg: Int) -> Bool {
+  last Recorder.save(_, latest) returned _
+    and latest.stage is :open(at, saved_mg)
+    and at == index
+    and saved_mg == mg
+    and identical(latest.batch, run.batch)
+    and run.supply == latest.supply
+    and identical(latest.tallies, run.tallies)
+    and identical(run.open, some(latest))
+}
+
+pub spec fn has_waited_for_late_doses() -> Bool {
+  after dispenser.Dispenser.dose(_, _, _) returned :unanswered(_) {
+    Rig.wait_for_late_dose returned _
   }
 }
 
@@ -81,13 +115,19 @@ pub spec fn is_every_dose_weighed() -> Bool {
   after dispenser.Dispenser.dose(_, _, _) returned _ { Rig.settle returned _ }
 }
 
-// Whether the run has found that no signal has come, since all that can hold it up: a weighing, a
-// line of the log and a save.
-spec fn has_heard_no_signal() -> Bool {
+// Whether the run has found that no signal has come, and that this weighing isn't stale.
+spec fn has_checked(weighed_at: Stamp?) -> Bool {
   last Interrupts.have_come returned false
-    and after Rig.settle(_, _) returned _ { Interrupts.have_come returned false }
-    and after Log.line(_) returned _ { Interrupts.have_come returned false }
-    and after Recorder.save(_, _) returned _ { Interrupts.have_come returned false }
+    and last Stamp.is_stale(stamp) returned false
+    and weighed_at == stamp
+}
+
+// Whether it has, since all that can hold it up: a weighing, a line of the log and a save.
+pub spec fn has_just_checked(weighed_at: Stamp?) -> Bool {
+  has_checked(weighed_at)
+    and after Rig.settle(_, _) returned _ { has_checked(weighed_at) }
+    and after Log.line(_) returned _ { has_checked(weighed_at) }
+    and after Recorder.save(_, _) returned _ { has_checked(weighed_at) }
 }
 
 // Whether every pigment's two totals are within its tolerance plus the noise, if they have to be.
@@ -143,6 +183,12 @@ fn first_weighing(devices: Rig, edit watch: Watch?) -> Sample {
       and identical(result, settled)
   }
 
+  claim if fails :stray_pour(_, _) {
+    (old watch) is not none
+  } else {
+    rig.is_watched(watch, old watch)
+  }
+
   // A wrong address is reported at once, and not when patience runs out.
   _ = devices.sample(edit watch)
   devices.wait_for_late_dose()  // An earlier run may have been killed with a dose on its way.
@@ -168,6 +214,7 @@ pub fn start(devices: Rig, wanted: Recipe) -> Run {
     last Rig.settle returned settled
       and result.batch.first_reading == settled.weight.mg
       and agree_with(result.batch, result.supply, settled)
+      and result.weighed_at == settled.asked_at
   }
 
   claim if succeeds {
@@ -222,11 +269,7 @@ pub fn Run.resume(edit self, devices: Rig) {
 
   // With no open dose, only the levels change, and the weight has to be within the noise.
   claim if (old @open) is none { identical(@batch, old @batch) and @tallies == old @tallies }
-  claim if not (fails Refusal) and not (fails Stop.stray_pour(_, _)) {
-    last Rig.settle(used) returned settled
-      and has_levels_of(@supply, settled)
-      and (settled.weight.mg - @batch.last_reading).abs() <= used.noise_mg
-  }
+  claim if not (fails Refusal) and not (fails Stop.stray_pour(_, _)) { is_confirmed(self) }
 
   // An open dose is credited once, to its own pigment, with all of the gain since before it.
   claim if succeeds and (old @open)?.stage is some(:open(index, _)) {
@@ -242,12 +285,20 @@ pub fn Run.resume(edit self, devices: Rig) {
       )
   }
 
+  // That's unless any status shows a stray pour.
+  claim if (old @open)?.stage is some(:open(index, _)) {
+    dosed = (old @batch).portions[index].ingredient.pigment
+    not rig.has_seen_stray_pour(old @supply, dosed) or fails Stop.stray_pour(_, _)
+  }
+
+  claim if fails Stop.stray_pour(_, _) { @open is not none }
+
   // Or else it stays open, as it was, and nothing is credited.
   claim if @open is not none {
     identical(@open, old @open) and @batch.portions == old @batch.portions
   }
 
-  if @open?.stage is some(:open(index, _)) { @begin_watch(index) }
+  if @open?.stage is some(:open(index, _)) { @begin_watch(index) } else { @watch = none }
   sample = first_weighing(devices, edit @watch) catch trouble {
     if trouble is :stray_pour(dosed, other) { fail Stop.stray_pour(dosed, other) }
     fail Refusal.no_reading(real_cause(trouble))
@@ -274,8 +325,19 @@ fn Run.confirm(edit self, devices: Rig, sample: Sample) -> Bool {
 
 fn Run.is_stale(self) -> Bool { @weighed_at is not some(stamp) or stamp.is_stale() }
 
+// Whether a run goes by the latest weighing's levels, and that was within the noise of its weight.
+spec fn is_confirmed(run: Run) -> Bool {
+  last Rig.settle(used) returned settled
+    and has_levels_of(run.supply, settled)
+    and run.weighed_at == settled.asked_at
+    and (settled.weight.mg - run.batch.last_reading).abs() <= used.noise_mg
+}
+
 // Checks that the container is as it was before the run was held up.
 fn Run.weigh_again(edit self, devices: Rig) {
+  claim if succeeds { is_confirmed(self) } else { fails :unconfirmed(_) | :disturbed(_, _) }
+  claim identical(self, Run { ..old self, supply: @supply, weighed_at: @weighed_at })
+
   var watch: Watch? = none
   sample = devices.settle(edit watch) catch trouble { fail Stop.unconfirmed(real_cause(trouble)) }
   if not @confirm(devices, sample) { fail Stop.disturbed(sample.weight.mg, @batch.last_reading) }
@@ -326,7 +388,7 @@ pub fn Run.finish(edit self, devices: Rig, edit file: Recorder, signals: Interru
   claim @batch.first_reading == old @batch.first_reading and continues(@batch, old @batch)
 
   // Nothing is dosed, rescued or finished once a pigment's totals are too far apart.
-  claim before Run.dose(run, _, _, _) { totals_agree(run, devices) }
+  claim before Run.dose(run, used, _, _) { totals_agree(run, devices) and totals_agree(run, used) }
   claim before Run.rescue(run, _) { totals_agree(run, devices) }
   claim if succeeds { totals_agree(self, devices) }
 
@@ -345,10 +407,17 @@ pub fn Run.finish(edit self, devices: Rig, edit file: Recorder, signals: Interru
   // Only a rescue enlarges the batch.
   claim plan.rescue returned _ or @batch.factor == old @batch.factor
 
-  // However it ends, unless a dose couldn't be weighed, the record is complete.
-  claim if not (fails :unweighed(_, _, _)) and not (fails :stray_pour(_, _)) {
-    is_every_dose_weighed() and is_up_to_date(@batch, @supply, old self)
+  // However it ends, every dose has been weighed or is open, and only a failed weighing or a change
+  // in the weight leaves the record behind the scale.
+  claim if fails :unweighed(_, _, _) | :stray_pour(_, _) {
+    @open is not none
+  } else {
+    is_every_dose_weighed()
+      and (fails :unconfirmed(_) | :disturbed(_, _) or is_up_to_date(@batch, @supply, old self))
   }
+
+  claim before Rig.settle(_, _) { has_waited_for_late_doses() }
+  claim if fails :stray_pour(_, _) { has_waited_for_late_doses() }
 
   // No decision goes by an older weight, or older canister levels, than the devices last gave.
   claim before plan.rescue(current, supply, _) { is_up_to_date(current, supply, old self) }
@@ -369,16 +438,20 @@ pub fn Run.finish(edit self, devices: Rig, edit file: Recorder, signals: Interru
   claim before plan.rescue(_, _, _) { is_every_dose_weighed() }
   claim before dispenser.Dispenser.dose(_, _, _) { is_every_dose_weighed() }
 
-  // No dose follows an interrupt.
-  claim before dispenser.Dispenser.dose(_, _, _) { has_heard_no_signal() }
+  // No dose follows an interrupt, or goes by a stale weighing.
+  claim before Run.dose(run, _, _, _) {
+    has_just_checked(run.weighed_at) and is_dated(run, old self)
+  }
 
   // Every dose follows a save.
+  claim before Run.dose(run, _, index, mg) { is_saved_as_open(run, index, mg) }
   claim file.has_saved or (Recorder.save never returned _ and dispenser.Dispenser.dose never called)
 
   loop {
     invariant file.has_saved
       or (Recorder.save never returned _ and dispenser.Dispenser.dose never called)
-    invariant is_up_to_date(@batch, @supply, old self)
+    invariant is_up_to_date(@batch, @supply, old self) and is_dated(self, old self)
+    invariant is_every_dose_weighed() and has_waited_for_late_doses()
     invariant continues(@batch, old @batch)
     invariant totals_agree(self, devices)
     invariant plan.rescue returned _ or @batch.factor == old @batch.factor
@@ -402,10 +475,26 @@ pub fn Run.finish(edit self, devices: Rig, edit file: Recorder, signals: Interru
   }
 }
 
+spec fn is_same_or_confirmed(run: Run, began: Run) -> Bool {
+  (Rig.settle never called and identical(run, began))
+    or (Run.weigh_again returned _ and is_confirmed(run))
+}
+
 // The last check before a dose. It returns false if the levels have changed, so that the dose has
 // to be planned and saved again. If every dose were, a slow disk could keep each weighing stale.
 fn Run.is_ready_to_dose(edit self, devices: Rig, signals: Interrupts) -> Bool {
+  claim succeeds or fails :interrupted | :unconfirmed(_) | :disturbed(_, _)
+  claim identical(self, Run { ..old self, supply: @supply, weighed_at: @weighed_at })
+  claim if succeeds or fails :interrupted { is_same_or_confirmed(self, old self) }
+  claim if succeeds and result {
+    @supply == old @supply
+      and has_checked(@weighed_at)
+      and after Rig.settle(_, _) returned _ { has_checked(@weighed_at) }
+  }
+
   loop {
+    invariant is_same_or_confirmed(self, old self) and @supply == old @supply
+
     if signals.have_come() { fail Stop.interrupted }
     if not @is_stale() { return true }
 
@@ -441,7 +530,11 @@ fn Run.rescue(edit self, index: Size) {
   claim identical(@supply, old @supply) and has_same_contents(@batch, old @batch)
   claim continues(@batch, old @batch) and @tallies == old @tallies
   claim if succeeds { plan.fits(@batch, @supply) } else { @batch == old @batch }
-  claim if succeeds { plan.rescue returned _ } else { plan.rescue failed _ }
+  claim if succeeds {
+    plan.rescue returned _
+  } else {
+    plan.rescue failed _ and fails :beyond_rescue(_, _)
+  }
 
   portion = copy @batch.portions[index]
   @batch = plan.rescue(@batch, @supply, index) catch obstacle {
@@ -479,13 +572,11 @@ fn Run.dose(edit self, devices: Rig, index: Size, mg: PositiveMg) {
     at == index or @batch.portions.get(at) == portion
   }
 
-  // If any status has another canister lower than before the dose, it stops and credits nothing.
-  claim every dispenser.Dispenser.status(_) returned status {
-    dosed = (old @batch).portions[index].ingredient.pigment
-    if plan.has_other_fallen(status.remaining_mg, old @supply.remaining_mg, dosed) {
-      fails :stray_pour(_, _) and @batch.portions == old @batch.portions
-    }
-  }
+  // If any status shows a stray pour, it stops, and nothing is credited.
+  claim fails :stray_pour(_, _)
+    or not rig.has_seen_stray_pour(old @supply, (old @batch).portions[index].ingredient.pigment)
+  claim if fails :stray_pour(_, _) { @batch.portions == old @batch.portions }
+  claim fails :unweighed(_, _, _) or has_waited_for_late_doses()
 
   // Answered or not, the dose goes in its own pigment's totals.
   claim if succeeds {
@@ -502,6 +593,7 @@ fn Run.dose(edit self, devices: Rig, index: Size, mg: PositiveMg) {
     is_every_dose_weighed()
       and last Rig.settle returned settled
       and agree_with(@batch, @supply, settled)
+      and @weighed_at == settled.asked_at
   }
 
   pigment = copy @batch.portions[index].ingredient.pigment

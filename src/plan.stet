@@ -33,9 +33,20 @@ pub spec fn is_raised(supply: Supply, earlier: Supply, dosed: Str) -> Bool {
     }
 }
 
+// Whether every canister in `seen`, apart from the one that was dosed, is at least as high in
+// `levels`.
+pub spec fn covers(levels: Map<Text, Mg>, seen: Map<Text, Mg>, dosed: Str) -> Bool {
+  every pigment, mg in seen {
+    pigment == dosed or (levels.get(pigment) is some(most) and most >= mg)
+  }
+}
+
 // Takes in the canisters other than `dosed` that have been refilled or fitted.
 pub fn Supply.raise_others(edit self, seen: Supply, dosed: Str) {
-  claim is_raised(self, old self, dosed)
+  claim is_raised(self, old self, dosed) and covers(@remaining_mg, seen.remaining_mg, dosed)
+  claim every pigment, mg in @remaining_mg {
+    (old @remaining_mg).get(pigment) == mg or seen.remaining_mg.get(pigment) == mg
+  }
 
   for pigment, mg in seen.remaining_mg {
     if pigment != dosed and (@remaining_mg.get(pigment) is not some(had) or had < mg) {

@@ -2,7 +2,7 @@
 import sockets
 import tasks
 import ./dispenser { Dispenser, Status }
-import ./plan { Finish, Supply }
+import ./plan { Finish, Supply, has_other_fallen }
 import ./recipe { Mg }
 import ./scale { Scale, Weight }
 
@@ -32,6 +32,8 @@ pub data Sample { status: Status, weight: Weight, asked_at: Stamp }
 pub data Stamp { monotonic: MonotonicTime, wall: Moment }
 
 pub fn Stamp.is_stale(self) -> Bool {
+  claim result or (last Clock.monotonic returned now and now - @monotonic <= 10s)
+
   Clock.now() - @wall > max_age or Clock.monotonic() - @monotonic > max_age
 }
 
@@ -48,7 +50,36 @@ pub type Trouble =
 // From a dose until its weighing, no other canister may fall below the most that it has shown.
 pub data Watch { dosed: Text, highest: Supply }
 
+// Whether some status has had another canister lower than at first, or than in an earlier status.
+pub spec fn has_seen_stray_pour(at_first: Supply, dosed: Str) -> Bool {
+  any Dispenser.status(_) returned status {
+    has_other_fallen(status.remaining_mg, at_first.remaining_mg, dosed)
+  }
+    or not after Dispenser.status(_) returned earlier {
+      every Dispenser.status(_) returned later {
+        not has_other_fallen(later.remaining_mg, earlier.remaining_mg, dosed)
+      }
+    }
+}
+
+// Whether no status has shown a stray pour, and the watch has taken in every one.
+pub spec fn is_watched(watch: Watch?, at_first: Watch?) -> Bool {
+  if at_first is some(began) {
+    watch is some(latest)
+      and latest.dosed == began.dosed
+      and plan.is_raised(latest.highest, began.highest, began.dosed)
+      and not has_seen_stray_pour(began.highest, began.dosed)
+      and every Dispenser.status(_) returned status {
+        plan.covers(latest.highest.remaining_mg, status.remaining_mg, began.dosed)
+      }
+  } else {
+    watch is none
+  }
+}
+
 fn Watch.see(edit self, status: Status) {
+  claim fails == has_other_fallen(status.remaining_mg, old @highest.remaining_mg, @dosed)
+
   seen = status.supply()
   if seen.other_pigment_used(@highest, @dosed) is some(other) {
     fail Trouble.stray_pour(@dosed, other)
@@ -125,42 +156,49 @@ pub fn Rig.settle(self, edit watch: Watch?) -> Sample {
     last Dispenser.status returned status and identical(status, result.status)
   }
 
-  sockets.receive_signals([:cont], pauses => {
-    var recent = List<Sample>(), highest: Int? = none
-    var waiting = Waiting { patience: @patience, began: Clock.monotonic() }
-    loop {
-      invariant recent.size <= 3 and recent.size <= Rig.sample.calls.size
-      invariant every at, kept in recent {
-        Rig.sample.calls[Rig.sample.calls.size - recent.size + at].result is some(taken)
-          and identical(taken, kept)
-      }
+  claim if fails :stray_pour(_, _) { (old watch) is not none } else { is_watched(watch, old watch) }
 
-      sample = @sample(edit watch) catch trouble {
-        if trouble is :stray_pour(_, _) { fail trouble }
-        recent.clear()
-        waiting.go_on(trouble, pauses)
-        continue
-      }
+  sockets.receive_signals([:cont], pauses => @poll(edit watch, pauses))
+}
 
-      if recent.size == samples_to_settle { _ = recent.remove(0) }
-      recent.push(sample)
-      if is_at_rest(recent, @noise_mg) { return sample }
-
-      // A large dose takes as long as it takes, provided that the pigment keeps arriving.
-      if sample.status.is_busy and (highest is not some(mg) or sample.weight.mg > mg) {
-        highest = sample.weight.mg
-        waiting.began = Clock.monotonic()
-      }
-
-      if sample.status.is_busy {
-        waiting.go_on(Trouble.still_pouring, pauses)
-      } else if is_steady(recent, @noise_mg) {
-        waiting.go_on(none, pauses)
-      } else {
-        waiting.go_on(Trouble.still_moving, pauses)
-      }
+// `pauses` gets a signal whenever the run is continued after Ctrl-Z.
+fn Rig.poll(self, edit watch: Watch?, pauses: sockets.SignalQueue) -> Sample {
+  var recent = List<Sample>(), highest: Int? = none
+  var waiting = Waiting { patience: @patience, began: Clock.monotonic() }
+  loop {
+    invariant recent.size <= 3 and recent.size <= Rig.sample.calls.size
+    invariant every at, kept in recent {
+      Rig.sample.calls[Rig.sample.calls.size - recent.size + at].result is some(taken)
+        and identical(taken, kept)
     }
-  })
+
+    invariant is_watched(watch, old watch)
+
+    sample = @sample(edit watch) catch trouble {
+      if trouble is :stray_pour(_, _) { fail trouble }
+      recent.clear()
+      waiting.go_on(trouble, pauses)
+      continue
+    }
+
+    if recent.size == samples_to_settle { _ = recent.remove(0) }
+    recent.push(sample)
+    if is_at_rest(recent, @noise_mg) { return sample }
+
+    // A large dose takes as long as it takes, provided that the pigment keeps arriving.
+    if sample.status.is_busy and (highest is not some(mg) or sample.weight.mg > mg) {
+      highest = sample.weight.mg
+      waiting.began = Clock.monotonic()
+    }
+
+    if sample.status.is_busy {
+      waiting.go_on(Trouble.still_pouring, pauses)
+    } else if is_steady(recent, @noise_mg) {
+      waiting.go_on(none, pauses)
+    } else {
+      waiting.go_on(Trouble.still_moving, pauses)
+    }
+  }
 }
 
 // A wait for a settled reading. `failed_read` is why the dispenser last couldn't be read.
@@ -186,7 +224,7 @@ fn Waiting.go_on(edit self, trouble: Trouble?, pauses: sockets.SignalQueue) {
 // Waits until a dose that went unanswered has begun, if it ever will. Until then, an idle dispenser
 // and a still scale show nothing.
 pub fn Rig.wait_for_late_dose(self) {
-  claim if succeeds { wait(@grace) returned _ }
+  claim if succeeds { wait(@grace) returned _ } else { fails :interrupted }
 
   wait(@grace)
 }
