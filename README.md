@@ -58,6 +58,15 @@ not the batch was mixed. The log on standard error still has each dose that was 
 Ctrl-C stops once the current dose has been weighed, and prints the table. A second one quits at
 once. Neither stops a pour that has begun.
 
+## Pausing a run
+
+Ctrl-Z, Ctrl-S or a slow disk can hold a run up. If its weighing is then over 10 s old, it weighs again
+before it doses. If that's within `--noise` of the old weight, it goes on by the fresh levels. Otherwise,
+or if it can't weigh, it sends no dose and exits with 4. Earlier credits stay, and any difference is
+`unexplained`. With `--record`, a resume goes on once the container is back.
+
+After Ctrl-Z and `fg`, the wait for a settled reading gets its `--patience` afresh.
+
 ## Landing on the target
 
 Halving all the way, as the default `--finish 1` does, leaves each pigment near the bottom of its
@@ -78,6 +87,10 @@ dose's gain is `unexplained`, and earlier credits stay. Otherwise the table goes
 
 A dose after which the canister is higher, or missing, is left out of both totals.
 
+Between a dose and its weighing, any status that shows another canister lower than when it was last read
+is a *stray pour*, even if the level recovers or the scale never settles. The batch stops for good with
+exit code 4, and nothing is credited. The run still tries to weigh, for the table.
+
 ## Resuming a batch
 
 With `--record`, a batch that stops or is killed can go on once you've fixed the cause. On a fresh
@@ -97,7 +110,7 @@ with exit 4.
 | FILE has | A resume |
 |-|-|
 | A mixed batch | Prints the table again and exits with 0. It needs no addresses. |
-| A stray pour, where another canister went down during a dose | Repeats that table and message, and exits with 4. It needs no addresses. |
+| A stray pour | Repeats that table and message, and exits with 4. It needs no addresses. |
 | An open dose | Waits for `--grace`, weighs, and judges the dose against the weight and levels from before it. Without `--scale-only`, it also fails if its canister is higher or missing. A dose that fails stays open, with exit 4. |
 | No open dose | Waits for `--grace`, weighs, and exits with 3 unless that's within `--noise` of the saved weight. The difference goes into the next dose's gain. The levels are taken afresh. |
 
@@ -121,6 +134,8 @@ second of its end. Each request is sent on a connection of its own, which the de
 - **A dose has to begin within `--grace` of its request ending, or never.** No reading can show that
   one is still on its way. A later one is poured as well as its repeat, and may land after the batch
   has been called mixed.
+- **A pause in the instant before a dose is sent can't be caught.** That dose goes when the run does,
+  however old its weighing is, and even after a signal.
 - **Only one run may use a rig at a time.** Nothing locks it, and a second run only refuses if there's
   pigment on the scale by its first weighing. Two that both go ahead can record each other's doses as
   their own, and one may still say `mixed`.
@@ -140,20 +155,24 @@ second of its end. Each request is sent on a connection of its own, which the de
 - **Don't zero the scale before resuming.** The gain is counted from the empty container.
 - **Don't use the dispenser while a dose is open.** What leaves that dose's canister is put down to the
   dose, and a fall in any other is a stray pour, which is final.
-- **A resume only knows what was saved.** If a stray pour couldn't be saved, its dose is just open. And
-  a disk that fails a save partway may refuse to undo it too, so that exit 3 leaves FILE changed. The
-  message then says so, and that FILE can still be resumed.
+- **A resume only knows what was saved.** If a stray pour couldn't be saved, its dose is just open. A
+  run that's killed, or exits with 3, doesn't save that it saw a canister refilled or fitted. And a disk
+  that fails a save partway may refuse to undo it too, so that exit 3 leaves FILE changed. The message
+  then says so, and that FILE can still be resumed.
 
 ## What's proved
 
 A *weighing* is three samples in a row in which the dispenser is idle, and the scale is stable and
-varies by no more than `--noise`. The last sample gives the weight and the canisters' levels. Until a
-resume's first dose, the saved weight may stand for a weighing that's within `--noise` of it.
+varies by no more than `--noise`. The last sample gives the weight and the canisters' levels. After a
+resume or a hold-up, and until the next dose, the old weight may stand for a weighing that's within
+`--noise` of it.
 
 **Doses**
 
 - No dose is sent until every earlier dose of the run has been weighed. If a dose doesn't get a 200, the
   run waits for a late pour before it weighs. The HTTP client never sends a dose a second time.
+- Each dose follows a check that no signal has come, and that its weighing is at most 10 s old. No
+  weighing, save or line of the log comes between that check and the dose.
 - No dose asks for more than its pigment lacks, the container has room for, or the canister holds.
 - Each dose is for the first pigment that's short. It asks for all that's lacking, if that's at most
   this run's `--finish` times the tolerance. Otherwise, and always with `--finish 1`, it asks for half,
@@ -166,8 +185,9 @@ resume's first dose, the saved weight may stand for a weighing that's within `--
 - The recorded milligrams add up exactly to the gain since the empty container was weighed. In a
   mixed batch they all belong to pigments. A stopped one may have an `unexplained` amount too. Unless
   the verdict says that the container may hold more or less, every dose has been weighed.
-- A gain is only credited to the pigment that was asked for. It's credited to none if another canister
-  is lower at the dose's weighing than at the one before.
+- A gain is only credited to the pigment that was asked for. It's credited to none if any status
+  that the run reads until the dose's weighing has another canister lower than before the dose, or than
+  in an earlier one of those statuses.
 - Without `--scale-only`, no dose is sent, no rescue is begun and no batch is called mixed while the
   scale and a canister disagree. That's when a pigment's two totals, counted as described above, differ
   by more than its tolerance plus `--noise`. A dose that makes them disagree is credited to no pigment.
@@ -189,8 +209,9 @@ resume's first dose, the saved weight may stand for a weighing that's within `--
 **Saving and resuming**
 
 - A run that keeps a record sends no dose until it has saved that dose as open, with the credits,
-  targets, levels and totals from before it. Only a weighing can close the dose. A run that ends with
-  it still open can only save it just as it was, or as a stray pour.
+  targets, levels and totals from before it. Only a weighing or a stray pour can close the dose. A run
+  that ends with it still open can only save it as a stray pour, or as it was, apart from other
+  canisters that have been refilled or fitted.
 - A resume only goes on with the same ingredients, and never with a batch that it loaded as mixed or as
   having had a stray pour.
 - A resume waits for a late pour, and weighs, before any dose. It only goes on once an open dose has
@@ -202,8 +223,9 @@ resume's first dose, the saved weight may stand for a weighing that's within `--
 
 - They go by what the devices say at each weighing. They can't show that the scale is right, or that a
   late dose begins within `--grace`. So the paint in a mixed batch can be further off than its table.
-- A stray pour is missed if its canister already showed zero, or is refilled or removed before the
-  weighing, even one that a resume takes. It can then be credited to the pigment that was asked for.
+- A stray pour is missed if no status shows it: if its canister already showed zero, or is refilled or
+  removed before the next status, or was fitted since the last. It can then be credited to the pigment
+  that was asked for.
 - Each is about one run, from the batch that it loaded to those that it saves. So they don't cover two
   runs that share a rig or a FILE.
 
@@ -216,10 +238,13 @@ resume's first dose, the saved weight may stand for a weighing that's within `--
 - That the wait for a late pour lasts for `--grace`, and that samples are half a second apart.
 - That batches get finished, even where only a smaller dose fits, and that a rescue prefers to make the
   overshot pigment exact.
-- The handling of dry doses, a falling weight, `--patience` and Ctrl-C.
+- The handling of dry doses, a falling weight, `--patience` and Ctrl-C, and which device is blamed.
+- That the check before a dose sees every signal that has come, and that a weighing's age is counted from
+  the start of its last sample. What's printed and saved when weighing again fails or finds a change.
+- That nothing else is taken for a stray pour, and that doses reach a device that closes its connections.
 - That `--record` makes a run keep a record, in the FILE that it names. That FILE holds the last save
   after a kill or a power cut, and is put back after a run's first save fails. That a run saves how it
-  ended, so that a stray pour that it reported is final.
+  ended, with the levels that it last read, and saves a stray pour as soon as it sees one.
 - That a resume loads the credits, targets and totals that were saved, and whether the batch had an open
   dose, had a stray pour or was mixed.
 - Refusing a FILE that exists or is damaged, another name or a smaller container, and an open dose
@@ -229,5 +254,5 @@ The tests run the whole command against fake devices, with partial and late pour
 low or are refilled, and a scale that drifts, freezes or misreads. Runs of generated recipes, with
 kills and resumes, are compared dose by dose with a plain model. `stet test --thorough` also tries every
 single fault that the simulator has for a few short batches, such as a lost request or reply, an outage,
-a kill, a failing disk or a power cut, and has a resume finish those that were recorded. It hasn't been
-tried on real hardware.
+a kill, a failing disk or a power cut, and has a resume finish those that were recorded. Scripts pause
+the built command with real signals and a real terminal. It hasn't been tried on real hardware.

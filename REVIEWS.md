@@ -132,3 +132,9 @@ Unless it says otherwise, the recipe is white 800 mg with a tolerance of 10, wit
   poured and a reading of 801, the batch "can't be saved". A resume with the scale at 800 says the same.
 - **Should a knock on the scale cut short the wait for a long pour?** With `--patience 10s`, a brief knock
   of 1000 mg left no new high to reach. It exited with 4 while the weight was still rising steadily.
+
+## Since those reviews
+
+The stray pour, and the second review's bugs 1 to 3, are fixed. An old weighing is now taken again, and a
+canister that's fitted during a dose is watched. The owner settled the rest as the program has it, and
+NOTES.md and README.md's limits say how.
