@@ -342,12 +342,28 @@ fn mix(
   conclude(wanted, run, none, edit file)
 }
 
+// Prints a saved batch again if it can't go on, and returns the exit code.
+fn print_if_final(wanted: Recipe, saved: Checkpoint) -> u8? {
+  proved require is_batch_of(saved.batch, wanted)
+  claim before print_batch(printed, _, _) { identical(printed, wanted) }
+
+  match saved.stage {
+    :mixed => print_outcome(wanted, saved.batch, none)
+    :stray_pour(dosed, other) => print_outcome(wanted, saved.batch, Stop.stray_pour(dosed, other))
+    :open(_, _) | :between_doses => none
+  }
+}
+
+spec fn was_read(used: Recipe) -> Bool {
+  last read_recipe returned wanted and identical(used, wanted)
+}
+
 fn main() -> u8 {
   // Apart from --help, exit code 0 means that the recipe that was read has been mixed.
   claim not cli.read<Options> returned _ or (result == 0) == was_printed(:mixed)
-  claim before print_batch(printed, _, _) {
-    last read_recipe returned wanted and identical(printed, wanted)
-  }
+  claim before mix(_, given, _, _, _) { was_read(given) }
+  claim before print_if_final(given, _) { was_read(given) }
+  claim never uses print_batch except [mix, print_if_final]
 
   // Exit codes 2 and 3 mean that no dose was sent, and nothing was saved.
   claim if result is 2 | 3 { dispenser.Dispenser.dose never called }
@@ -380,14 +396,7 @@ fn main() -> u8 {
     )
   }
 
-  if saved is some(earlier) {
-    match earlier.stage {
-      :mixed => return print_outcome(wanted, earlier.batch, none)
-      :stray_pour(dosed, other) =>
-        return print_outcome(wanted, earlier.batch, Stop.stray_pour(dosed, other))
-      :open(_, _) | :between_doses => {}
-    }
-  }
+  if saved is some(earlier) and print_if_final(wanted, earlier) is some(code) { return code }
 
   devices = connect(options) catch e { return io.report(Exit.bad_input.code, "dispense: {e}") }
   (exit_code, received) = sockets.until_signal(interrupts.signals, forever, () => {

@@ -493,6 +493,7 @@ fn Run.is_ready_to_dose(edit self, devices: Rig, signals: Interrupts) -> Bool {
   }
 
   loop {
+    // It only comes round again if a new weighing found the same weight and levels.
     invariant is_same_or_confirmed(self, old self) and @supply == old @supply
 
     if signals.have_come() { fail Stop.interrupted }
