@@ -137,6 +137,16 @@ test "away from the rig, --patience is checked first, then the recipe, and then 
   })
 }
 
+test "away from the rig, times are read and --record is checked before the addresses" {
+  scenarios.run(main, autostart: false, () => {
+    write_recipe("r.json", 10_000, [("white", 800, 10)])
+    expect_bad_input("r.json --record batch.rec --patience 3s", "DISPENSER_URL")
+    expect_bad_input("r.json --record batch.rec --resume", "batch.rec")
+    expect_bad_input("r.json --patience 4500ms --grace 1m", "DISPENSER_URL")
+    expect_bad_input("r.json --patience soon --scale-only", "--patience")
+  })
+}
+
 test "a recipe that's larger than its container is a mistake, reported after the tolerances" {
   scenarios.run(main, autostart: false, () => {
     write_recipe("r.json", 899, [("white", 800, 10), ("black", 100, 10)])
