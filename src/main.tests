@@ -158,6 +158,25 @@ test "a recipe that's larger than its container is a mistake, reported after the
   })
 }
 
+test "away from the rig, each mistake in a recipe is named, and the largest recipe has none" {
+  scenarios.run(main, autostart: false, () => {
+    write_recipe("r.json", 10_000, [("white", 800, 10), ("black", 100, 10), ("white", 50, 10)])
+    expect_bad_input("r.json", "repeat")
+
+    write_file("r.json", sage.replace(`"name"`, `"stir": true, "name"`))
+    expect_bad_input("r.json", "allowed")
+
+    write_recipe("r.json", 10_000, [("white", 800, 800)])
+    expect_bad_input("r.json", "tolerance_mg")
+
+    write_recipe("r.json", 899, [("white", 800, 20), ("black", 100, 10)])
+    expect_bad_input("r.json --resume --noise 11", "black")
+
+    write_recipe("r.json", 1_000_000_000, [("white", 999_999_998, 1), ("black", 2, 1)])
+    expect_bad_input("r.json --noise 0", "DISPENSER_URL")
+  })
+}
+
 test "a wrong command line exits with 2, and only --help exits with 0 without mixing" {
   in_lab(() => {
     wrong = each("", "sage.json sage.json", "sage.json --noise -1", "sage.json --grace -1s")
@@ -1258,8 +1277,7 @@ test "a stray pour counts though its canister is refilled, or was only just fitt
   in_lab(() => {
     process = start_shaking("one.json", red: each(some(10_000), none))
     for level in [10_000, 9992, 10_000] { show_red(level) }
-    Peers.offset_mg = 8
-    Peers.is_shaking = false
+    settle_with_red()
     run = outcome(process)
     expect_stray_red(run)
     expect_unexplained(run, 0, 408)
@@ -1304,11 +1322,63 @@ test "Ctrl-C doesn't keep a stray pour from being weighed" {
     process = start_shaking("one.json")
     process.signal(:int)
     show_red(9992)
-    Peers.offset_mg = 8
-    Peers.is_shaking = false
+    settle_with_red()
     run = outcome(process)
     expect run.exit_code == 130 and run.stderr.contains("red was poured")
     expect_unexplained(run, 0, 408)
+  })
+}
+
+const stray_red_message =
+  "dispense: red was poured during a dose of white, and the scale can't tell them apart\n"
+
+fn interrupt_after_red_falls(process: HostProcess) {
+  show_red(9992)
+  wait(2s)
+  process.signal(:int)
+}
+
+fn settle_with_red() {
+  Peers.offset_mg = 8
+  Peers.is_shaking = false
+}
+
+test "after Ctrl-C, the run that sent the dose still waits to weigh its stray pour" {
+  in_lab(() => {
+    process = start_shaking(recorded)
+    interrupt_after_red_falls(process)
+    expect process.wait_for_exit(1s) is none
+
+    settle_with_red()
+    run = outcome(process)
+    expect run.exit_code == 130 and run.stderr == stray_red_message
+    expect_unexplained(run, 0, 408)
+    expect expect_run(resumed, 4) == CommandResult { ..run, exit_code: 4 }
+  })
+}
+
+test "after Ctrl-C, a resume that found a stray pour stops without weighing it" {
+  in_lab(() => {
+    start_shaking(recorded).signal(:kill)
+    process = start_command(resumed)
+    wait(each(0s, 15s))  // Red falls before the wait for a late dose, or after it.
+    interrupt_after_red_falls(process)
+    expect process.wait_for_exit(100ms) == 130
+
+    run = outcome(process)
+    expect run.stderr == stray_red_message and not run.stdout.contains("unexplained")
+    expect printed(run, "white", 3) == 0 and printed(run, "total", 3) == 0
+
+    settle_with_red()
+    expect expect_run(resumed, 4) == CommandResult { ..run, exit_code: 4 }
+  })
+}
+
+test "a resume that found a stray pour waits for a late dose before it weighs" {
+  in_lab(() => {
+    kill_during_second_dose(begins_after: 9s)
+    set_red(9992)
+    expect_unexplained(expect_run(resumed, 4), 400, 150)
   })
 }
 
