@@ -14,13 +14,14 @@ import ./dispenser
 import ./batch { Batch, is_batch_of }
 import ./checkpoint { Checkpoint }
 import ./interrupts { Interrupts }
-import ./mixing { Run, Stop }
+import ./mixing { Run }
 import ./plan { Finish }
 import ./recipe { Mg, Recipe }
 import ./recorder { Recorder }
 import ./report
 import ./rig { Patience, Rig }
 import ./scale
+import ./stops { Refusal, Stop }
 
 // A batch only goes on as it was saved.
 claim before mix(_, _, saved, _) {
@@ -317,7 +318,7 @@ fn mix(
   if saved is not none {
     run.resume(devices) catch e {
       return match e {
-        mixing.Refusal(refusal) => refuse(report.refusal(refusal))
+        Refusal(refusal) => refuse(report.refusal(refusal))
         Stop(stop) => {
           if stop is :stray_pour(_, _) {
             save_stray_pour(run, stop, edit file)

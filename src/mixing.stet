@@ -1,15 +1,15 @@
 // Takes a recipe from an empty container to a finished batch.
-import io
 import system
 import tasks
 import ./batch { Batch, Portion, Reading, continues, has_same_contents, is_batch_of, is_credited }
 import ./checkpoint { Checkpoint, Stage, can_be_at }
-import ./dispenser { Reply }
+import ./dispenser
 import ./interrupts { Interrupts }
-import ./plan { Obstacle, Supply }
+import ./plan { Supply }
 import ./recipe { Mg, PositiveMg, Recipe }
 import ./recorder { Recorder }
 import ./rig { Rig, Sample, Stamp, Trouble, Watch }
+import ./stops { Refusal, Stop }
 import ./tally { Tally }
 
 // After this many doses in a row that pour nothing, the nozzle or the network is taken for broken.
@@ -153,28 +153,6 @@ spec fn is_tallied(totals: Tally, earlier: Run, index: Int, sample: Sample) -> B
   totals.credited_mg == began.credited_mg + max(gain_mg + earlier.batch.unexplained_mg, 0)
     and totals.fallen_mg == began.fallen_mg + had - left
 }
-
-// Why a batch wasn't started or resumed.
-pub type Refusal =
-  | no_reading(Trouble)
-  | not_empty(mg: Int)
-  | impossible(Obstacle)
-  | weight_changed(mg: Int, saved_mg: Int)
-
-// Why a batch that was started wasn't finished.
-pub type Stop =
-  | blocked(Obstacle)
-  | beyond_rescue(Portion, Obstacle)
-  | stalled(pigment: Text, last_reply: Reply)
-  | unweighed(pigment: Text, mg: Int, Trouble)
-  | weight_fell(mg: Int)
-  | stray_pour(dosed: Text, other: Text)
-  | totals_differ(pigment: Text, Tally)
-  | canister_changed(pigment: Text)
-  | unconfirmed(Trouble)                     // an old weighing couldn't be taken again
-  | disturbed(mg: Reading, earlier_mg: Int)  // or it came out otherwise
-  | interrupted
-  | unsaved(io.Error)
 
 fn first_weighing(devices: Rig, edit watch: Watch?) -> Sample {
   claim if succeeds {

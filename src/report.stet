@@ -1,11 +1,12 @@
 // The words that the user sees.
 import unicode
 import ./batch { Batch }
-import ./mixing { Refusal, Stop }
+import ./mixing
 import ./plan { Obstacle }
 import ./recipe { Ingredient, Mg, Recipe }
 import ./recorder { Problem }
 import ./rig { Trouble }
+import ./stops { Refusal, Stop }
 
 // The actual recipe, beside the one that was asked for.
 pub fn contents(batch: Batch) -> Text {
