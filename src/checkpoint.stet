@@ -49,24 +49,6 @@ pub fn Checkpoint.new(batch: Batch, supply: Supply, tallies: [Tally], stage: Sta
   Checkpoint { batch, supply, tallies, stage }
 }
 
-// The same open dose, with the other canisters that have been refilled or fitted since it was sent.
-pub fn Checkpoint.with_levels_seen(self, seen: Supply) -> Checkpoint {
-  :open(index, _) = @stage else return self
-  var supply = @supply
-  supply.raise_others(seen, @batch.portions[index].ingredient.pigment)
-  Checkpoint { ..self, supply }
-}
-
-// Whether a checkpoint has the same open dose as an earlier one, and all that it's judged by.
-pub spec fn keeps_open(latest: Checkpoint, opened: Checkpoint) -> Bool {
-  latest.stage == opened.stage
-    and identical(latest.batch, opened.batch)
-    and identical(latest.tallies, opened.tallies)
-    and opened.stage is :open(index, _)
-    and opened.batch.portions.get(index) is some(portion)
-    and plan.is_raised(latest.supply, opened.supply, portion.ingredient.pigment)
-}
-
 // The same batch, in a container that's now said to hold this much.
 pub fn Checkpoint.with_container(self, container_mg: PositiveMg) -> Checkpoint {
   proved require container_mg >= @batch.container_mg

@@ -15,6 +15,7 @@ import ./batch { Batch, is_batch_of }
 import ./checkpoint { Checkpoint }
 import ./interrupts { Interrupts }
 import ./mixing { Run }
+import ./open_dose
 import ./plan { Finish }
 import ./recipe { Mg, Recipe }
 import ./recorder { Recorder }
@@ -165,8 +166,8 @@ fn conclude(wanted: Recipe, run: Run, stop: Stop?, edit file: Recorder) -> u8 {
   claim before Recorder.save(_, latest) {
     if stop is some(:stray_pour(dosed, other)) {
       latest.stage == :stray_pour(dosed, other) and mixing.is_checkpoint_of(latest, run)
-    } else if run.open is some(opened) {
-      checkpoint.keeps_open(latest, opened)
+    } else if run.open is some(open) {
+      open_dose.keeps_open(latest, open.saved)
     } else {
       latest.stage is not :open(_, _) and mixing.is_checkpoint_of(latest, run)
     }

@@ -5,11 +5,12 @@ import ./batch { Batch, Portion, Reading, continues, has_same_contents, is_batch
 import ./checkpoint { Checkpoint, Stage, can_be_at }
 import ./dispenser
 import ./interrupts { Interrupts }
+import ./open_dose { OpenDose, has_seen_stray_pour, is_same_dose }
 import ./plan { Supply }
 import ./recipe { Mg, PositiveMg, Recipe }
 import ./recorder { Recorder }
-import ./rig { Rig, Sample, Stamp, Trouble, Watch }
-import ./stops { Refusal, Stop }
+import ./rig { Occasion, Rig, Sample, Stamp }
+import ./stops { Refusal, Stop, Trouble }
 import ./tally { Tally }
 
 // After this many doses in a row that pour nothing, the nozzle or the network is taken for broken.
@@ -21,8 +22,7 @@ pub data Run {
   tallies: List<Tally>,  // one for each of the batch's portions
   weighed_at: Stamp? = none,
   dry_doses: Int = 0,
-  open: Checkpoint? = none,  // from before the dose that's open, if there is one
-  watch: Watch? = none,      // on the other canisters, while it's open
+  open: OpenDose? = none,
 }
 
 // Whether a batch and a supply say what the devices said in this sample.
@@ -60,14 +60,15 @@ pub spec fn is_checkpoint_of(saved: Checkpoint, run: Run) -> Bool {
     and identical(saved.tallies, run.tallies)
 }
 
+// Whether the run's open dose has seen no status yet, and is for a portion of its batch.
+spec fn is_newly_open(open: OpenDose, run: Run) -> Bool {
+  identical(open.saved.batch, run.batch) and open.highest == run.supply
+}
+
 // Whether a run that stopped now would have a checkpoint to save.
 pub spec fn can_be_saved(run: Run) -> Bool {
   run.tallies.size == run.batch.portions.size
-    and (if run.open is some(saved) {
-      saved.stage is :open(_, _)
-    } else {
-      can_be_at(run.batch, :between_doses)
-    })
+    and (run.open is not none or can_be_at(run.batch, :between_doses))
     and every portion in run.batch.portions { portion.target_mg >= portion.ingredient.mg }
 }
 
@@ -102,7 +103,8 @@ pub spec fn is_saved_as_open(run: Run, index: Int, mg: Int) -> Bool {
     and identical(latest.batch, run.batch)
     and run.supply == latest.supply
     and identical(latest.tallies, run.tallies)
-    and identical(run.open, some(latest))
+    and run.open is some(open)
+    and identical(open.saved, latest)
 }
 
 pub spec fn has_waited_for_late_doses() -> Bool {
@@ -154,25 +156,6 @@ spec fn is_tallied(totals: Tally, earlier: Run, index: Int, sample: Sample) -> B
     and totals.fallen_mg == began.fallen_mg + had - left
 }
 
-fn first_weighing(devices: Rig, edit watch: Watch?) -> Sample {
-  claim if succeeds {
-    last Rig.settle(used) returned settled
-      and used.noise_mg == devices.noise_mg
-      and identical(result, settled)
-  }
-
-  claim if fails :stray_pour(_, _) {
-    (old watch) is not none
-  } else {
-    rig.is_watched(watch, old watch)
-  }
-
-  // A wrong address is reported at once, and not when patience runs out.
-  _ = devices.sample(edit watch)
-  devices.wait_for_late_dose()  // An earlier run may have been killed with a dose on its way.
-  devices.settle(edit watch)
-}
-
 // A read that was canceled fails as if its device hadn't answered.
 fn real_cause(trouble: Trouble) -> Trouble {
   if tasks.is_canceled() { :interrupted } else { trouble }
@@ -203,10 +186,7 @@ pub fn start(devices: Rig, wanted: Recipe) -> Run {
   claim if succeeds { can_be_saved(result) and result.open is none }
   claim before Rig.settle(_) { Rig.wait_for_late_dose returned _ }
 
-  var watch: Watch? = none
-  sample = first_weighing(devices, edit watch) catch trouble {
-    fail Refusal.no_reading(real_cause(trouble))
-  }
+  sample = devices.weigh(:first) catch trouble { fail Refusal.no_reading(real_cause(trouble)) }
 
   // Whatever is in the container would be missing from the record, and from the room that's left.
   if sample.weight.mg.abs() > devices.noise_mg { fail Refusal.not_empty(sample.weight.mg) }
@@ -226,19 +206,22 @@ pub fn start(devices: Rig, wanted: Recipe) -> Run {
 pub fn restore(saved: Checkpoint) -> Run {
   claim is_checkpoint_of(saved, result) and result.dry_doses == 0
   claim if saved.stage is :open(_, _) {
-    identical(result.open, some(saved))
+    result.open is some(open) and identical(open.saved, saved) and is_newly_open(open, result)
   } else {
     result.open is none
   }
 
-  open: Checkpoint? = if saved.stage is :open(_, _) { saved } else { none }
+  open = open_dose.of(saved, is_resumed: true)
   Run { batch: saved.batch, supply: saved.supply, tallies: saved.tallies, open }
 }
 
 // Weighs a batch that was restored, and checks that it can go on. It pours nothing.
 pub fn Run.resume(edit self, devices: Rig) {
   proved require can_be_saved(self)
-  proved require if @open is some(saved) { is_checkpoint_of(saved, self) }
+  proved require if @open is some(open) {
+    is_checkpoint_of(open.saved, self) and is_newly_open(open, self)
+  }
+
   claim can_be_saved(self) and @dry_doses == old @dry_doses
   claim @batch.first_reading == old @batch.first_reading and continues(@batch, old @batch)
   claim @batch.factor == old @batch.factor
@@ -250,7 +233,7 @@ pub fn Run.resume(edit self, devices: Rig) {
   claim if not (fails Refusal) and not (fails Stop.stray_pour(_, _)) { is_confirmed(self) }
 
   // An open dose is credited once, to its own pigment, with all of the gain since before it.
-  claim if succeeds and (old @open)?.stage is some(:open(index, _)) {
+  claim if succeeds and (old @open)?.index is some(index) {
     last Rig.settle returned settled
       and agree_with(@batch, @supply, settled)
       and @tallies.get(index) is some(totals)
@@ -264,25 +247,23 @@ pub fn Run.resume(edit self, devices: Rig) {
   }
 
   // That's unless any status shows a stray pour.
-  claim if (old @open)?.stage is some(:open(index, _)) {
-    dosed = (old @batch).portions[index].ingredient.pigment
-    not rig.has_seen_stray_pour(old @supply, dosed) or fails Stop.stray_pour(_, _)
+  claim if (old @open) is some(open) {
+    not has_seen_stray_pour(open.highest, open.pigment) or fails Stop.stray_pour(_, _)
   }
 
   claim if fails Stop.stray_pour(_, _) { @open is not none }
 
   // Or else it stays open, as it was, and nothing is credited.
   claim if @open is not none {
-    identical(@open, old @open) and @batch.portions == old @batch.portions
+    is_same_dose(@open, old @open) and @batch.portions == old @batch.portions
   }
 
-  if @open?.stage is some(:open(index, _)) { @begin_watch(index) } else { @watch = none }
-  sample = first_weighing(devices, edit @watch) catch trouble {
-    if trouble is :stray_pour(dosed, other) { fail Stop.stray_pour(dosed, other) }
+  sample = devices.weigh_and_watch(:first, edit @open) catch Trouble(trouble) {
     fail Refusal.no_reading(real_cause(trouble))
   }
 
-  if @open?.stage is some(:open(index, mg)) {
+  if @open is some(open) {
+    (index, mg) = (open.index, open.mg)
     poured_mg = @record(devices, index, sample, needs_level: not devices.is_scale_only)
     log_dose(@batch.portions[index].ingredient.pigment, mg, poured_mg)
   } else if not @confirm(devices, sample) {
@@ -316,26 +297,15 @@ fn Run.weigh_again(edit self, devices: Rig) {
   claim if succeeds { is_confirmed(self) } else { fails :unconfirmed(_) | :disturbed(_, _) }
   claim identical(self, Run { ..old self, supply: @supply, weighed_at: @weighed_at })
 
-  var watch: Watch? = none
-  sample = devices.settle(edit watch) catch trouble { fail Stop.unconfirmed(real_cause(trouble)) }
+  sample = devices.weigh(:usual) catch trouble { fail Stop.unconfirmed(real_cause(trouble)) }
   if not @confirm(devices, sample) { fail Stop.disturbed(sample.weight.mg, @batch.last_reading) }
-}
-
-fn Run.begin_watch(edit self, index: Size) {
-  require index < @batch.portions.size
-
-  @watch = Watch { dosed: @batch.portions[index].ingredient.pigment, highest: @supply }
 }
 
 // Weighs what's in the container after a stray pour, if it can, and credits none of it.
 pub fn Run.weigh_stray_pour(edit self, devices: Rig, may_be_late: Bool) {
   claim @batch.portions == old @batch.portions
 
-  @watch = none
-  sample = {
-    if may_be_late { devices.wait_for_late_dose() }
-    devices.settle(edit @watch)
-  } catch _ {
+  sample = devices.weigh(if may_be_late { :dose_may_be_late } else { :usual }) catch _ {
     return  // The stray pour is still the reason to report.
   }
 
@@ -444,7 +414,7 @@ pub fn Run.finish(edit self, devices: Rig, edit file: Recorder, signals: Interru
         opened = @checkpoint(:open(index, mg))
         file.save(opened) catch e { fail Stop.unsaved(e) }
         if not @is_ready_to_dose(devices, signals) { continue }
-        @open = opened
+        @open = open_dose.of(opened, is_resumed: false)
 
         // A dose that has been sent is weighed even after Ctrl-C, so that the record is complete.
         tasks.uncanceled(forever, () => @dose(devices, index, mg))
@@ -498,8 +468,7 @@ pub fn Run.last_checkpoint(self, stop: Stop?) -> Checkpoint {
   reason = stop else return @checkpoint(:mixed)
   if reason is :stray_pour(dosed, other) { return @checkpoint(:stray_pour(dosed, other)) }
 
-  opened = @open else return @checkpoint(:between_doses)
-  if @watch is some(watch) { opened.with_levels_seen(watch.highest) } else { opened }
+  if @open is some(open) { open.checkpoint() } else { @checkpoint(:between_doses) }
 }
 
 fn Run.rescue(edit self, index: Size) {
@@ -527,6 +496,7 @@ fn Run.rescue(edit self, index: Size) {
 
 fn Run.dose(edit self, devices: Rig, index: Size, mg: PositiveMg) {
   proved require plan.is_safe_dose(@batch, @supply, index, mg) and totals_agree(self, devices)
+  proved require @open is some(open) and open.index == index and is_newly_open(open, self)
   claim before dispenser.Dispenser.dose(_, asked, asked_mg) {
     asked == (old @batch).portions[index].ingredient.pigment and asked_mg == mg
   }
@@ -539,7 +509,7 @@ fn Run.dose(edit self, devices: Rig, index: Size, mg: PositiveMg) {
   claim if succeeds or fails :stalled(_, _) {
     @open is none and (@batch.unexplained_mg == 0 or @batch.portions == old @batch.portions)
   } else {
-    identical(@open, old @open)
+    is_same_dose(@open, old @open)
   }
 
   // Whether the batch can be saved is for the plan to say.
@@ -552,8 +522,10 @@ fn Run.dose(edit self, devices: Rig, index: Size, mg: PositiveMg) {
   }
 
   // If any status shows a stray pour, it stops, and nothing is credited.
-  claim fails :stray_pour(_, _)
-    or not rig.has_seen_stray_pour(old @supply, (old @batch).portions[index].ingredient.pigment)
+  claim if (old @open) is some(open) {
+    not has_seen_stray_pour(open.highest, open.pigment) or fails :stray_pour(_, _)
+  }
+
   claim if fails :stray_pour(_, _) { @batch.portions == old @batch.portions }
   claim fails :unweighed(_, _, _) or has_waited_for_late_doses()
 
@@ -576,18 +548,14 @@ fn Run.dose(edit self, devices: Rig, index: Size, mg: PositiveMg) {
   }
 
   pigment = copy @batch.portions[index].ingredient.pigment
-  @begin_watch(index)
   reply = devices.dispenser.dose(pigment, mg)
   if reply is :unanswered(reason) {
     shown = system.unquoted_line(pigment)
     Log.line("{shown}: a dose of {mg} mg went unanswered ({system.unquoted_line(reason)})")
   }
 
-  sample = {
-    if reply is :unanswered(_) { devices.wait_for_late_dose() }
-    devices.settle(edit @watch)
-  } catch trouble {
-    if trouble is :stray_pour(dosed, other) { fail Stop.stray_pour(dosed, other) }
+  occasion: Occasion = if reply is :finished { :usual } else { :dose_may_be_late }
+  sample = devices.weigh_and_watch(occasion, edit @open) catch Trouble(trouble) {
     fail Stop.unweighed(pigment, mg, trouble)
   }
 
@@ -660,6 +628,5 @@ fn Run.record(edit self, devices: Rig, index: Size, sample: Sample, needs_level:
   }
 
   @open = none
-  @watch = none
   @batch.record_dose(index, sample.weight.mg)
 }

@@ -5,56 +5,6 @@ import ./recipe { Mg, PositiveMg }
 // What the dispenser can pour. `remaining_mg` has an entry for each canister.
 pub data Supply { min_dose_mg: PositiveMg, remaining_mg: Map<Text, Mg> }
 
-pub spec fn has_other_fallen(levels: Map<Text, Mg>, earlier: Map<Text, Mg>, dosed: Str) -> Bool {
-  any pigment, left in levels {
-    pigment != dosed and earlier.get(pigment) is some(had) and left < had
-  }
-}
-
-// Returns a pigment other than `dosed` whose canister has gone down since `earlier`.
-pub fn Supply.other_pigment_used(self, earlier: Supply, dosed: Str) -> Text? {
-  claim (result is not none) == has_other_fallen(@remaining_mg, earlier.remaining_mg, dosed)
-
-  for pigment, remaining_mg in @remaining_mg {
-    if pigment != dosed and earlier.remaining_mg.get(pigment) is some(had) and remaining_mg < had {
-      return pigment
-    }
-  }
-
-  none
-}
-
-// Whether no canister has gone down or missing, and the one that was dosed is just as it was.
-pub spec fn is_raised(supply: Supply, earlier: Supply, dosed: Str) -> Bool {
-  supply.min_dose_mg == earlier.min_dose_mg
-    and supply.remaining_mg.get(dosed) == earlier.remaining_mg.get(dosed)
-    and every pigment, had in earlier.remaining_mg {
-      supply.remaining_mg.get(pigment) is some(left) and left >= had
-    }
-}
-
-// Whether every canister in `seen`, apart from the one that was dosed, is at least as high in
-// `levels`.
-pub spec fn covers(levels: Map<Text, Mg>, seen: Map<Text, Mg>, dosed: Str) -> Bool {
-  every pigment, mg in seen {
-    pigment == dosed or (levels.get(pigment) is some(most) and most >= mg)
-  }
-}
-
-// Takes in the canisters other than `dosed` that have been refilled or fitted.
-pub fn Supply.raise_others(edit self, seen: Supply, dosed: Str) {
-  claim is_raised(self, old self, dosed) and covers(@remaining_mg, seen.remaining_mg, dosed)
-  claim every pigment, mg in @remaining_mg {
-    (old @remaining_mg).get(pigment) == mg or seen.remaining_mg.get(pigment) == mg
-  }
-
-  for pigment, mg in seen.remaining_mg {
-    if pigment != dosed and (@remaining_mg.get(pigment) is not some(had) or had < mg) {
-      @remaining_mg[pigment] = mg
-    }
-  }
-}
-
 // Why a batch can't be finished.
 pub type Obstacle =
   | no_room(total_mg: Int, container_mg: Int)

@@ -5,8 +5,7 @@ import ./mixing
 import ./plan { Obstacle }
 import ./recipe { Ingredient, Mg, Recipe }
 import ./recorder { Problem }
-import ./rig { Trouble }
-import ./stops { Refusal, Stop }
+import ./stops { Refusal, Stop, Trouble }
 
 // The actual recipe, beside the one that was asked for.
 pub fn contents(batch: Batch) -> Text {
@@ -47,7 +46,8 @@ pub fn stop(reason: Stop) -> Text {
     }
     :unweighed(pigment, mg, found) => "a dose of {mg} mg of {pigment} couldn't be weighed, and isn't in the record: {trouble(found)}"
     :weight_fell(mg) => "the weight fell by {mg} mg, so the container was moved or has spilled"
-    :stray_pour(dosed, other) => trouble(:stray_pour(dosed, other))
+    :stray_pour(dosed, other) =>
+      "{other} was poured during a dose of {dosed}, and the scale can't tell them apart"
     :totals_differ(pigment, tally) => {
       credit = "the scale credits {tally.credited_mg} mg to {pigment}"
       advice = "if the dispenser only estimates its levels, use --scale-only"
@@ -118,8 +118,6 @@ fn trouble(found: Trouble) -> Text {
     :still_moving => "the scale doesn't settle"
     :dispenser_failed_too(other, reason) =>
       "{trouble(other)}, and at times the run {trouble(:dispenser_failed(reason))}"
-    :stray_pour(dosed, other) =>
-      "{other} was poured during a dose of {dosed}, and the scale can't tell them apart"
     :interrupted => "the run was interrupted"
   }
 }

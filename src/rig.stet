@@ -2,9 +2,11 @@
 import sockets
 import tasks
 import ./dispenser { Dispenser, Status }
-import ./plan { Finish, Supply, has_other_fallen }
+import ./open_dose { OpenDose, has_only_real_levels, is_real_stray_pour, is_same_dose, is_watched }
+import ./plan { Finish }
 import ./recipe { Mg }
 import ./scale { Scale, Weight }
+import ./stops { Stop, Trouble }
 
 // A scale can still call its old reading stable as the pigment lands, so one sample isn't enough.
 const samples_to_settle = 3
@@ -37,69 +39,55 @@ pub fn Stamp.is_stale(self) -> Bool {
   Clock.now() - @wall > max_age or Clock.monotonic() - @monotonic > max_age
 }
 
-// Why there is no reading to go by.
-pub type Trouble =
-  | dispenser_failed(Text)
-  | scale_failed(Text)
-  | still_pouring
-  | still_moving
-  | dispenser_failed_too(Trouble, reason: Text)
-  | stray_pour(dosed: Text, other: Text)
-  | interrupted
+// When a weighing is taken, which decides what has to come before it.
+pub type Occasion =
+  | first             // The addresses are untried, and a killed run's dose may be on its way.
+  | dose_may_be_late  // A dose wasn't answered, and may still begin.
+  | usual
 
-// From a dose until its weighing, no other canister may fall below the most that it has shown.
-pub data Watch { dosed: Text, highest: Supply }
-
-// Whether some status has had another canister lower than at first, or than in an earlier status.
-pub spec fn has_seen_stray_pour(at_first: Supply, dosed: Str) -> Bool {
-  any Dispenser.status(_) returned status {
-    has_other_fallen(status.remaining_mg, at_first.remaining_mg, dosed)
-  }
-    or not after Dispenser.status(_) returned earlier {
-      every Dispenser.status(_) returned later {
-        not has_other_fallen(later.remaining_mg, earlier.remaining_mg, dosed)
-      }
-    }
+// Weighs the container while no dose is open.
+pub fn Rig.weigh(self, occasion: Occasion) -> Sample {
+  var open: OpenDose? = none
+  @weigh_and_watch(occasion, edit open) catch Stop(_) { panic("a stray pour needs an open dose") }
 }
 
-// Whether no status has shown a stray pour, and the watch has taken in every one.
-pub spec fn is_watched(watch: Watch?, at_first: Watch?) -> Bool {
-  if at_first is some(began) {
-    watch is some(latest)
-      and latest.dosed == began.dosed
-      and plan.is_raised(latest.highest, began.highest, began.dosed)
-      and not has_seen_stray_pour(began.highest, began.dosed)
-      and every Dispenser.status(_) returned status {
-        plan.covers(latest.highest.remaining_mg, status.remaining_mg, began.dosed)
-      }
-  } else {
-    watch is none
-  }
-}
-
-fn Watch.see(edit self, status: Status) {
-  claim fails == has_other_fallen(status.remaining_mg, old @highest.remaining_mg, @dosed)
-
-  seen = status.supply()
-  if seen.other_pigment_used(@highest, @dosed) is some(other) {
-    fail Trouble.stray_pour(@dosed, other)
+// Weighs the container, and shows every status to the dose that's open, if there is one. That fails
+// with a Stop at a stray pour.
+pub fn Rig.weigh_and_watch(self, occasion: Occasion, edit open: OpenDose?) -> Sample {
+  claim if succeeds {
+    last Rig.settle(used) returned settled
+      and used.noise_mg == @noise_mg
+      and identical(result, settled)
   }
 
-  @highest.raise_others(seen, @dosed)
+  // It fails with a stray pour if, and only if, a status shows one.
+  claim if fails Stop.stray_pour(dosed, other) { is_real_stray_pour(old open, dosed, other) }
+  claim fails Stop.stray_pour(_, _) or is_watched(open, old open)
+  claim if fails Stop(stop) { stop is :stray_pour(_, _) }
+  claim is_same_dose(open, old open)
+
+  // A wrong address is reported at once, and not when patience runs out.
+  if occasion is :first { _ = @sample(edit open) }
+  if occasion is :first | :dose_may_be_late { @wait_for_late_dose() }
+  @settle(edit open)
 }
 
-pub fn Rig.sample(self, edit watch: Watch?) -> Sample {
+fn Rig.sample(self, edit open: OpenDose?) -> Sample {
   claim if succeeds { last Scale.read returned weight and weight == result.weight }
   claim if succeeds {
     last Dispenser.status returned status and identical(status, result.status)
   }
+
+  claim if fails Stop.stray_pour(dosed, other) { is_real_stray_pour(old open, dosed, other) }
+  claim fails Stop.stray_pour(_, _) or is_watched(open, old open)
+  claim has_only_real_levels(open, old open)
 
   // An idle dispenser only vouches for a weight that's read afterward.
   claim before Scale.read(_) { Dispenser.status returned _ }
 
   asked_at = Stamp { monotonic: Clock.monotonic(), wall: Clock.now() }
   status = @dispenser.status() catch e { fail Trouble.dispenser_failed(e.operator_message()) }
-  if edit watch is some(canisters) { canisters.see(status) }
+  if edit open is some(dose) { dose.watch(status) }
   weight = @scale.read() catch e { fail Trouble.scale_failed(e.operator_message()) }
   Sample { status, weight, asked_at }
 }
@@ -128,9 +116,8 @@ fn is_steady(samples: [Sample], noise_mg: Mg) -> Bool {
     and samples.all(a => samples.all(b => a.weight.mg - b.weight.mg <= noise_mg))
 }
 
-// Waits until the dispenser is idle and the scale has settled, and returns the last sample. With a
-// watch, it fails as soon as a status shows a stray pour.
-pub fn Rig.settle(self, edit watch: Watch?) -> Sample {
+// Waits until the dispenser is idle and the scale has settled, and returns the last sample.
+fn Rig.settle(self, edit open: OpenDose?) -> Sample {
   claim if succeeds { result.weight.is_stable and not result.status.is_busy }
 
   // It took three samples in a row that show rest, with no failed one between them.
@@ -156,13 +143,14 @@ pub fn Rig.settle(self, edit watch: Watch?) -> Sample {
     last Dispenser.status returned status and identical(status, result.status)
   }
 
-  claim if fails :stray_pour(_, _) { (old watch) is not none } else { is_watched(watch, old watch) }
+  claim if fails Stop.stray_pour(dosed, other) { is_real_stray_pour(old open, dosed, other) }
+  claim fails Stop.stray_pour(_, _) or is_watched(open, old open)
 
-  sockets.receive_signals([:cont], pauses => @poll(edit watch, pauses))
+  sockets.receive_signals([:cont], pauses => @poll(edit open, pauses))
 }
 
 // `pauses` gets a signal whenever the run is continued after Ctrl-Z.
-fn Rig.poll(self, edit watch: Watch?, pauses: sockets.SignalQueue) -> Sample {
+fn Rig.poll(self, edit open: OpenDose?, pauses: sockets.SignalQueue) -> Sample {
   var recent = List<Sample>(), highest: Int? = none
   var waiting = Waiting { patience: @patience, began: Clock.monotonic() }
   loop {
@@ -172,10 +160,10 @@ fn Rig.poll(self, edit watch: Watch?, pauses: sockets.SignalQueue) -> Sample {
         and identical(taken, kept)
     }
 
-    invariant is_watched(watch, old watch)
+    invariant is_watched(open, old open)
+    invariant has_only_real_levels(open, old open)
 
-    sample = @sample(edit watch) catch trouble {
-      if trouble is :stray_pour(_, _) { fail trouble }
+    sample = @sample(edit open) catch Trouble(trouble) {
       recent.clear()
       waiting.go_on(trouble, pauses)
       continue
@@ -223,7 +211,7 @@ fn Waiting.go_on(edit self, trouble: Trouble?, pauses: sockets.SignalQueue) {
 
 // Waits until a dose that went unanswered has begun, if it ever will. Until then, an idle dispenser
 // and a still scale show nothing.
-pub fn Rig.wait_for_late_dose(self) {
+fn Rig.wait_for_late_dose(self) {
   claim if succeeds { wait(@grace) returned _ } else { fails :interrupted }
 
   wait(@grace)

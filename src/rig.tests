@@ -41,8 +41,7 @@ fn devices() -> Rig {
 fn settle_on(polls: [Poll]) -> Int {
   script = polls.flat_map(poll => replies(poll))
   var http = web.FakeHttp { replies: script }
-  var watch: Watch? = none
-  mg = with Http = edit http { devices().settle(edit watch).weight.mg }
+  mg = with Http = edit http { devices().weigh(:usual).weight.mg }
   expect http.sent.size == script.size
   mg
 }
@@ -114,9 +113,8 @@ test "whichever faults keep coming, only those are blamed, and failed statuses a
     replies: List.filled(20, cycle).flat_map(faults => faults).flat_map(f => replies(poll_for(f))),
   }
 
-  var watch: Watch? = none
   rig = devices()
-  _ = with Http = edit http { rig.settle(edit watch) } catch trouble {
+  _ = with Http = edit http { rig.weigh(:usual) } catch trouble {
     said = report.refusal(:no_reading(trouble))
     if said.contains("the scale doesn't settle") {
       expect cycle.has(:unstable) or cycle.has(:apart)

@@ -3,8 +3,16 @@ import io
 import ./batch { Portion, Reading }
 import ./dispenser { Reply }
 import ./plan { Obstacle }
-import ./rig { Trouble }
 import ./tally { Tally }
+
+// Why there is no reading to go by.
+pub type Trouble =
+  | dispenser_failed(Text)
+  | scale_failed(Text)
+  | still_pouring
+  | still_moving
+  | dispenser_failed_too(Trouble, reason: Text)
+  | interrupted
 
 // Why a batch wasn't started or resumed.
 pub type Refusal =
