@@ -9,7 +9,6 @@ import printf
 import settings
 import sockets
 import system
-import tasks
 import ./dispenser
 import ./batch { Batch, is_batch_of }
 import ./checkpoint { Checkpoint }
@@ -181,14 +180,6 @@ fn conclude(wanted: Recipe, run: Run, stop: Stop?, edit file: Recorder) -> u8 {
   print_outcome(wanted, run.batch, stop)
 }
 
-// A stray pour is saved before it's weighed, since the run may be killed while it waits.
-fn save_stray_pour(run: Run, stop: Stop, edit file: Recorder) {
-  proved require mixing.can_be_saved(run) and stop is :stray_pour(_, _)
-
-  // If this fails, `conclude` tries again, and reports it.
-  file.save(run.last_checkpoint(copy stop)) catch _ {}
-}
-
 // Reports a failed save, after any other reason that the run had to stop.
 fn conclude_unsaved(wanted: Recipe, batch: Batch, stop: Stop?, file: Recorder, e: io.Error) -> u8 {
   proved require is_batch_of(batch, wanted)
@@ -316,29 +307,17 @@ fn mix(
     mixing.start(devices, wanted) catch refusal { return refuse(report.refusal(refusal)) }
   }
 
-  if saved is not none {
-    run.resume(devices) catch e {
-      return match e {
-        Refusal(refusal) => refuse(report.refusal(refusal))
-        Stop(stop) => {
-          if stop is :stray_pour(_, _) {
-            save_stray_pour(run, stop, edit file)
-            run.weigh_stray_pour(devices, may_be_late: true)
-          }
-
-          conclude(wanted, run, stop, edit file)
-        }
+  {
+    if saved is not none { run.resume(devices) }
+    run.finish(devices, edit file, signals)
+  } catch e {
+    return match e {
+      Refusal(refusal) => refuse(report.refusal(refusal))
+      Stop(stop) => {
+        if stop is :stray_pour(_, _) { run.save_and_weigh_stray_pour(devices, stop, edit file) }
+        conclude(wanted, run, stop, edit file)
       }
     }
-  }
-
-  run.finish(devices, edit file, signals) catch stop {
-    if stop is :stray_pour(_, _) {
-      save_stray_pour(run, stop, edit file)
-      tasks.uncanceled(forever, () => run.weigh_stray_pour(devices, may_be_late: false))
-    }
-
-    return conclude(wanted, run, stop, edit file)
   }
 
   conclude(wanted, run, none, edit file)

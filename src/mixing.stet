@@ -301,11 +301,24 @@ fn Run.weigh_again(edit self, devices: Rig) {
   if not @confirm(devices, sample) { fail Stop.disturbed(sample.weight.mg, @batch.last_reading) }
 }
 
-// Weighs what's in the container after a stray pour, if it can, and credits none of it.
-pub fn Run.weigh_stray_pour(edit self, devices: Rig, may_be_late: Bool) {
+// Saves a stray pour, and then tries to weigh it for the table. None of it is credited.
+pub fn Run.save_and_weigh_stray_pour(edit self, devices: Rig, stop: Stop, edit file: Recorder) {
+  proved require can_be_saved(self) and stop is :stray_pour(_, _)
   claim @batch.portions == old @batch.portions
 
-  sample = devices.weigh(if may_be_late { :dose_may_be_late } else { :usual }) catch _ {
+  // The run may be killed while it waits. If this fails, its last save tries again, and reports it.
+  file.save(@last_checkpoint(copy stop)) catch _ {}
+
+  sample = {
+    if @open is some(open) and open.is_resumed {
+      // A resume can see a stray pour before it has waited for a late dose. It has sent nothing
+      // itself, so Ctrl-C stops it at once, as in any run's first weighing.
+      devices.weigh(:dose_may_be_late)
+    } else {
+      // This run sent the dose, so it has waited for it already, and weighs it even after Ctrl-C.
+      tasks.uncanceled(forever, () => devices.weigh(:usual))
+    }
+  } catch _ {
     return  // The stray pour is still the reason to report.
   }
 
