@@ -5,7 +5,7 @@ import ./batch { Batch, Portion, Reading, continues, has_same_contents, is_batch
 import ./checkpoint { Checkpoint, Stage, can_be_at }
 import ./dispenser
 import ./interrupts { Interrupts }
-import ./open_dose { OpenDose, has_seen_stray_pour, is_same_dose }
+import ./open_dose { OpenDose, has_seen_stray_pour, is_real_stray_pour, is_same_dose }
 import ./plan { Supply }
 import ./recipe { Mg, PositiveMg, Recipe }
 import ./recorder { Recorder }
@@ -251,7 +251,10 @@ pub fn Run.resume(edit self, devices: Rig) {
     not has_seen_stray_pour(open.highest, open.pigment) or fails Stop.stray_pour(_, _)
   }
 
-  claim if fails Stop.stray_pour(_, _) { @open is not none }
+  // The harm would be a batch lost to a false stray pour. The canister that's named really fell.
+  claim if fails Stop.stray_pour(dosed, other) {
+    is_real_stray_pour(old @open, dosed, other) and @open is not none
+  }
 
   // Or else it stays open, as it was, and nothing is credited.
   claim if @open is not none {
@@ -540,7 +543,9 @@ fn Run.dose(edit self, devices: Rig, index: Size, mg: PositiveMg) {
   }
 
   claim if fails :stray_pour(_, _) { @batch.portions == old @batch.portions }
-  claim fails :unweighed(_, _, _) or has_waited_for_late_doses()
+
+  // The harm would be a batch lost to a false stray pour. The canister that's named really fell.
+  claim if fails :stray_pour(dosed, other) { is_real_stray_pour(old @open, dosed, other) }
 
   // Answered or not, the dose goes in its own pigment's totals.
   claim if succeeds {
@@ -550,6 +555,8 @@ fn Run.dose(edit self, devices: Rig, index: Size, mg: PositiveMg) {
   }
 
   claim every at, totals in old @tallies { at == index or @tallies.get(at) == totals }
+
+  claim fails :unweighed(_, _, _) or has_waited_for_late_doses()
 
   // Every settled reading goes in the record, even one that stops the batch.
   claim every Rig.settle(_) returned settled { agree_with(@batch, @supply, settled) }
