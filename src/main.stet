@@ -220,7 +220,7 @@ fn mix(
   proved require wanted.first_finer_than(devices.noise_mg) is none
   claim before print_batch(printed, _, _) { identical(printed, wanted) }
   claim (result == 0) == was_printed(:mixed)
-  claim if result == 0 { mixing.Run.finish returned _ }
+  claim if result == 0 { mixing.Run.dose_until_mixed returned _ }
   claim if result is 2 | 3 { dispenser.Dispenser.dose never called }
   claim if result is 2 | 3 { Recorder.save never returned _ }
 
@@ -272,7 +272,10 @@ fn mix(
 
   // The run begins with the weight and the canisters of the latest settled sample, and each rescue
   // and each dose is judged by those.
-  claim before mixing.Run.finish(run, _, _) { mixing.go_by_latest_sample(run.batch, run.supply) }
+  claim before mixing.Run.dose_until_mixed(run, _, _) {
+    mixing.go_by_latest_sample(run.batch, run.supply)
+  }
+
   claim before plan.rescue(current, supply, _) { mixing.go_by_latest_sample(current, supply) }
   claim before mixing.Run.dose(run, _, _, _) { mixing.go_by_latest_sample(run.batch, run.supply) }
 
@@ -290,7 +293,7 @@ fn mix(
 
   // Without --scale-only, no dose is sent once the scale and a canister disagree.
   claim before mixing.Run.dose(run, used, _, _) { mixing.totals_agree(run, used) }
-  claim before mixing.Run.finish(_, used, _) {
+  claim before mixing.Run.dose_until_mixed(_, used, _) {
     used.is_scale_only == devices.is_scale_only and used.noise_mg == devices.noise_mg
   }
 
@@ -309,7 +312,7 @@ fn mix(
 
   {
     if saved is not none { run.resume(devices) }
-    run.finish(devices, edit file, signals)
+    run.dose_until_mixed(devices, edit file, signals)
   } catch e {
     return match e {
       Refusal(refusal) => refuse(report.refusal(refusal))

@@ -267,7 +267,7 @@ pub fn Run.resume(edit self, devices: Rig) {
 
   if @open is some(open) {
     (index, mg) = (open.index, open.mg)
-    poured_mg = @record(devices, index, sample, needs_level: not devices.is_scale_only)
+    poured_mg = @credit_dose(devices, index, sample, needs_level: not devices.is_scale_only)
     log_dose(@batch.portions[index].ingredient.pigment, mg, poured_mg)
   } else if not @confirm(devices, sample) {
     fail Refusal.weight_changed(sample.weight.mg, @batch.last_reading)
@@ -345,7 +345,7 @@ fn is_too_far_apart(totals: Tally, portion: Portion, devices: Rig) -> Bool {
 }
 
 // Doses until the batch is mixed. If it fails, the batch has all that was weighed until then.
-pub fn Run.finish(edit self, devices: Rig, edit file: Recorder, signals: Interrupts) {
+pub fn Run.dose_until_mixed(edit self, devices: Rig, edit file: Recorder, signals: Interrupts) {
   proved require can_be_saved(self) and @open is none and totals_agree(self, devices)
   claim can_be_saved(self) and (fails or @open is none)
   claim if succeeds { plan.is_mixed(@batch) and @batch.unexplained_mg == 0 }
@@ -429,7 +429,7 @@ pub fn Run.finish(edit self, devices: Rig, edit file: Recorder, signals: Interru
       :dose(index, mg) => {
         opened = @checkpoint(:open(index, mg))
         file.save(opened) catch e { fail Stop.unsaved(e) }
-        if not @is_ready_to_dose(devices, signals) { continue }
+        if @weigh_until_fresh(devices, signals) is :changed { continue }
         @open = open_dose.of(opened, is_resumed: false)
 
         // A dose that has been sent is weighed even after Ctrl-C, so that the record is complete.
@@ -444,13 +444,16 @@ spec fn is_same_or_confirmed(run: Run, began: Run) -> Bool {
     or (Run.weigh_again returned _ and is_confirmed(run))
 }
 
-// The last check before a dose. It returns false if the levels have changed, so that the dose has
-// to be planned and saved again. If every dose were, a slow disk could keep each weighing stale.
-fn Run.is_ready_to_dose(edit self, devices: Rig, signals: Interrupts) -> Bool {
+type Levels = unchanged | changed
+
+// The last step before a dose. It stops at a signal, and weighs again for as long as the weighing
+// is stale, which may take minutes. The dose has to be planned and saved again if the levels have
+// changed. If every dose were, a slow disk could keep each weighing stale.
+fn Run.weigh_until_fresh(edit self, devices: Rig, signals: Interrupts) -> Levels {
   claim succeeds or fails :interrupted | :unconfirmed(_) | :disturbed(_, _)
   claim identical(self, Run { ..old self, supply: @supply, weighed_at: @weighed_at })
   claim if succeeds or fails :interrupted { is_same_or_confirmed(self, old self) }
-  claim if succeeds and result {
+  claim if succeeds and result is :unchanged {
     @supply == old @supply
       and has_checked(@weighed_at)
       and after Rig.settle(_, _) returned _ { has_checked(@weighed_at) }
@@ -461,11 +464,11 @@ fn Run.is_ready_to_dose(edit self, devices: Rig, signals: Interrupts) -> Bool {
     invariant is_same_or_confirmed(self, old self) and @supply == old @supply
 
     if signals.have_come() { fail Stop.interrupted }
-    if not @is_stale() { return true }
+    if not @is_stale() { return :unchanged }
 
     earlier = copy @supply
     @weigh_again(devices)
-    if @supply != earlier { return false }
+    if @supply != earlier { return :changed }
   }
 }
 
@@ -579,7 +582,7 @@ fn Run.dose(edit self, devices: Rig, index: Size, mg: PositiveMg) {
     fail Stop.unweighed(pigment, mg, trouble)
   }
 
-  poured_mg = @record(devices, index, sample, needs_level: false)
+  poured_mg = @credit_dose(devices, index, sample, needs_level: false)
   log_dose(pigment, mg, poured_mg)
 
   is_stuck = is_dry(mg, poured_mg, devices.noise_mg) and @batch.portions[index].is_short()
@@ -601,7 +604,7 @@ fn is_dry(asked_mg: PositiveMg, gain_mg: Int, noise_mg: Mg) -> Bool {
 // other than the dose changed the weight, or the canister doesn't bear the scale out, since the
 // amounts aren't known after that. With `needs_level`, a canister that was refilled or removed
 // doesn't bear it out either.
-fn Run.record(edit self, devices: Rig, index: Size, sample: Sample, needs_level: Bool) -> Int {
+fn Run.credit_dose(edit self, devices: Rig, index: Size, sample: Sample, needs_level: Bool) -> Int {
   require index < @batch.portions.size and index < @tallies.size
 
   claim if succeeds {
