@@ -13,7 +13,7 @@ import ./dispenser
 import ./batch { Batch, is_batch_of }
 import ./checkpoint { Checkpoint }
 import ./interrupts { Interrupts }
-import ./mixing { Run }
+import ./mixing { Policy, Run }
 import ./open_dose
 import ./plan { Finish }
 import ./recipe { Mg, Recipe }
@@ -24,7 +24,7 @@ import ./scale
 import ./stops { Refusal, Stop }
 
 // A batch only goes on as it was saved.
-claim before mix(_, _, saved, _) {
+claim before mix(_, _, _, saved) {
   if saved is some(earlier) {
     last recorder.load returned loaded and identical(earlier, loaded.1)
   } else {
@@ -32,11 +32,11 @@ claim before mix(_, _, saved, _) {
   }
 }
 
-claim before mix(devices, _, _, _) {
+claim before mix(devices, policy) {
   last connect(options) returned _
-    and devices.is_scale_only == options.scale_only
+    and policy.is_scale_only == options.scale_only
     and devices.noise_mg == options.noise
-    and devices.finish == options.finish
+    and policy.finish == options.finish
 }
 
 // Nothing else talks to the devices, and only the checked paths pour or change the targets.
@@ -97,10 +97,7 @@ fn open_record(options: Options, wanted: Recipe) -> (Recorder, Checkpoint?) {
 
 fn connect(options: Options) -> Rig {
   claim if succeeds {
-    result.grace == options.grace
-      and result.noise_mg == options.noise
-      and result.is_scale_only == options.scale_only
-      and result.finish == options.finish
+    result.grace == options.grace and result.noise_mg == options.noise
   }
 
   dispenser_url =
@@ -112,8 +109,6 @@ fn connect(options: Options) -> Rig {
     noise_mg: options.noise,
     patience: options.patience,
     grace: options.grace,
-    is_scale_only: options.scale_only,
-    finish: options.finish,
   }
 }
 
@@ -207,6 +202,7 @@ spec fn was_last_sent(current: Batch, index: Int) -> Bool {
 
 fn mix(
   devices: Rig,
+  policy: Policy,
   wanted: Recipe,
   saved: Checkpoint?,
   edit file: Recorder,
@@ -293,21 +289,21 @@ fn mix(
 
   // Without --scale-only, no dose is sent once the scale and a canister disagree.
   claim before mixing.Run.dose(run, used, _, _) { mixing.totals_agree(run, used) }
-  claim before mixing.Run.dose_until_mixed(_, used, _) {
-    used.is_scale_only == devices.is_scale_only and used.noise_mg == devices.noise_mg
+  claim before mixing.Run.dose_until_mixed(run, used, _) {
+    run.policy == policy and used.noise_mg == devices.noise_mg
   }
 
   // Every dose is planned by this run's own --finish.
-  claim before plan.next_step(_, _, finish) { finish == devices.finish }
+  claim before plan.next_step(_, _, finish) { finish == policy.finish }
 
   // A saved batch is never begun afresh.
   claim before mixing.start(_, _) { saved is none }
   claim before mixing.restore(earlier) { identical(saved, some(earlier)) }
 
   var run = if saved is some(earlier) {
-    mixing.restore(earlier)
+    mixing.restore(earlier, policy)
   } else {
-    mixing.start(devices, wanted) catch refusal { return refuse(report.refusal(refusal)) }
+    mixing.start(devices, wanted, policy) catch refusal { return refuse(report.refusal(refusal)) }
   }
 
   {
@@ -345,7 +341,7 @@ spec fn was_read(used: Recipe) -> Bool {
 fn main() -> u8 {
   // Apart from --help, exit code 0 means that the recipe that was read has been mixed.
   claim not cli.read<Options> returned _ or (result == 0) == was_printed(:mixed)
-  claim before mix(_, given, _, _, _) { was_read(given) }
+  claim before mix(_, _, given) { was_read(given) }
   claim before print_if_final(given, _) { was_read(given) }
   claim never uses print_batch except [mix, print_if_final]
 
@@ -383,10 +379,11 @@ fn main() -> u8 {
   if saved is some(earlier) and print_if_final(wanted, earlier) is some(code) { return code }
 
   devices = connect(options) catch e { return io.report(Exit.bad_input.code, "dispense: {e}") }
+  policy = Policy { finish: options.finish, is_scale_only: options.scale_only }
   (exit_code, received) = sockets.until_signal(interrupts.signals, forever, () => {
     // The client would otherwise log every failed poll.
     with Http = client.new_pool(quiet: true) {
-      interrupts.listen(signals => mix(devices, wanted, saved, edit file, signals))
+      interrupts.listen(signals => mix(devices, policy, wanted, saved, edit file, signals))
     }
   })
 

@@ -6,7 +6,7 @@ import ./checkpoint { Checkpoint, Stage, can_be_at }
 import ./dispenser
 import ./interrupts { Interrupts }
 import ./open_dose { OpenDose, has_seen_stray_pour, is_real_stray_pour, is_same_dose }
-import ./plan { Supply }
+import ./plan { Finish, Supply }
 import ./recipe { Mg, PositiveMg, Recipe }
 import ./recorder { Recorder }
 import ./rig { Occasion, Rig, Sample, Stamp }
@@ -16,7 +16,14 @@ import ./tally { Tally }
 // After this many doses in a row that pour nothing, the nozzle or the network is taken for broken.
 pub const max_dry_doses = 5
 
+// The options that say how to dose. They aren't saved, so a resume goes by its own.
+pub data Policy {
+  finish: Finish,
+  is_scale_only: Bool,  // the dispenser only estimates its levels, so they can't check the scale
+}
+
 pub data Run {
+  policy: Policy,
   batch: Batch,
   supply: Supply,
   tallies: List<Tally>,  // one for each of the batch's portions
@@ -135,12 +142,13 @@ pub spec fn has_just_checked(weighed_at: Stamp?) -> Bool {
 // Whether every pigment's two totals are within its tolerance plus the noise, if they have to be.
 pub spec fn totals_agree(run: Run, devices: Rig) -> Bool {
   run.tallies.size == run.batch.portions.size
-    and every at, portion in run.batch.portions { is_acceptable(run.tallies[at], portion, devices) }
+    and (run.policy.is_scale_only
+      or every at, portion in run.batch.portions { are_close(run.tallies[at], portion, devices) })
 }
 
-spec fn is_acceptable(totals: Tally, portion: Portion, devices: Rig) -> Bool {
+spec fn are_close(totals: Tally, portion: Portion, devices: Rig) -> Bool {
   allowed_mg = portion.ingredient.tolerance_mg + devices.noise_mg
-  devices.is_scale_only or -allowed_mg <= totals.credited_mg - totals.fallen_mg <= allowed_mg
+  -allowed_mg <= totals.credited_mg - totals.fallen_mg <= allowed_mg
 }
 
 // Whether `totals` are those that a portion had `earlier`, plus the dose that ended in this sample.
@@ -162,7 +170,7 @@ fn real_cause(trouble: Trouble) -> Trouble {
 }
 
 // Checks that the recipe can be made, and weighs the empty container. It pours nothing.
-pub fn start(devices: Rig, wanted: Recipe) -> Run {
+pub fn start(devices: Rig, wanted: Recipe, policy: Policy) -> Run {
   claim if succeeds {
     is_batch_of(result.batch, wanted) and result.batch.first_reading.abs() <= devices.noise_mg
   }
@@ -183,7 +191,10 @@ pub fn start(devices: Rig, wanted: Recipe) -> Run {
       and every totals in result.tallies { totals.credited_mg == 0 and totals.fallen_mg == 0 }
   }
 
-  claim if succeeds { can_be_saved(result) and result.open is none }
+  claim if succeeds {
+    can_be_saved(result) and result.open is none and result.policy == policy
+  }
+
   claim before Rig.settle(_) { Rig.wait_for_late_dose returned _ }
 
   sample = devices.weigh(:first) catch trouble { fail Refusal.no_reading(real_cause(trouble)) }
@@ -192,6 +203,7 @@ pub fn start(devices: Rig, wanted: Recipe) -> Run {
   if sample.weight.mg.abs() > devices.noise_mg { fail Refusal.not_empty(sample.weight.mg) }
 
   run = Run {
+    policy,
     batch: Batch.new(wanted, sample.weight.mg),
     supply: sample.status.supply(),
     tallies: List.filled(wanted.ingredients.size, Tally {}),
@@ -203,8 +215,8 @@ pub fn start(devices: Rig, wanted: Recipe) -> Run {
 }
 
 // The run as it was saved. It has to `resume` before it can go on.
-pub fn restore(saved: Checkpoint) -> Run {
-  claim is_checkpoint_of(saved, result) and result.dry_doses == 0
+pub fn restore(saved: Checkpoint, policy: Policy) -> Run {
+  claim is_checkpoint_of(saved, result) and result.dry_doses == 0 and result.policy == policy
   claim if saved.stage is :open(_, _) {
     result.open is some(open) and identical(open.saved, saved) and is_newly_open(open, result)
   } else {
@@ -212,7 +224,7 @@ pub fn restore(saved: Checkpoint) -> Run {
   }
 
   open = open_dose.of(saved, is_resumed: true)
-  Run { batch: saved.batch, supply: saved.supply, tallies: saved.tallies, open }
+  Run { policy, batch: saved.batch, supply: saved.supply, tallies: saved.tallies, open }
 }
 
 // Weighs a batch that was restored, and checks that it can go on. It pours nothing.
@@ -222,7 +234,7 @@ pub fn Run.resume(edit self, devices: Rig) {
     is_checkpoint_of(open.saved, self) and is_newly_open(open, self)
   }
 
-  claim can_be_saved(self) and @dry_doses == old @dry_doses
+  claim can_be_saved(self) and @dry_doses == old @dry_doses and @policy == old @policy
   claim @batch.first_reading == old @batch.first_reading and continues(@batch, old @batch)
   claim @batch.factor == old @batch.factor
   claim before Rig.settle(_) { Rig.wait_for_late_dose returned _ }
@@ -267,7 +279,7 @@ pub fn Run.resume(edit self, devices: Rig) {
 
   if @open is some(open) {
     (index, mg) = (open.index, open.mg)
-    poured_mg = @credit_dose(devices, index, sample, needs_level: not devices.is_scale_only)
+    poured_mg = @credit_dose(devices, index, sample, needs_level: not @policy.is_scale_only)
     log_dose(@batch.portions[index].ingredient.pigment, mg, poured_mg)
   } else if not @confirm(devices, sample) {
     fail Refusal.weight_changed(sample.weight.mg, @batch.last_reading)
@@ -334,14 +346,15 @@ fn Run.check_totals(self, devices: Rig) {
   claim succeeds == totals_agree(self, devices)
 
   for index, portion in @batch.portions {
-    if is_too_far_apart(@tallies[index], portion, devices) {
+    if @do_totals_differ(index, devices) {
       fail Stop.totals_differ(portion.ingredient.pigment, @tallies[index])
     }
   }
 }
 
-fn is_too_far_apart(totals: Tally, portion: Portion, devices: Rig) -> Bool {
-  not devices.is_scale_only and totals.gap_mg() > portion.ingredient.tolerance_mg + devices.noise_mg
+fn Run.do_totals_differ(self, index: Size, devices: Rig) -> Bool {
+  allowed_mg = @batch.portions[index].ingredient.tolerance_mg + devices.noise_mg
+  not @policy.is_scale_only and @tallies[index].gap_mg() > allowed_mg
 }
 
 // Doses until the batch is mixed. If it fails, the batch has all that was weighed until then.
@@ -352,9 +365,12 @@ pub fn Run.dose_until_mixed(edit self, devices: Rig, edit file: Recorder, signal
   claim @batch.first_reading == old @batch.first_reading and continues(@batch, old @batch)
 
   // Nothing is dosed, rescued or finished once a pigment's totals are too far apart.
-  claim before Run.dose(run, used, _, _) { totals_agree(run, devices) and totals_agree(run, used) }
-  claim before Run.rescue(run, _) { totals_agree(run, devices) }
-  claim if succeeds { totals_agree(self, devices) }
+  claim before Run.dose(run, used, _, _) {
+    run.policy == old @policy and totals_agree(run, devices) and totals_agree(run, used)
+  }
+
+  claim before Run.rescue(run, _) { run.policy == old @policy and totals_agree(run, devices) }
+  claim if succeeds { @policy == old @policy and totals_agree(self, devices) }
 
   // It follows the plan, in what it pours and in when it says that the batch can't be saved.
   claim before Run.dose(_, _, index, mg) {
@@ -362,7 +378,7 @@ pub fn Run.dose_until_mixed(edit self, devices: Rig, edit file: Recorder, signal
   }
 
   claim before plan.next_step(current, supply, finish) {
-    is_up_to_date(current, supply, old self) and finish == devices.finish
+    is_up_to_date(current, supply, old self) and finish == old @policy.finish
   }
 
   claim if fails :blocked(_) { last plan.next_step returned :blocked(_) }
@@ -421,7 +437,7 @@ pub fn Run.dose_until_mixed(edit self, devices: Rig, edit file: Recorder, signal
     invariant plan.rescue returned _ or @batch.factor == old @batch.factor
     invariant can_be_saved(self) and @open is none
 
-    match plan.next_step(@batch, @supply, devices.finish) {
+    match plan.next_step(@batch, @supply, @policy.finish) {
       :done => return
       :blocked(obstacle) => fail Stop.blocked(obstacle)
       :overshot(_) if @is_stale() => @weigh_again(devices)
@@ -619,7 +635,7 @@ fn Run.credit_dose(edit self, devices: Rig, index: Size, sample: Sample, needs_l
   claim if not (fails :weight_fell(_)) {
     is_tallied(@tallies[index], old self, index, sample)
       and (fails :totals_differ(_, _))
-        != is_acceptable(@tallies[index], @batch.portions[index], devices)
+        != (@policy.is_scale_only or are_close(@tallies[index], @batch.portions[index], devices))
   }
 
   claim if fails { @batch.portions == old @batch.portions }
@@ -634,15 +650,14 @@ fn Run.credit_dose(edit self, devices: Rig, index: Size, sample: Sample, needs_l
     fail Stop.weight_fell(-excess_mg)
   }
 
-  edit tally = @tallies[index]
-  is_added = tally.add_dose(
+  is_added = @tallies[index].add_dose(
     max(excess_mg, 0),
     earlier.remaining_mg.get(pigment),
     @supply.remaining_mg.get(pigment),
   )
-  if is_too_far_apart(tally, @batch.portions[index], devices) {
+  if @do_totals_differ(index, devices) {
     @batch.record_unexplained(sample.weight.mg)
-    fail Stop.totals_differ(pigment, tally)
+    fail Stop.totals_differ(pigment, @tallies[index])
   }
 
   if needs_level and not is_added {

@@ -3,7 +3,6 @@ import sockets
 import tasks
 import ./dispenser { Dispenser, Status }
 import ./open_dose { OpenDose, has_only_real_levels, is_real_stray_pour, is_same_dose, is_watched }
-import ./plan { Finish }
 import ./recipe { Mg }
 import ./scale { Scale, Weight }
 import ./stops { Stop, Trouble }
@@ -24,8 +23,6 @@ pub data Rig {
   noise_mg: Mg,
   patience: Patience,
   grace: Duration,
-  is_scale_only: Bool,  // the dispenser only estimates its levels, so they can't check the scale
-  finish: Finish,
 }
 
 pub data Sample { status: Status, weight: Weight, asked_at: Stamp }

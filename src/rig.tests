@@ -32,8 +32,6 @@ fn devices() -> Rig {
     noise_mg: 2,
     patience: 5s,
     grace: 10s,
-    is_scale_only: false,
-    finish: 1,
   }
 }
 
