@@ -13,7 +13,9 @@ import ./dispenser
 import ./batch { Batch, is_batch_of }
 import ./checkpoint { Checkpoint }
 import ./interrupts { Interrupts }
-import ./mixing { Policy, Run }
+import ./mixing {
+  Policy, Run, allowed_slack_mg, has_latest_levels, has_latest_time, has_latest_weight,
+}
 import ./open_dose
 import ./plan { Finish }
 import ./recipe { Mg, Recipe }
@@ -231,7 +233,8 @@ fn mix(
   }
 
   claim before print_batch(_, current, exit) {
-    exit is :uncertain or (mixing.is_every_dose_weighed() and mixing.has_latest_weight(current))
+    exit is :uncertain
+      or (mixing.is_every_dose_weighed() and has_latest_weight(current, allowed_slack_mg(devices)))
   }
 
   // No dose is sent until the scale has settled and been read since every earlier dose.
@@ -255,9 +258,7 @@ fn mix(
 
   // No dose follows an interrupt, or goes by a stale weighing.
   claim before mixing.Run.dose(run, _, _, _) {
-    mixing.has_just_checked(run.weighed_at)
-      and last rig.Rig.settle returned settled
-      and run.weighed_at == settled.asked_at
+    mixing.has_just_checked(run.weighed_at) and has_latest_time(run)
   }
 
   // The harm would be a dose that a resume knows nothing of. None is closed without a weighing,
@@ -269,11 +270,16 @@ fn mix(
   // The run begins with the weight and the canisters of the latest settled sample, and each rescue
   // and each dose is judged by those.
   claim before mixing.Run.dose_until_mixed(run, _, _) {
-    mixing.go_by_latest_sample(run.batch, run.supply)
+    has_latest_weight(run.batch, allowed_slack_mg(devices)) and has_latest_levels(run.supply)
   }
 
-  claim before plan.rescue(current, supply, _) { mixing.go_by_latest_sample(current, supply) }
-  claim before mixing.Run.dose(run, _, _, _) { mixing.go_by_latest_sample(run.batch, run.supply) }
+  claim before plan.rescue(current, supply, _) {
+    has_latest_weight(current, allowed_slack_mg(devices)) and has_latest_levels(supply)
+  }
+
+  claim before mixing.Run.dose(run, _, _, _) {
+    has_latest_weight(run.batch, allowed_slack_mg(devices)) and has_latest_levels(run.supply)
+  }
 
   // The harm, in the dispenser's own words: it's never asked for what it said that it can't pour.
   claim before dispenser.Dispenser.dose(_, pigment, mg) {

@@ -32,33 +32,38 @@ pub data Run {
   open: OpenDose? = none,
 }
 
-// Whether a batch and a supply say what the devices said in this sample.
-pub spec fn agree_with(batch: Batch, supply: Supply, sample: Sample) -> Bool {
-  batch.last_reading == sample.weight.mg and has_levels_of(supply, sample)
+// Whether a batch's weight is within `slack_mg` of the latest weighing's.
+pub spec fn has_latest_weight(batch: Batch, slack_mg: Int) -> Bool {
+  last Rig.settle returned settled and (settled.weight.mg - batch.last_reading).abs() <= slack_mg
 }
 
-spec fn has_levels_of(supply: Supply, sample: Sample) -> Bool {
-  supply.min_dose_mg == sample.status.min_dose_mg
-    and identical(supply.remaining_mg, sample.status.remaining_mg)
+pub spec fn has_latest_levels(supply: Supply) -> Bool {
+  last Rig.settle returned settled
+    and supply.min_dose_mg == settled.status.min_dose_mg
+    and identical(supply.remaining_mg, settled.status.remaining_mg)
 }
 
-// Whether the run has had to weigh again since its last dose, or since it began.
-spec fn was_weighed_again() -> Bool {
-  Run.weigh_again returned _
+pub spec fn has_latest_time(run: Run) -> Bool {
+  last Rig.settle returned settled and run.weighed_at == settled.asked_at
+}
+
+// After a resume, or after weighing again, and until the next dose, the old weight may stand for
+// one that's within the noise. Otherwise it has to be exact.
+pub spec fn allowed_slack_mg(devices: Rig) -> Int {
+  was_resumed = restore returned _ and dispenser.Dispenser.dose never called
+  was_weighed_again = Run.weigh_again returned _
     and after dispenser.Dispenser.dose(_, _, _) returned _ { Run.weigh_again returned _ }
+  if was_resumed or was_weighed_again { devices.noise_mg } else { 0 }
 }
 
-// Whether a batch has the latest settled weight. After a resume or a hold-up, and until the next
-// dose, the batch's weight may stand for one that's within the noise.
-pub spec fn has_latest_weight(batch: Batch) -> Bool {
-  last Rig.settle(devices) returned settled
-    and (batch.last_reading == settled.weight.mg
-      or ((was_weighed_again() or (restore returned _ and dispenser.Dispenser.dose never called))
-        and (settled.weight.mg - batch.last_reading).abs() <= devices.noise_mg))
-}
-
-pub spec fn go_by_latest_sample(batch: Batch, supply: Supply) -> Bool {
-  has_latest_weight(batch) and last Rig.settle returned settled and has_levels_of(supply, settled)
+// A claim can't see a weighing from before its function began. So this asks for the latest weight
+// and levels if the function has weighed or dosed, and otherwise for those that it began with.
+spec fn keeps_up(batch: Batch, supply: Supply, began: Run, devices: Rig) -> Bool {
+  (Rig.settle never called
+      and dispenser.Dispenser.dose never called
+      and batch.last_reading == began.batch.last_reading
+      and identical(supply, began.supply))
+    or (has_latest_weight(batch, allowed_slack_mg(devices)) and has_latest_levels(supply))
 }
 
 pub spec fn is_checkpoint_of(saved: Checkpoint, run: Run) -> Bool {
@@ -79,26 +84,9 @@ pub spec fn can_be_saved(run: Run) -> Bool {
     and every portion in run.batch.portions { portion.target_mg >= portion.ingredient.mg }
 }
 
-// Whether they agree with the latest settled sample, or are as they began if there has been none.
-spec fn is_up_to_date(batch: Batch, supply: Supply, began: Run) -> Bool {
-  (Rig.settle never called
-      and dispenser.Dispenser.dose never called
-      and batch.last_reading == began.batch.last_reading
-      and identical(supply, began.supply))
-    or (last Rig.settle(devices) returned settled
-      and has_levels_of(supply, settled)
-      and (batch.last_reading == settled.weight.mg
-        or (was_weighed_again()
-          and (settled.weight.mg - batch.last_reading).abs() <= devices.noise_mg)))
-}
-
 // Whether a run knows when its latest weighing was, or is as it began if there has been none.
 spec fn is_dated(run: Run, began: Run) -> Bool {
-  if Rig.settle called {
-    last Rig.settle returned settled and run.weighed_at == settled.asked_at
-  } else {
-    run.weighed_at == began.weighed_at
-  }
+  if Rig.settle called { has_latest_time(run) } else { run.weighed_at == began.weighed_at }
 }
 
 // Whether a dose is saved as open, with all that the run knew before it.
@@ -180,10 +168,10 @@ pub fn start(devices: Rig, wanted: Recipe, policy: Policy) -> Run {
   }
 
   claim if succeeds {
-    last Rig.settle returned settled
-      and result.batch.first_reading == settled.weight.mg
-      and agree_with(result.batch, result.supply, settled)
-      and result.weighed_at == settled.asked_at
+    result.batch.first_reading == result.batch.last_reading
+      and has_latest_weight(result.batch, slack_mg: 0)
+      and has_latest_levels(result.supply)
+      and has_latest_time(result)
   }
 
   claim if succeeds {
@@ -242,12 +230,16 @@ pub fn Run.resume(edit self, devices: Rig) {
 
   // With no open dose, only the levels change, and the weight has to be within the noise.
   claim if (old @open) is none { identical(@batch, old @batch) and @tallies == old @tallies }
-  claim if not (fails Refusal) and not (fails Stop.stray_pour(_, _)) { is_confirmed(self) }
+  claim if not (fails Refusal) and not (fails Stop.stray_pour(_, _)) {
+    has_latest_weight(@batch, devices.noise_mg)
+      and has_latest_levels(@supply)
+      and has_latest_time(self)
+  }
 
   // An open dose is credited once, to its own pigment, with all of the gain since before it.
   claim if succeeds and (old @open)?.index is some(index) {
-    last Rig.settle returned settled
-      and agree_with(@batch, @supply, settled)
+    has_latest_weight(@batch, slack_mg: 0)
+      and last Rig.settle returned settled
       and @tallies.get(index) is some(totals)
       and is_tallied(totals, old self, index, settled)
       and is_credited(
@@ -299,17 +291,16 @@ fn Run.confirm(edit self, devices: Rig, sample: Sample) -> Bool {
 
 fn Run.is_stale(self) -> Bool { @weighed_at is not some(stamp) or stamp.is_stale() }
 
-// Whether a run goes by the latest weighing's levels, and that was within the noise of its weight.
-spec fn is_confirmed(run: Run) -> Bool {
-  last Rig.settle(used) returned settled
-    and has_levels_of(run.supply, settled)
-    and run.weighed_at == settled.asked_at
-    and (settled.weight.mg - run.batch.last_reading).abs() <= used.noise_mg
-}
-
 // Checks that the container is as it was before the run was held up.
 fn Run.weigh_again(edit self, devices: Rig) {
-  claim if succeeds { is_confirmed(self) } else { fails :unconfirmed(_) | :disturbed(_, _) }
+  claim if succeeds {
+    has_latest_weight(@batch, devices.noise_mg)
+      and has_latest_levels(@supply)
+      and has_latest_time(self)
+  } else {
+    fails :unconfirmed(_) | :disturbed(_, _)
+  }
+
   claim identical(self, Run { ..old self, supply: @supply, weighed_at: @weighed_at })
 
   sample = devices.weigh(:usual) catch trouble { fail Stop.unconfirmed(real_cause(trouble)) }
@@ -378,7 +369,7 @@ pub fn Run.dose_until_mixed(edit self, devices: Rig, edit file: Recorder, signal
   }
 
   claim before plan.next_step(current, supply, finish) {
-    is_up_to_date(current, supply, old self) and finish == old @policy.finish
+    keeps_up(current, supply, old self, devices) and finish == old @policy.finish
   }
 
   claim if fails :blocked(_) { last plan.next_step returned :blocked(_) }
@@ -393,15 +384,15 @@ pub fn Run.dose_until_mixed(edit self, devices: Rig, edit file: Recorder, signal
     @open is not none
   } else {
     is_every_dose_weighed()
-      and (fails :unconfirmed(_) | :disturbed(_, _) or is_up_to_date(@batch, @supply, old self))
+      and (fails :unconfirmed(_) | :disturbed(_, _) or keeps_up(@batch, @supply, old self, devices))
   }
 
   claim before Rig.settle(_, _) { has_waited_for_late_doses() }
   claim if fails :stray_pour(_, _) { has_waited_for_late_doses() }
 
   // No decision goes by an older weight, or older canister levels, than the devices last gave.
-  claim before plan.rescue(current, supply, _) { is_up_to_date(current, supply, old self) }
-  claim before Run.dose(run, _, _, _) { is_up_to_date(run.batch, run.supply, old self) }
+  claim before plan.rescue(current, supply, _) { keeps_up(current, supply, old self, devices) }
+  claim before Run.dose(run, _, _, _) { keeps_up(run.batch, run.supply, old self, devices) }
 
   claim before dispenser.Dispenser.dose(_, pigment, mg) {
     if Rig.settle called {
@@ -430,7 +421,7 @@ pub fn Run.dose_until_mixed(edit self, devices: Rig, edit file: Recorder, signal
   loop {
     invariant file.has_saved
       or (Recorder.save never returned _ and dispenser.Dispenser.dose never called)
-    invariant is_up_to_date(@batch, @supply, old self) and is_dated(self, old self)
+    invariant keeps_up(@batch, @supply, old self, devices) and is_dated(self, old self)
     invariant is_every_dose_weighed() and has_waited_for_late_doses()
     invariant continues(@batch, old @batch)
     invariant totals_agree(self, devices)
@@ -455,11 +446,6 @@ pub fn Run.dose_until_mixed(edit self, devices: Rig, edit file: Recorder, signal
   }
 }
 
-spec fn is_same_or_confirmed(run: Run, began: Run) -> Bool {
-  (Rig.settle never called and identical(run, began))
-    or (Run.weigh_again returned _ and is_confirmed(run))
-}
-
 type Levels = unchanged | changed
 
 // The last step before a dose. It stops at a signal, and weighs again for as long as the weighing
@@ -468,7 +454,10 @@ type Levels = unchanged | changed
 fn Run.weigh_until_fresh(edit self, devices: Rig, signals: Interrupts) -> Levels {
   claim succeeds or fails :interrupted | :unconfirmed(_) | :disturbed(_, _)
   claim identical(self, Run { ..old self, supply: @supply, weighed_at: @weighed_at })
-  claim if succeeds or fails :interrupted { is_same_or_confirmed(self, old self) }
+  claim if succeeds or fails :interrupted {
+    keeps_up(@batch, @supply, old self, devices) and is_dated(self, old self)
+  }
+
   claim if succeeds and result is :unchanged {
     @supply == old @supply
       and has_checked(@weighed_at)
@@ -477,7 +466,8 @@ fn Run.weigh_until_fresh(edit self, devices: Rig, signals: Interrupts) -> Levels
 
   loop {
     // It only comes round again if a new weighing found the same weight and levels.
-    invariant is_same_or_confirmed(self, old self) and @supply == old @supply
+    invariant keeps_up(@batch, @supply, old self, devices) and is_dated(self, old self)
+    invariant @supply == old @supply
 
     if signals.have_come() { fail Stop.interrupted }
     if not @is_stale() { return :unchanged }
@@ -578,12 +568,11 @@ fn Run.dose(edit self, devices: Rig, index: Size, mg: PositiveMg) {
   claim fails :unweighed(_, _, _) or has_waited_for_late_doses()
 
   // Every settled reading goes in the record, even one that stops the batch.
-  claim every Rig.settle(_) returned settled { agree_with(@batch, @supply, settled) }
+  claim Rig.settle.calls.size <= 1
+  claim Rig.settle never returned _
+    or (has_latest_weight(@batch, slack_mg: 0) and has_latest_levels(@supply))
   claim if not (fails :unweighed(_, _, _)) and not (fails :stray_pour(_, _)) {
-    is_every_dose_weighed()
-      and last Rig.settle returned settled
-      and agree_with(@batch, @supply, settled)
-      and @weighed_at == settled.asked_at
+    is_every_dose_weighed() and has_latest_time(self)
   }
 
   pigment = copy @batch.portions[index].ingredient.pigment
