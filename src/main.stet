@@ -5,18 +5,16 @@ import cli
 import client
 import error
 import io
-import printf
 import settings
 import sockets
-import system
 import ./dispenser
 import ./batch { Batch, is_batch_of }
 import ./checkpoint { Checkpoint }
+import ./ending { Exit, print_if_final, refuse, report_error, was_printed }
 import ./interrupts { Interrupts }
 import ./mixing {
   Policy, Run, allowed_slack_mg, has_latest_levels, has_latest_time, has_latest_weight,
 }
-import ./open_dose
 import ./plan { Finish }
 import ./recipe { Mg, Recipe }
 import ./recorder { Recorder }
@@ -66,26 +64,6 @@ data Options {
 
 Options is cli.Cli { recipe as "RECIPE" }
 
-table Exit    | code: u8 | verdict: Str {
-  mixed       | 0        | "mixed"
-  unfinished  | 1        | "NOT FINISHED"
-  bad_input   | 2        | "not started"
-  not_started | 3        | "not started"
-  uncertain   | 4        | "NOT FINISHED, and the container may hold more or less than this"
-}
-
-table exit_for(stop: Stop) -> Exit {
-  :blocked(_) or :beyond_rescue(_, _) or :stalled(_, _)       => :unfinished
-  :interrupted or :unsaved(_)                                 => :unfinished
-  :unweighed(_, _, _) or :weight_fell(_) or :stray_pour(_, _) => :uncertain
-  :totals_differ(_, _) or :canister_changed(_)                => :uncertain
-  :unconfirmed(_) or :disturbed(_, _)                         => :uncertain
-}
-
-fn report_error(exit: Exit, message: Str) -> u8 {
-  io.report(exit.code, "dispense: {system.unquoted_line(message)}")
-}
-
 fn read_recipe(file: cli.File) -> Recipe { recipe.parse(io.read(file.path())) }
 
 // With --resume, it also returns the batch that was saved.
@@ -114,83 +92,6 @@ fn connect(options: Options) -> Rig {
   }
 }
 
-fn print_batch(wanted: Recipe, batch: Batch, exit: Exit) {
-  proved require is_batch_of(batch, wanted)
-
-  // A batch is only called mixed if it is, and its pigments alone then add up to the gain.
-  proved require if exit is :mixed { plan.is_mixed(batch) and batch.unexplained_mg == 0 }
-
-  Console.print("{printf.replace_control_chars(wanted.name)}: {exit.verdict}")
-  Console.print(report.contents(batch).trim_end())
-}
-
-// Whether a batch was printed with this verdict.
-spec fn was_printed(verdict: Exit) -> Bool {
-  any print_batch(_, _, exit) returned _ { exit == verdict }
-}
-
-fn refuse(reason: Str) -> u8 { report_error(:not_started, "nothing was poured: {reason}") }
-
-spec fn can_be_printed(wanted: Recipe, batch: Batch, stop: Stop?) -> Bool {
-  is_batch_of(batch, wanted)
-    and (stop is not none or (plan.is_mixed(batch) and batch.unexplained_mg == 0))
-}
-
-// Prints the table, and then why the batch stopped, unless it's mixed.
-fn print_outcome(wanted: Recipe, batch: Batch, stop: Stop?) -> u8 {
-  proved require can_be_printed(wanted, batch, stop)
-
-  reason = stop else {
-    print_batch(wanted, batch, :mixed)
-    return Exit.mixed.code
-  }
-
-  // This difference is printed but never saved, so a resume goes on once the container is back.
-  var shown = batch
-  if reason is :disturbed(mg, _) { shown.record_unexplained(mg) }
-
-  print_batch(wanted, shown, exit_for(reason))
-  report_error(exit_for(reason), report.stop(reason))
-}
-
-// Saves how a run ended before printing it, since output that can't be written ends the program.
-fn conclude(wanted: Recipe, run: Run, stop: Stop?, edit file: Recorder) -> u8 {
-  proved require can_be_printed(wanted, run.batch, stop) and mixing.can_be_saved(run)
-  proved require stop is not none or run.open is none
-
-  // A stray pour is saved as one. Any other open dose is saved as it was before it was sent.
-  claim before Recorder.save(_, latest) {
-    if stop is some(:stray_pour(dosed, other)) {
-      latest.stage == :stray_pour(dosed, other) and mixing.is_checkpoint_of(latest, run)
-    } else if run.open is some(open) {
-      open_dose.keeps_open(latest, open.saved)
-    } else {
-      latest.stage is not :open(_, _) and mixing.is_checkpoint_of(latest, run)
-    }
-  }
-
-  if stop is some(:unsaved(e)) { return conclude_unsaved(wanted, run.batch, none, file, e) }
-  file.save(run.last_checkpoint(stop)) catch e {
-    return conclude_unsaved(wanted, run.batch, stop, file, e)
-  }
-
-  print_outcome(wanted, run.batch, stop)
-}
-
-// Reports a failed save, after any other reason that the run had to stop.
-fn conclude_unsaved(wanted: Recipe, batch: Batch, stop: Stop?, file: Recorder, e: io.Error) -> u8 {
-  proved require is_batch_of(batch, wanted)
-
-  message = report.stop(:unsaved(e))
-  if stop is some(reason) and (file.has_saved or exit_for(reason) is :uncertain) {
-    _ = print_outcome(wanted, batch, stop)
-    return report_error(exit_for(reason), message)
-  }
-
-  // A run that has saved nothing has sent no dose.
-  if file.has_saved { print_outcome(wanted, batch, Stop.unsaved(e)) } else { refuse(message) }
-}
-
 // Whether the last dose was of this portion. If this run has sent none, that's the open one.
 spec fn was_last_sent(current: Batch, index: Int) -> Bool {
   if dispenser.Dispenser.dose called {
@@ -216,7 +117,7 @@ fn mix(
   }
 
   proved require wanted.first_finer_than(devices.noise_mg) is none
-  claim before print_batch(printed, _, _) { identical(printed, wanted) }
+  claim before ending.print_batch(printed, _, _) { identical(printed, wanted) }
   claim (result == 0) == was_printed(:mixed)
   claim if result == 0 { mixing.Run.dose_until_mixed returned _ }
   claim if result is 2 | 3 { dispenser.Dispenser.dose never called }
@@ -224,7 +125,7 @@ fn mix(
 
   // The printed gain is from the empty container's weight. Unless it's called uncertain, it runs to
   // a settled reading that followed every dose.
-  claim before print_batch(_, current, _) {
+  claim before ending.print_batch(_, current, _) {
     if saved is some(earlier) {
       current.first_reading == earlier.batch.first_reading
     } else {
@@ -232,7 +133,7 @@ fn mix(
     }
   }
 
-  claim before print_batch(_, current, exit) {
+  claim before ending.print_batch(_, current, exit) {
     exit is :uncertain
       or (mixing.is_every_dose_weighed() and has_latest_weight(current, allowed_slack_mg(devices)))
   }
@@ -320,24 +221,12 @@ fn mix(
       Refusal(refusal) => refuse(report.refusal(refusal))
       Stop(stop) => {
         if stop is :stray_pour(_, _) { run.save_and_weigh_stray_pour(devices, stop, edit file) }
-        conclude(wanted, run, stop, edit file)
+        ending.stopped(wanted, run, stop, edit file)
       }
     }
   }
 
-  conclude(wanted, run, none, edit file)
-}
-
-// Prints a saved batch again if it can't go on, and returns the exit code.
-fn print_if_final(wanted: Recipe, saved: Checkpoint) -> u8? {
-  proved require is_batch_of(saved.batch, wanted)
-  claim before print_batch(printed, _, _) { identical(printed, wanted) }
-
-  match saved.stage {
-    :mixed => print_outcome(wanted, saved.batch, none)
-    :stray_pour(dosed, other) => print_outcome(wanted, saved.batch, Stop.stray_pour(dosed, other))
-    :open(_, _) | :between_doses => none
-  }
+  ending.mixed(wanted, run, edit file)
 }
 
 spec fn was_read(used: Recipe) -> Bool {
@@ -349,7 +238,7 @@ fn main() -> u8 {
   claim not cli.read<Options> returned _ or (result == 0) == was_printed(:mixed)
   claim before mix(_, _, given) { was_read(given) }
   claim before print_if_final(given, _) { was_read(given) }
-  claim never uses print_batch except [mix, print_if_final]
+  claim never uses ending.print_batch except [mix, print_if_final]
 
   // Exit codes 2 and 3 mean that no dose was sent, and nothing was saved.
   claim if result is 2 | 3 { dispenser.Dispenser.dose never called }

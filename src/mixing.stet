@@ -153,20 +153,25 @@ fn Run.rescue(edit self, index: Size) {
   Log.line("{pigment}: overshot by {over_mg} mg, so the batch grows to {@batch.target_mg()} mg")
 }
 
-fn Run.checkpoint(self, stage: Stage) -> Checkpoint {
+pub fn Run.checkpoint(self, stage: Stage) -> Checkpoint {
   proved require can_be_saved(self) and can_be_at(@batch, stage)
   claim is_checkpoint_of(result, self) and result.stage == stage
 
   Checkpoint(@batch, @supply, @tallies, stage)
 }
 
-// What to save once the run has ended, with this stop or with the batch mixed.
-pub fn Run.last_checkpoint(self, stop: Stop?) -> Checkpoint {
+// What to save once the run has stopped.
+pub fn Run.checkpoint_after(self, stop: Stop) -> Checkpoint {
   proved require can_be_saved(self)
-  proved require if stop is none { plan.is_mixed(@batch) and @batch.unexplained_mg == 0 }
 
-  reason = stop else return @checkpoint(:mixed)
-  if reason is :stray_pour(dosed, other) { return @checkpoint(:stray_pour(dosed, other)) }
-
+  if stop is :stray_pour(dosed, other) { return @checkpoint(:stray_pour(dosed, other)) }
   if @open is some(open) { open.checkpoint() } else { @checkpoint(:between_doses) }
+}
+
+// What the container holds once the run has stopped, as far as it knows. The run's own batch leaves
+// out a disturbance, which is thus never saved, and so a resume goes on once the container is back.
+pub fn Run.contents_after(self, stop: Stop) -> Batch {
+  var contents = @batch
+  if stop is :disturbed(mg, _) { contents.record_unexplained(mg) }
+  contents
 }

@@ -154,7 +154,7 @@ pub fn Run.save_and_weigh_stray_pour(edit self, devices: Rig, stop: Stop, edit f
   claim @batch.portions == old @batch.portions
 
   // The run may be killed while it waits. If this fails, its last save tries again, and reports it.
-  file.save(@last_checkpoint(copy stop)) catch _ {}
+  file.save(@checkpoint_after(stop)) catch _ {}
 
   sample = {
     if @open is some(open) and open.is_resumed {
