@@ -7,13 +7,15 @@ import error
 import io
 import settings
 import sockets
-import ./dispenser
 import ./batch { Batch, is_batch_of }
 import ./checkpoint { Checkpoint }
+import ./dispenser { Dispenser }
 import ./ending { Exit, print_if_final, refuse, report_error, was_printed }
 import ./interrupts { Interrupts }
 import ./mixing {
-  Policy, Run, allowed_slack_mg, has_latest_levels, has_latest_time, has_latest_weight,
+  Policy, Run, allowed_slack_mg, has_just_checked, has_latest_levels, has_latest_time,
+  has_latest_weight, has_waited_for_late_doses, is_every_dose_weighed, is_saved_as_open,
+  totals_agree, was_last_sent,
 }
 import ./plan { Finish }
 import ./recipe { Mg, Recipe }
@@ -40,15 +42,10 @@ claim before mix(devices, policy) {
 }
 
 // Nothing else talks to the devices, and only the checked paths pour or change the targets.
-claim never uses network except [
-  dispenser.Dispenser.dose,
-  dispenser.Dispenser.status,
-  scale.Scale.read,
-]
-
+claim never uses network except [Dispenser.dose, Dispenser.status, scale.Scale.read]
 claim never uses files except [files.read, Recorder.save]
-claim never uses dispenser.Dispenser.dose except [mixing.Run.dose]
-claim never uses batch.Batch.rescaled except [plan.rescue]
+claim never uses Dispenser.dose except [mixing.Run.dose]
+claim never uses Batch.rescaled except [plan.rescue]
 
 // Mixes a batch of paint, with the devices at DISPENSER_URL and SCALE_URL.
 data Options {
@@ -92,17 +89,7 @@ fn connect(options: Options) -> Rig {
   }
 }
 
-// Whether the last dose was of this portion. If this run has sent none, that's the open one.
-spec fn was_last_sent(current: Batch, index: Int) -> Bool {
-  if dispenser.Dispenser.dose called {
-    last dispenser.Dispenser.dose(_, pigment, _) returned _
-      and current.portions.get(index) is some(portion)
-      and portion.ingredient.pigment == pigment
-  } else {
-    last mixing.restore(saved) returned _ and saved.stage is :open(at, _) and at == index
-  }
-}
-
+// One run, from its first weighing to its exit code. The claims are grouped by rule.
 fn mix(
   devices: Rig,
   policy: Policy,
@@ -117,14 +104,86 @@ fn mix(
   }
 
   proved require wanted.first_finer_than(devices.noise_mg) is none
-  claim before ending.print_batch(printed, _, _) { identical(printed, wanted) }
-  claim (result == 0) == was_printed(:mixed)
-  claim if result == 0 { mixing.Run.dose_until_mixed returned _ }
-  claim if result is 2 | 3 { dispenser.Dispenser.dose never called }
-  claim if result is 2 | 3 { Recorder.save never returned _ }
 
-  // The printed gain is from the empty container's weight. Unless it's called uncertain, it runs to
-  // a settled reading that followed every dose.
+  // ## Beginning
+
+  // No batch is begun with a tolerance that's finer than the scale can see.
+  claim before mixing.start(used, begun) {
+    every ingredient in begun.ingredients { ingredient.tolerance_mg >= used.noise_mg }
+  }
+
+  // A saved batch is never begun afresh.
+  claim before mixing.start(_, _) { saved is none }
+  claim before mixing.restore(earlier) { identical(saved, some(earlier)) }
+
+  // It goes by this run's own options.
+  claim before plan.next_step(_, _, finish) { finish == policy.finish }
+  claim before Run.dose_until_mixed(run, used, _) {
+    run.policy == policy and used.noise_mg == devices.noise_mg
+  }
+
+  // ## Every dose is weighed
+
+  // No dose is sent until the scale has settled and been read since every earlier dose.
+  claim before Dispenser.dose(_, _, _) { Rig.settle returned _ and is_every_dose_weighed() }
+
+  // The scale isn't trusted while an unanswered dose may still begin.
+  claim before Rig.settle(_) { has_waited_for_late_doses() }
+
+  // A gain is credited to the pigment that was last sent, by the settled reading that followed it.
+  claim before Batch.record_dose(current, index, reading) {
+    was_last_sent(current, index)
+      and last Rig.settle returned settled
+      and reading == settled.weight.mg
+      and is_every_dose_weighed()
+  }
+
+  // Without --scale-only, no dose is sent once the scale and a canister disagree.
+  claim before Run.dose(run, used, _, _) { totals_agree(run, used) }
+
+  // ## Every decision goes by the latest weighing
+
+  claim before Run.dose_until_mixed(run, _, _) {
+    has_latest_weight(run.batch, allowed_slack_mg(devices)) and has_latest_levels(run.supply)
+  }
+
+  claim before plan.rescue(current, supply, _) {
+    has_latest_weight(current, allowed_slack_mg(devices)) and has_latest_levels(supply)
+  }
+
+  claim before Run.dose(run, _, _, _) {
+    has_latest_weight(run.batch, allowed_slack_mg(devices)) and has_latest_levels(run.supply)
+  }
+
+  // No dose goes by it once it's stale, or follows an interrupt.
+  claim before Run.dose(run, _, _, _) { has_just_checked(run.weighed_at) and has_latest_time(run) }
+
+  // The harm, in the dispenser's own words: it's never asked for what it said that it can't pour.
+  claim before Dispenser.dose(_, pigment, mg) {
+    last Rig.settle returned settled
+      and settled.status.remaining_mg.get(pigment) is some(left)
+      and settled.status.min_dose_mg <= mg <= left
+  }
+
+  // ## A resume knows of every dose
+
+  // No dose is sent until it has been saved as open, with all that the run knew before it.
+  claim before Run.dose(run, _, index, mg) { is_saved_as_open(run, index, mg) }
+
+  // None is closed without a weighing, except by a stray pour, which is final.
+  claim before Recorder.save(_, latest) {
+    latest.stage is :open(_, _) | :stray_pour(_, _) or is_every_dose_weighed()
+  }
+
+  // ## The table and the exit code are true
+
+  claim (result == 0) == was_printed(:mixed)
+  claim if result == 0 { Run.dose_until_mixed returned _ }
+  claim if result is 2 | 3 { Dispenser.dose never called }
+  claim if result is 2 | 3 { Recorder.save never returned _ }
+  claim before ending.print_batch(printed, _, _) { identical(printed, wanted) }
+
+  // The printed gain is from the empty container's weight.
   claim before ending.print_batch(_, current, _) {
     if saved is some(earlier) {
       current.first_reading == earlier.batch.first_reading
@@ -133,79 +192,11 @@ fn mix(
     }
   }
 
+  // Unless it's called uncertain, it runs to a settled reading that followed every dose.
   claim before ending.print_batch(_, current, exit) {
     exit is :uncertain
-      or (mixing.is_every_dose_weighed() and has_latest_weight(current, allowed_slack_mg(devices)))
+      or (is_every_dose_weighed() and has_latest_weight(current, allowed_slack_mg(devices)))
   }
-
-  // No dose is sent until the scale has settled and been read since every earlier dose.
-  claim before dispenser.Dispenser.dose(_, _, _) {
-    rig.Rig.settle returned _ and mixing.is_every_dose_weighed()
-  }
-
-  // The scale isn't trusted while an unanswered dose may still begin.
-  claim before rig.Rig.settle(_) { mixing.has_waited_for_late_doses() }
-
-  // A gain is credited to the pigment that was last sent, by the settled reading that followed it.
-  claim before batch.Batch.record_dose(current, index, reading) {
-    was_last_sent(current, index)
-      and last rig.Rig.settle returned settled
-      and reading == settled.weight.mg
-      and mixing.is_every_dose_weighed()
-  }
-
-  // No dose is sent until it has been saved as open, with all that the run knew before it.
-  claim before mixing.Run.dose(run, _, index, mg) { mixing.is_saved_as_open(run, index, mg) }
-
-  // No dose follows an interrupt, or goes by a stale weighing.
-  claim before mixing.Run.dose(run, _, _, _) {
-    mixing.has_just_checked(run.weighed_at) and has_latest_time(run)
-  }
-
-  // The harm would be a dose that a resume knows nothing of. None is closed without a weighing,
-  // except by a stray pour, which is final.
-  claim before Recorder.save(_, latest) {
-    latest.stage is :open(_, _) | :stray_pour(_, _) or mixing.is_every_dose_weighed()
-  }
-
-  // The run begins with the weight and the canisters of the latest settled sample, and each rescue
-  // and each dose is judged by those.
-  claim before mixing.Run.dose_until_mixed(run, _, _) {
-    has_latest_weight(run.batch, allowed_slack_mg(devices)) and has_latest_levels(run.supply)
-  }
-
-  claim before plan.rescue(current, supply, _) {
-    has_latest_weight(current, allowed_slack_mg(devices)) and has_latest_levels(supply)
-  }
-
-  claim before mixing.Run.dose(run, _, _, _) {
-    has_latest_weight(run.batch, allowed_slack_mg(devices)) and has_latest_levels(run.supply)
-  }
-
-  // The harm, in the dispenser's own words: it's never asked for what it said that it can't pour.
-  claim before dispenser.Dispenser.dose(_, pigment, mg) {
-    last rig.Rig.settle returned settled
-      and settled.status.remaining_mg.get(pigment) is some(left)
-      and settled.status.min_dose_mg <= mg <= left
-  }
-
-  // No batch is begun with a tolerance that's finer than the scale can see.
-  claim before mixing.start(used, begun) {
-    every ingredient in begun.ingredients { ingredient.tolerance_mg >= used.noise_mg }
-  }
-
-  // Without --scale-only, no dose is sent once the scale and a canister disagree.
-  claim before mixing.Run.dose(run, used, _, _) { mixing.totals_agree(run, used) }
-  claim before mixing.Run.dose_until_mixed(run, used, _) {
-    run.policy == policy and used.noise_mg == devices.noise_mg
-  }
-
-  // Every dose is planned by this run's own --finish.
-  claim before plan.next_step(_, _, finish) { finish == policy.finish }
-
-  // A saved batch is never begun afresh.
-  claim before mixing.start(_, _) { saved is none }
-  claim before mixing.restore(earlier) { identical(saved, some(earlier)) }
 
   var run = if saved is some(earlier) {
     mixing.restore(earlier, policy)
@@ -241,7 +232,7 @@ fn main() -> u8 {
   claim never uses ending.print_batch except [mix, print_if_final]
 
   // Exit codes 2 and 3 mean that no dose was sent, and nothing was saved.
-  claim if result is 2 | 3 { dispenser.Dispenser.dose never called }
+  claim if result is 2 | 3 { Dispenser.dose never called }
   claim if result is 2 | 3 { Recorder.save never returned _ }
 
   // So the claims of `mix` cover every dose, weighing, save, credit and rescue.

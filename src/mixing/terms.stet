@@ -49,6 +49,17 @@ pub spec fn has_waited_for_late_doses() -> Bool {
   }
 }
 
+// Whether the last dose was of this portion. If this run has sent none, that's the open one.
+pub spec fn was_last_sent(current: Batch, index: Int) -> Bool {
+  if dispenser.Dispenser.dose called {
+    last dispenser.Dispenser.dose(_, pigment, _) returned _
+      and current.portions.get(index) is some(portion)
+      and portion.ingredient.pigment == pigment
+  } else {
+    last restore(saved) returned _ and saved.stage is :open(at, _) and at == index
+  }
+}
+
 // ## The last check before a dose
 
 // Whether the run has found that no signal has come, and that this weighing isn't stale.
