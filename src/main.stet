@@ -17,11 +17,12 @@ import ./mixing {
   has_latest_weight, has_waited_for_late_doses, is_every_dose_weighed, is_saved_as_open,
   totals_agree, was_last_sent,
 }
+import ./patience { Patience }
 import ./plan { Finish }
 import ./recipe { Mg, Recipe }
 import ./recorder { Recorder }
 import ./report
-import ./rig { Patience, Rig }
+import ./rig { Rig }
 import ./scale
 import ./stops { Refusal, Stop }
 

@@ -3,6 +3,7 @@ import sockets
 import tasks
 import ./dispenser { Dispenser, Status }
 import ./open_dose { OpenDose, has_only_real_levels, is_real_stray_pour, is_same_dose, is_watched }
+import ./patience { Patience, Timer }
 import ./recipe { Mg }
 import ./scale { Scale, Weight }
 import ./stops { Stop, Trouble }
@@ -13,9 +14,6 @@ const sample_interval = 500ms
 
 // No dose goes by an older weighing.
 const max_age = 10s
-
-// The samples alone take a second, and the scale needs time to come to rest before them.
-pub type Patience = Duration where it >= 2s, "must be at least 2s"
 
 pub data Rig {
   dispenser: Dispenser,
@@ -146,10 +144,9 @@ fn Rig.settle(self, edit open: OpenDose?) -> Sample {
   sockets.receive_signals([:cont], pauses => @poll(edit open, pauses))
 }
 
-// `pauses` gets a signal whenever the run is continued after Ctrl-Z.
 fn Rig.poll(self, edit open: OpenDose?, pauses: sockets.SignalQueue) -> Sample {
-  var recent = List<Sample>(), highest: Int? = none
-  var waiting = Waiting { patience: @patience, began: Clock.monotonic() }
+  var recent = List<Sample>(), timer = Timer.start(@patience)
+  var failed_status: Text? = none  // why the dispenser last couldn't be read
   loop {
     invariant recent.size <= 3 and recent.size <= Rig.sample.calls.size
     invariant every at, kept in recent {
@@ -160,50 +157,41 @@ fn Rig.poll(self, edit open: OpenDose?, pauses: sockets.SignalQueue) -> Sample {
     invariant is_watched(open, old open)
     invariant has_only_real_levels(open, old open)
 
-    sample = @sample(edit open) catch Trouble(trouble) {
+    trouble: Trouble? = {
+      sample = @sample(edit open)
+      if recent.size == samples_to_settle { _ = recent.remove(0) }
+      recent.push(sample)
+      if is_at_rest(recent, @noise_mg) { return sample }
+
+      if sample.status.is_busy { timer.see_pour(sample.weight.mg) }
+      unrest(recent, @noise_mg)
+    } catch Trouble(failure) {
       recent.clear()
-      waiting.go_on(trouble, pauses)
-      continue
+      failure
     }
 
-    if recent.size == samples_to_settle { _ = recent.remove(0) }
-    recent.push(sample)
-    if is_at_rest(recent, @noise_mg) { return sample }
-
-    // A large dose takes as long as it takes, provided that the pigment keeps arriving.
-    if sample.status.is_busy and (highest is not some(mg) or sample.weight.mg > mg) {
-      highest = sample.weight.mg
-      waiting.began = Clock.monotonic()
+    // A sample with no trouble is on the way to a weighing, and never ends the wait. Nor does one
+    // that was paused, since the pause itself may have made a read time out.
+    match (timer.check(pauses), trouble) {
+      (:run_out, some(found)) => fail blame(found, failed_status)
+      (:running, some(:dispenser_failed(reason))) => failed_status = reason
+      else => {}
     }
 
-    if sample.status.is_busy {
-      waiting.go_on(Trouble.still_pouring, pauses)
-    } else if is_steady(recent, @noise_mg) {
-      waiting.go_on(none, pauses)
-    } else {
-      waiting.go_on(Trouble.still_moving, pauses)
-    }
+    wait(sample_interval)
   }
 }
 
-// A wait for a settled reading. `failed_read` is why the dispenser last couldn't be read.
-type Waiting { patience: Patience, began: MonotonicTime, failed_read: Text? = none }
+// What keeps these samples from settling, or none if there are just too few of them.
+fn unrest(samples: [Sample], noise_mg: Mg) -> Trouble? {
+  if samples.last() is some(latest) and latest.status.is_busy { return :still_pouring }
+  if is_steady(samples, noise_mg) { none } else { :still_moving }
+}
 
-// Waits for the next sample, or fails with the last one's trouble if the time is up. A sample with
-// none is on the way to a weighing, and ends nothing.
-fn Waiting.go_on(edit self, trouble: Trouble?, pauses: sockets.SignalQueue) {
-  is_late = Clock.monotonic() - @began >= @patience
-  if pauses.next(wait: 0s) is not none {
-    @began = Clock.monotonic()  // The run was suspended, which may even have made a read time out.
-  } else if trouble is some(:dispenser_failed(reason)) {
-    if is_late { fail Trouble.dispenser_failed(reason) }
-    @failed_read = reason
-  } else if is_late and trouble is some(found) {
-    if @failed_read is some(reason) { fail Trouble.dispenser_failed_too(found, reason) }
-    fail found
-  }
-
-  wait(sample_interval)
+// The reason to give when patience runs out: the last sample's, and any status that had failed.
+fn blame(latest: Trouble, failed_status: Text?) -> Trouble {
+  if latest is :dispenser_failed(_) { return latest }
+  if failed_status is some(reason) { :dispenser_failed_too(latest, reason) } else { latest }
 }
 
 // Waits until a dose that went unanswered has begun, if it ever will. Until then, an idle dispenser
