@@ -6,7 +6,6 @@ import client
 import error
 import io
 import settings
-import sockets
 import ./batch { Batch, is_batch_of }
 import ./checkpoint { Checkpoint }
 import ./dispenser { Dispenser }
@@ -267,13 +266,10 @@ fn main() -> u8 {
 
   devices = connect(options) catch e { return io.report(Exit.bad_input.code, "dispense: {e}") }
   policy = Policy { finish: options.finish, is_scale_only: options.scale_only }
-  (exit_code, received) = sockets.until_signal(interrupts.signals, forever, () => {
+  interrupts.handle(signals => {
     // The client would otherwise log every failed poll.
     with Http = client.new_pool(quiet: true) {
-      interrupts.listen(signals => mix(devices, policy, wanted, saved, edit file, signals))
+      mix(devices, policy, wanted, saved, edit file, signals)
     }
   })
-
-  if received is some(signal) { Signals.exit_with_signal(signal) }
-  exit_code
 }

@@ -7,7 +7,7 @@ import tasks
 import ./batch { Batch, Portion, Reading, continues, has_same_contents, is_batch_of, is_credited }
 import ./checkpoint { Checkpoint, Stage, can_be_at }
 import ./dispenser
-import ./interrupts { Interrupts }
+import ./interrupts { Interrupts, real_cause }
 import ./open_dose { OpenDose, has_seen_stray_pour, is_real_stray_pour, is_same_dose }
 import ./plan { Finish, Supply }
 import ./recipe { Mg, PositiveMg, Recipe }

@@ -135,8 +135,3 @@ fn Run.check_totals(self, devices: Rig) {
     }
   }
 }
-
-// A read that was canceled fails as if its device hadn't answered.
-fn real_cause(trouble: Trouble) -> Trouble {
-  if tasks.is_canceled() { :interrupted } else { trouble }
-}
