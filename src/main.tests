@@ -1,6 +1,7 @@
 // These tests run the real main against fake devices, on a simulated network and clock.
 import json
 import sim
+import unix
 import server/scenarios {
   CommandResult, HostProcess, Peers, becomes_true, peer_address, read_file_bytes, run_command,
   set_disk_fault, set_peer, set_peer_deadline, start_command, wait, write_file,
@@ -25,12 +26,17 @@ fn in_lab(story: fn()) {
   scenarios.run(main, autostart: false, settings: variables, files: [("sage.json", sage)], story)
 }
 
-fn write_recipe(file: Str, container_mg: Int, parts: [Part]) {
+// Like `in_lab`, but with no addresses set.
+fn away_from_rig(story: fn()) {
+  scenarios.run(main, autostart: false, files: [("sage.json", sage)], story)
+}
+
+fn write_recipe(file: Str, container_mg: Int, parts: [Part], title: Str = "Trial") {
   ingredients = parts.map(((name, mg, tolerance_mg)) => {
     json.object().put("pigment", name).put("mg", mg).put("tolerance_mg", tolerance_mg).finish()
   })
 
-  heading = json.object().put("name", "Trial").put("container_mg", container_mg)
+  heading = json.object().put("name", title).put("container_mg", container_mg)
   write_file(file, heading.raw_list("ingredients", ingredients).finish())
 }
 
@@ -46,7 +52,25 @@ fn expect_refusal(reason: Str) {
   expect Peers.pours.is_empty()
 }
 
-fn wait_for_dose(number: Int) { expect becomes_true(10m, () => Peers.pours.size == number) }
+// Starts a command, and returns once the lab has had this many doses in all.
+fn start_until_dose(command: Str, dose: Int) -> HostProcess {
+  process = start_command(command)
+  expect becomes_true(10m, () => Peers.pours.size == dose)
+  process
+}
+
+// Runs a command to its end, and changes something during the dose with this number.
+fn meddle_during(command: Str, dose: Int, meddle: fn()) -> CommandResult {
+  process = start_until_dose(command, dose)
+  meddle()
+  outcome(process)
+}
+
+fn signal_during(command: Str, dose: Int, signal: unix.SignalKind) -> CommandResult {
+  process = start_until_dose(command, dose)
+  process.signal(signal)
+  outcome(process)
+}
 
 fn outcome(process: HostProcess) -> CommandResult {
   exit_code = process.wait_for_exit(1h) else panic("a run ends")
@@ -93,7 +117,7 @@ test "a recipe that can't be read is reported" {
 }
 
 test "the devices' addresses are required" {
-  scenarios.run(main, autostart: false, files: [("sage.json", sage)], () => {
+  away_from_rig(() => {
     expect run_command("sage.json")
       == CommandResult { exit_code: 2, stderr: "dispense: DISPENSER_URL isn't set\n" }
   })
@@ -118,7 +142,7 @@ fn expect_bad_input(command: Str, reason: Str) {
 }
 
 test "away from the rig, --patience is checked first, then the recipe, and then the addresses" {
-  scenarios.run(main, autostart: false, () => {
+  away_from_rig(() => {
     write_recipe("r.json", 1000, [("white", 800, 10)])
     expect_bad_input("r.json --patience 1999ms", "--patience")
     expect_bad_input("r.json --patience 2s --noise 10 --scale-only", "DISPENSER_URL")
@@ -138,7 +162,7 @@ test "away from the rig, --patience is checked first, then the recipe, and then 
 }
 
 test "away from the rig, times are read and --record is checked before the addresses" {
-  scenarios.run(main, autostart: false, () => {
+  away_from_rig(() => {
     write_recipe("r.json", 10_000, [("white", 800, 10)])
     expect_bad_input("r.json --record batch.rec --patience 3s", "DISPENSER_URL")
     expect_bad_input("r.json --record batch.rec --resume", "batch.rec")
@@ -148,7 +172,7 @@ test "away from the rig, times are read and --record is checked before the addre
 }
 
 test "a recipe that's larger than its container is a mistake, reported after the tolerances" {
-  scenarios.run(main, autostart: false, () => {
+  away_from_rig(() => {
     write_recipe("r.json", 899, [("white", 800, 10), ("black", 100, 10)])
     expect_bad_input("r.json", "the recipe adds up to 900 mg, but its container_mg is 899")
     expect_bad_input("r.json --noise 11", "--noise")
@@ -159,7 +183,7 @@ test "a recipe that's larger than its container is a mistake, reported after the
 }
 
 test "away from the rig, each mistake in a recipe is named, and the largest recipe has none" {
-  scenarios.run(main, autostart: false, () => {
+  away_from_rig(() => {
     write_recipe("r.json", 10_000, [("white", 800, 10), ("black", 100, 10), ("white", 50, 10)])
     expect_bad_input("r.json", "repeat")
 
@@ -361,10 +385,7 @@ test "a dispenser that refuses every dose is reported" {
 test "an unanswered dose that can't be weighed is never repeated" {
   in_lab(() => {
     Peers.mishaps[2] = Conduct { answer: :too_late }
-    process = start_command("sage.json")
-    wait_for_dose(2)
-    set_peer("scale", :down)
-    run = outcome(process)
+    run = meddle_during("sage.json", 2, () => set_peer("scale", :down))
     expect run.exit_code == 4 and Peers.pours.size == 2
     expect run.stdout.contains("may hold more or less") and printed(run, "white", 3) == 40_000
     expect last_line(run.stderr).starts_with(
@@ -376,10 +397,7 @@ test "an unanswered dose that can't be weighed is never repeated" {
 test "a dispenser that stays busy gets no second dose, and --patience says how long to wait" {
   in_lab(() => {
     (option, patience) = each(("", 2m), ("--patience 20m", 20m))
-    process = start_command("sage.json {option}")
-    wait_for_dose(1)
-    Peers.is_jammed = true
-    run = outcome(process)
+    run = meddle_during("sage.json {option}", 1, () => { Peers.is_jammed = true })
     expect run.exit_code == 4 and Peers.pours.size == 1
     expect last_line(run.stderr).ends_with("isn't in the record: the dispenser stays busy")
     expect patience <= Clock.now() - Peers.pours[0].begins < patience + 10s
@@ -389,9 +407,7 @@ test "a dispenser that stays busy gets no second dose, and --patience says how l
 test "a dose that was on its way when a run was killed keeps the next run from starting" {
   in_lab(() => {
     Peers.mishaps[1] = Conduct { begins_after: 9s }
-    killed = start_command("sage.json")
-    wait_for_dose(1)
-    killed.signal(:kill)
+    start_until_dose("sage.json", 1).signal(:kill)
     run = run_command("sage.json")
     expect run.exit_code == 3 and run.stderr.contains("the scale shows 40000 mg")
     expect Peers.pours.size == 1
@@ -475,10 +491,7 @@ test "a rescue counts on a canister that was refilled during the dose that overs
   in_lab(() => {
     Peers.canisters["green"] = 16_000
     Peers.mishaps[first_black_dose] = Conduct { percent: 250 }
-    process = start_command("sage.json")
-    wait_for_dose(first_black_dose)
-    Peers.canisters["green"] = 4032
-    run = outcome(process)
+    run = meddle_during("sage.json", first_black_dose, () => { Peers.canisters["green"] = 4032 })
     expect run.exit_code == 0 and printed(run, "green", 2) == 20_000
     expect_true_record(run)
   })
@@ -487,10 +500,10 @@ test "a rescue counts on a canister that was refilled during the dose that overs
 test "a rescue doesn't count on a canister that was taken out during the dose that overshot" {
   in_lab(() => {
     Peers.mishaps[first_black_dose] = Conduct { percent: 250 }
-    process = start_command("sage.json")
-    wait_for_dose(first_black_dose)
-    _ = Peers.canisters.swap_remove("green")
-    run = outcome(process)
+    run = meddle_during("sage.json", first_black_dose, () => {
+      _ = Peers.canisters.swap_remove("green")
+    })
+
     expect run.exit_code == 1 and Peers.pours.size == first_black_dose
     expect last_line(run.stderr).ends_with("for that the dispenser has no canister of green")
     expect_true_record(run)
@@ -569,10 +582,7 @@ test "a drifting scale doesn't pass for pigment from a blocked nozzle" {
 
 test "a container that's lifted off ends the batch" {
   in_lab(() => {
-    process = start_command("sage.json")
-    wait_for_dose(2)
-    Peers.offset_mg = -70_000
-    run = outcome(process)
+    run = meddle_during("sage.json", 2, () => { Peers.offset_mg = -70_000 })
     expect run.exit_code == 4 and Peers.pours.size == 2
     expect last_line(run.stderr).contains("the weight fell by 50000 mg")
     expect printed(run, "white", 3) == 40_000 and printed(run, "unexplained", 1) == -50_000
@@ -582,11 +592,11 @@ test "a container that's lifted off ends the batch" {
 
 test "pigment that we didn't ask for isn't recorded as ours" {
   in_lab(() => {
-    process = start_command("sage.json")
-    wait_for_dose(2)
-    Peers.canisters["black"] = 9500
-    Peers.offset_mg = 500
-    run = outcome(process)
+    run = meddle_during("sage.json", 2, () => {
+      Peers.canisters["black"] = 9500
+      Peers.offset_mg = 500
+    })
+
     expect run.exit_code == 4 and Peers.pours.size == 2
     expect last_line(run.stderr).contains("black was poured during a dose of white")
     expect printed(run, "white", 3) == 40_000 and printed(run, "unexplained", 1) == 20_500
@@ -596,10 +606,8 @@ test "pigment that we didn't ask for isn't recorded as ours" {
 
 test "a canister may be refilled during a batch" {
   in_lab(() => {
-    process = start_command("sage.json")
-    wait_for_dose(2)
-    Peers.canisters["black"] = 90_000
-    expect outcome(process).exit_code == 0
+    run = meddle_during("sage.json", 2, () => { Peers.canisters["black"] = 90_000 })
+    expect run.exit_code == 0
   })
 }
 
@@ -768,10 +776,7 @@ test "totals that differ are reported ahead of a fifth dry dose" {
 test "Ctrl-C weighs the dose that's under way, and prints what's in the container" {
   in_lab(() => {
     Peers.mishaps[2] = Conduct { percent: 70, answer: each(:when_done, :too_late) }
-    process = start_command("sage.json")
-    wait_for_dose(2)
-    process.signal(:int)
-    run = outcome(process)
+    run = signal_during("sage.json", 2, :int)
     expect run.exit_code == 130 and Peers.pours.size == 2
     expect run.stdout.starts_with("Sage 12: NOT FINISHED\n")
     expect last_line(run.stderr) == "dispense: the run was interrupted"
@@ -827,8 +832,7 @@ test "whenever a signal comes, it's given as the reason, and the record is true"
 test "a second Ctrl-C ends the run at once" {
   in_lab(() => {
     Peers.mishaps[1] = Conduct { answer: :too_late }
-    process = start_command("sage.json")
-    wait_for_dose(1)
+    process = start_until_dose("sage.json", 1)
     process.signal(:int)
     wait(1s)
     process.signal(:int)
@@ -847,14 +851,14 @@ test "--record changes nothing but its file, and without it nothing is saved" {
     prepare_one_pigment("white", 800, 10)
     (command, made): (Str, List<Text>) = each((recorded, ["batch.rec"]), ("one.json", []))
     run = run_command(command)
-    expect run.exit_code == 0 and doses_sent() == [400, 200, 100, 50, 25, 12, 10]
+    expect run.exit_code == 0 and doses_sent() == usual_doses
     files = scenarios.main_host().edit_disk(disk => disk.files.keys())
     expect files.filter(name => not name.ends_with(".json")) == made
   })
 }
 
 test "a new batch refuses a file that exists, after the recipe's mistakes and before the addresses" {
-  scenarios.run(main, autostart: false, () => {
+  away_from_rig(() => {
     write_recipe("one.json", 899, [("white", 800, 10), ("black", 100, 10)])
     expect_bad_input(recorded, "container_mg")
     write_recipe("r.json", 1000, [("white", 800, 10)])
@@ -892,10 +896,7 @@ test "if the file can't be written, no dose is sent and no file is left" {
 
 // Runs a command, and fills the disk during the dose with this number.
 fn fill_disk_during(command: Str, dose: Int) -> CommandResult {
-  process = start_command(command)
-  wait_for_dose(dose)
-  set_disk_fault(:full)
-  run = outcome(process)
+  run = meddle_during(command, dose, () => set_disk_fault(:full))
   set_disk_fault(:ok)
   expect Peers.pours.size == dose
   run
@@ -941,7 +942,7 @@ test "of two new batches that are begun together with one file, only one pours" 
     prepare_one_pigment("white", 800, 10)
     (first, second) = (start_command(recorded), start_command(recorded))
     expect [outcome(first).exit_code, outcome(second).exit_code].sorted() == [0, 3]
-    expect doses_sent() == [400, 200, 100, 50, 25, 12, 10]
+    expect doses_sent() == usual_doses
   })
 }
 
@@ -960,10 +961,7 @@ fn expect_run(command: Str, exit_code: Int, doses: [Int] = []) -> CommandResult 
 }
 
 fn interrupt_during(command: Str, dose: Int) {
-  process = start_command(command)
-  wait_for_dose(dose)
-  process.signal(:int)
-  expect outcome(process).exit_code == 130 and Peers.pours.size == dose
+  expect signal_during(command, dose, :int).exit_code == 130 and Peers.pours.size == dose
 }
 
 // Leaves 600 mg of white's 800 in the container.
@@ -974,7 +972,7 @@ fn clog_nozzle() {
 }
 
 test "a resume needs a sound file, after the recipe's mistakes and before the addresses" {
-  scenarios.run(main, autostart: false, () => {
+  away_from_rig(() => {
     write_recipe("one.json", each(800, 1000), [("white", 800, 10)])
     expect_bad_input("one.json --resume --noise 11", "--noise")
     expect_bad_input("one.json --resume", "--record")
@@ -1042,7 +1040,7 @@ test "a rescue that didn't fit is tried again in a larger container" {
     write_recipe("one.json", 1000, parts)
     Peers.canisters["white"] = 10_000
     Peers.mishaps[8] = Conduct { percent: 300 }
-    first = expect_run(recorded, 1, [400, 200, 100, 50, 25, 12, 10, 50])
+    first = expect_run(recorded, 1, usual_doses + [50])
     expect expect_run(resumed, 1).stdout == first.stdout
 
     write_recipe("one.json", 1000, [("white", 800, 10), ("black", 150, 10)])
@@ -1075,10 +1073,7 @@ test "the totals are kept under --scale-only, even those of a pigment that's fin
 test "a stray pour is final" {
   in_lab(() => {
     prepare_one_pigment("white", 800, 10)
-    process = start_command(recorded)
-    wait_for_dose(2)
-    Peers.canisters["black"] = 9999
-    first = outcome(process)
+    first = meddle_during(recorded, 2, () => { Peers.canisters["black"] = 9999 })
 
     Peers.canisters["black"] = 10_000
     for command in [resumed, resumed_away] {
@@ -1095,10 +1090,7 @@ fn kill_during_second_dose(begins_after: Duration = 0s) {
   prepare_one_pigment("white", 800, 10)
   Peers.canisters["red"] = 10_000
   Peers.mishaps[2] = Conduct { percent: 75, begins_after }
-  process = start_command(recorded)
-  wait_for_dose(2)
-  process.signal(:kill)
-  expect outcome(process).exit_code == 137
+  expect signal_during(recorded, 2, :kill).exit_code == 137
 }
 
 fn expect_open_dose_credited(command: Str) {
@@ -1184,10 +1176,8 @@ test "a dose stays open while it can't be weighed, and then doesn't count as a d
   in_lab(() => {
     prepare_one_pigment("white", 800, 10)
     Peers.usual = Conduct { percent: 0 }
-    process = start_command(recorded)
-    wait_for_dose(1)
-    Peers.is_jammed = true
-    expect outcome(process).exit_code == 4
+    run = meddle_during(recorded, 1, () => { Peers.is_jammed = true })
+    expect run.exit_code == 4
     _ = expect_run(resumed, 3)
 
     Peers.is_jammed = false
@@ -1205,7 +1195,7 @@ test "a dose whose weighing couldn't be saved is credited once" {
     set_disk_fault(:ok)
     run = run_command(resumed)
     expect run.exit_code == 0 and printed(run, "white", 3) == 797
-    expect doses_sent() == [400, 200, 100, 50, 25, 12, 10]
+    expect doses_sent() == usual_doses
   })
 }
 
@@ -1220,6 +1210,7 @@ test "an open dose that fails exits with 4, even if that can't be saved" {
 
 // ## Stray pours
 
+// What 800 mg with a tolerance of 10 takes, if every dose is exact.
 const usual_doses: [Int] = [400, 200, 100, 50, 25, 12, 10]
 
 fn set_red(level: Int?) {
@@ -1237,8 +1228,7 @@ fn show_red(level: Int?) {
 fn start_shaking(command: Str, red: Int? = 10_000) -> HostProcess {
   prepare_one_pigment("white", 800, 10)
   set_red(red)
-  process = start_command(command)
-  wait_for_dose(1)
+  process = start_until_dose(command, 1)
   Peers.is_shaking = true
   process
 }
@@ -1454,8 +1444,7 @@ fn suspend(process: HostProcess, time: Duration, meddle: fn()) {
 // Starts a run whose saves take 12 s, and returns while it saves what follows this many doses.
 fn hold_up_after(doses: Int) -> HostProcess {
   set_disk_fault(:slow(6s))
-  process = start_command(recorded)
-  wait_for_dose(doses)
+  process = start_until_dose(recorded, doses)
   wait(if doses == 0 { 15s } else { 6s })
   process
 }
@@ -1539,10 +1528,10 @@ test "a pause that's longer than --patience doesn't end the wait" {
 test "a steady scale isn't blamed for a dispenser whose reads fail" {
   in_lab(() => {
     prepare_one_pigment("white", 800, 10)
-    process = start_command("one.json --patience {each("4s", "4500ms", "5s")}")
-    wait_for_dose(1)
-    Peers.is_flaky = true
-    run = outcome(process)
+    run = meddle_during("one.json --patience {each("4s", "4500ms", "5s")}", 1, () => {
+      Peers.is_flaky = true
+    })
+
     expect run.exit_code == 4 and doses_sent() == [400]
     expect run.stderr.contains("can't read the dispenser") and not run.stderr.contains("scale")
   })
@@ -1601,7 +1590,7 @@ test "however a run is paused, and however slowly it saves, no dose goes by an o
 // ## Finishing doses
 
 test "--finish is a whole number from 1 to 1000, and is checked before the recipe" {
-  scenarios.run(main, autostart: false, () => {
+  away_from_rig(() => {
     write_recipe("r.json", 10_000, [("white", 800, 10)])
     for wrong in ["0", "1001", "2.5", "-1", "ten", "99999999999999999999", ""] {
       expect_bad_input("r.json --finish {wrong}", "--finish")
@@ -1621,7 +1610,7 @@ test "--finish says how close a pigment has to be before it's asked for the rest
       (10, [400, 200, 100, 100], 800),
       (9, [400, 200, 100, 50, 50], 800),
       (80, [800], 800),
-      (1, [400, 200, 100, 50, 25, 12, 10], 797),
+      (1, usual_doses, 797),
     )
     expect printed(expect_run("one.json --finish {finish}", 0, doses), "white", 3) == mg
   })
@@ -1991,16 +1980,11 @@ test "with any --finish, and another for each resume, a batch does what the mode
 }
 
 // Wide tolerances make this five doses, so that each gets every kind of fault.
-const rough = `
-  {"name": "Rough", "container_mg": 150000, "ingredients": [
-  {"pigment": "white", "mg": 8000, "tolerance_mg": 2000},
-  {"pigment": "green", "mg": 1600, "tolerance_mg": 400},
-  {"pigment": "black", "mg": 400, "tolerance_mg": 200}]}
-  `
+const rough: List<Part> = [("white", 8000, 2000), ("green", 1600, 400), ("black", 400, 200)]
 
 fn expect_nothing_poured_twice(run_with_faults: fn() -> CommandResult) {
   in_lab(() => {
-    write_file("rough.json", rough)
+    write_recipe("rough.json", 150_000, rough)
     set_peer_deadline("dispenser", 10s)
     run = run_with_faults()
     if run.exit_code is 0 | 1 { expect_true_record(run) }
@@ -2047,16 +2031,14 @@ test "whatever else fails, and if the run is killed and begun again, nothing is 
 }
 
 // This story is short enough for every kind of fault in one test.
-const gray = `
-  {"name": "Gray", "container_mg": 12600, "ingredients": [
-  {"pigment": "white", "mg": 8000, "tolerance_mg": 2000},
-  {"pigment": "black", "mg": 400, "tolerance_mg": 200}]}
-  `
+fn write_gray(file: Str) {
+  write_recipe(file, 12_600, [("white", 8000, 2000), ("black", 400, 200)], title: "Gray")
+}
 
 test "whatever fails around an unanswered overshoot, a rescue that only just fits is kept to" {
   set_time_limit(120s)
   in_lab(() => {
-    write_file("gray.json", gray)
+    write_gray("gray.json")
     set_peer_deadline("dispenser", 10s)
     Peers.canisters["black"] = 600
     Peers.mishaps[1] = Conduct { percent: 300, answer: :hang_up }
@@ -2091,7 +2073,7 @@ test "whatever fails around an unanswered overshoot, a rescue that only just fit
 // in the first run, or in the resume of one that was killed.
 fn expect_finished_by_a_resume(is_resume: Bool, run_with_faults: fn(Str) -> CommandResult) {
   in_lab(() => {
-    write_file("one.json", gray)
+    write_gray("one.json")
     set_peer_deadline("dispenser", 10s)
     Peers.mishaps[1] = Conduct { percent: 300 }
     if is_resume {
