@@ -1,22 +1,23 @@
 // These tests run the real main against fake devices, on a simulated network and clock.
 import json
 import sim
-import unix
 import server/scenarios {
-  CommandResult, HostProcess, Peers, becomes_true, peer_address, read_file_bytes, run_command,
-  set_disk_fault, set_peer, set_peer_deadline, start_command, wait, write_file,
+  CommandResult, HostProcess, Peers, becomes_true, peer_address, run_command, set_disk_fault,
+  set_peer, set_peer_deadline, start_command, wait, write_file,
 }
 import ./lab { Answer, Conduct, Lab }
 import ./model { Forecast, Pigment, Trial, Visit }
+import ./scenes/steps {
+  Part, doses_sent, expect_disagreement, expect_run, expect_true_record, expect_unexplained,
+  first_black_dose, kill_during_second_dose, last_line, meddle_during, outcome, prepare_one_pigment,
+  printed, really_poured, recorded, resumed, resumed_away, run_until_killed, sage, saved_bytes,
+  set_red, signal_during, start_shaking, start_until_dose, usual_doses, write_recipe,
+}
 
 with scenarios
 with Peers = Lab {}
 
-// 80 g of white, 16 g of green and 4 g of black, in a container that holds 150 g.
-const sage: [u8] = embed "../examples/sage.json"
 const sage_parts: List<Part> = [("white", 80_000, 200), ("green", 16_000, 50), ("black", 4000, 20)]
-
-type Part = (Text, Int, Int)  // a pigment, its milligrams and its tolerance
 
 fn in_lab(story: fn()) {
   variables: [Str] = [
@@ -31,72 +32,10 @@ fn away_from_rig(story: fn()) {
   scenarios.run(main, autostart: false, files: [("sage.json", sage)], story)
 }
 
-fn write_recipe(file: Str, container_mg: Int, parts: [Part], title: Str = "Trial") {
-  ingredients = parts.map(((name, mg, tolerance_mg)) => {
-    json.object().put("pigment", name).put("mg", mg).put("tolerance_mg", tolerance_mg).finish()
-  })
-
-  heading = json.object().put("name", title).put("container_mg", container_mg)
-  write_file(file, heading.raw_list("ingredients", ingredients).finish())
-}
-
-// Writes one.json, a recipe of one pigment. Its container and its canister each hold 10 g.
-fn prepare_one_pigment(name: Str, mg: Int, tolerance_mg: Int) {
-  write_recipe("one.json", 10_000, [(name, mg, tolerance_mg)])
-  Peers.canisters[name] = 10_000
-}
-
 fn expect_refusal(reason: Str) {
   expect run_command("sage.json")
     == CommandResult { exit_code: 3, stderr: "dispense: nothing was poured: {reason}\n" }
   expect Peers.pours.is_empty()
-}
-
-// Starts a command, and returns once the lab has had this many doses in all.
-fn start_until_dose(command: Str, dose: Int) -> HostProcess {
-  process = start_command(command)
-  expect becomes_true(10m, () => Peers.pours.size == dose)
-  process
-}
-
-// Runs a command to its end, and changes something during the dose with this number.
-fn meddle_during(command: Str, dose: Int, meddle: fn()) -> CommandResult {
-  process = start_until_dose(command, dose)
-  meddle()
-  outcome(process)
-}
-
-fn signal_during(command: Str, dose: Int, signal: unix.SignalKind) -> CommandResult {
-  process = start_until_dose(command, dose)
-  process.signal(signal)
-  outcome(process)
-}
-
-fn outcome(process: HostProcess) -> CommandResult {
-  exit_code = process.wait_for_exit(1h) else panic("a run ends")
-  CommandResult { exit_code, stdout: process.stdout(), stderr: process.stderr() }
-}
-
-fn last_line(text: Str) -> Text { text.lines().last() else panic("there is a line") }
-
-fn really_poured(pigment: Str) -> Int {
-  Peers.pours.filter(pour => pour.pigment == pigment).sum(pour => pour.mg)
-}
-
-// Returns a column of the printed table, in the row with this name.
-fn printed(run: CommandResult, name: Str, column: Int) -> Int {
-  line =
-    run.stdout.lines().first_where(line => line.starts_with("{name} ")) else panic("no such row")
-  line.words().list()[column].to_int() else panic("that column has numbers")
-}
-
-// The printed recipe is what the container really holds.
-fn expect_true_record(run: CommandResult) {
-  for pigment in ["white", "green", "black"] {
-    expect printed(run, pigment, 3) == really_poured(pigment)
-  }
-
-  expect printed(run, "total", 3) == Peers.pours.sum(pour => pour.mg)
 }
 
 // ## Before the first dose
@@ -416,8 +355,6 @@ test "a dose that was on its way when a run was killed keeps the next run from s
 
 // ## Rescues
 
-const first_black_dose = 19
-
 test "an overshoot enlarges the other pigments, even those that were finished" {
   in_lab(() => {
     Peers.mishaps[first_black_dose] = Conduct { percent: 250, answer: each(:when_done, :too_late) }
@@ -623,16 +560,6 @@ test "a second run leaves the batch that's under way alone" {
 }
 
 // ## The scale against the canisters
-
-fn doses_sent() -> List<Int> { Peers.pours.map(pour => pour.asked_mg) }
-
-fn expect_disagreement(run: CommandResult, pigment: Str, credited_mg: Int, fallen_mg: Int) {
-  expect run.exit_code == 4 and run.stdout.contains("may hold more or less")
-  totals =
-    "the scale credits {credited_mg} mg to {pigment}, but its canister fell by {fallen_mg} mg"
-  expect last_line(run.stderr)
-    == "dispense: {totals} (if the dispenser only estimates its levels, use --scale-only)"
-}
 
 test "a frozen scale stops the batch after one dose" {
   in_lab(() => {
@@ -842,10 +769,6 @@ test "a second Ctrl-C ends the run at once" {
 
 // ## Saving
 
-const recorded = "one.json --record batch.rec"
-
-fn saved_bytes() -> List<u8>? { read_file_bytes("batch.rec") }
-
 test "--record changes nothing but its file, and without it nothing is saved" {
   in_lab(() => {
     prepare_one_pigment("white", 800, 10)
@@ -947,18 +870,6 @@ test "of two new batches that are begun together with one file, only one pours" 
 }
 
 // ## Resuming
-
-const resumed = "one.json --record batch.rec --resume"
-const resumed_away = "DISPENSER_URL= SCALE_URL= one.json --record batch.rec --resume"
-
-// Runs a command, which has to send just these doses. Exits 2 and 3 have to leave the file alone.
-fn expect_run(command: Str, exit_code: Int, doses: [Int] = []) -> CommandResult {
-  (earlier, file) = (doses_sent(), saved_bytes())
-  run = run_command(command)
-  expect run.exit_code == exit_code and doses_sent() == earlier + doses
-  if exit_code is 2 | 3 { expect saved_bytes() == file and run.stdout.is_empty() }
-  run
-}
 
 fn interrupt_during(command: Str, dose: Int) {
   expect signal_during(command, dose, :int).exit_code == 130 and Peers.pours.size == dose
@@ -1085,23 +996,10 @@ test "a stray pour is final" {
 
 // ## Open doses
 
-// Leaves 400 mg of white's 800 credited, and a dose open that pours 150 mg.
-fn kill_during_second_dose(begins_after: Duration = 0s) {
-  prepare_one_pigment("white", 800, 10)
-  Peers.canisters["red"] = 10_000
-  Peers.mishaps[2] = Conduct { percent: 75, begins_after }
-  expect signal_during(recorded, 2, :kill).exit_code == 137
-}
-
 fn expect_open_dose_credited(command: Str) {
   run = expect_run(command, 0, [125, 62, 31, 16, 10])
   expect run.stderr.starts_with("white: asked for 200 mg, weighed 150 mg\n")
   expect printed(run, "white", 3) == 794 and printed(run, "total", 3) == 794
-}
-
-fn expect_unexplained(run: CommandResult, white_mg: Int, unexplained_mg: Int) {
-  expect printed(run, "white", 3) == white_mg and printed(run, "unexplained", 1) == unexplained_mg
-  expect printed(run, "total", 3) == white_mg + unexplained_mg
 }
 
 test "a killed run's dose is credited by the resume, even if it begins late" {
@@ -1210,27 +1108,11 @@ test "an open dose that fails exits with 4, even if that can't be saved" {
 
 // ## Stray pours
 
-// What 800 mg with a tolerance of 10 takes, if every dose is exact.
-const usual_doses: [Int] = [400, 200, 100, 50, 25, 12, 10]
-
-fn set_red(level: Int?) {
-  if level is some(mg) { Peers.canisters["red"] = mg } else { Peers.canisters.swap_remove("red") }
-}
-
 // Waits until a status has shown red at this level, or missing.
 fn show_red(level: Int?) {
   set_red(level)
   statuses = Peers.statuses
   expect becomes_true(1m, () => Peers.statuses > statuses)
-}
-
-// Starts on 800 mg of white, and keeps the scale from settling after the first dose.
-fn start_shaking(command: Str, red: Int? = 10_000) -> HostProcess {
-  prepare_one_pigment("white", 800, 10)
-  set_red(red)
-  process = start_until_dose(command, 1)
-  Peers.is_shaking = true
-  process
 }
 
 fn expect_stray_red(run: CommandResult) {
@@ -1761,17 +1643,6 @@ test "a dose whose drift finishes its pigment isn't dry, so the next pigment sta
 }
 
 // ## Against a model
-
-// Runs a command, and kills it if it sends one of these doses.
-fn run_until_killed(command: Str, is_scale_only: Bool, kills: [Int]) -> CommandResult {
-  process = start_command(if is_scale_only { "{command} --scale-only" } else { command })
-  if kills.filter(dose => dose > Peers.pours.size).min() is some(dose) {
-    expect becomes_true(1h, () => process.exit_code() is not none or Peers.pours.size == dose)
-    if process.exit_code() is none { process.signal(:kill) }
-  }
-
-  outcome(process)
-}
 
 fn with_finish(command: Str, finish: Int?) -> Text {
   if finish is some(times) { "{command} --finish {times}" } else { command }
