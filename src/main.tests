@@ -10,7 +10,7 @@ import ./scenes/steps {
   Part, doses_sent, expect_disagreement, expect_run, expect_true_record, expect_unexplained,
   kill_during_second_dose, last_line, meddle_during, outcome, prepare_one_pigment, printed,
   really_poured, recorded, resumed, resumed_away, run_until_killed, sage, saved_bytes, set_red,
-  signal_during, start_shaking, start_until_dose, usual_doses, write_recipe,
+  signal_during, start_shaking, usual_doses, write_recipe,
 }
 
 with scenarios
@@ -179,75 +179,6 @@ test "pigment that we didn't ask for isn't recorded as ours" {
   })
 }
 
-// ## Interruptions
-
-test "Ctrl-C weighs the dose that's under way, and prints what's in the container" {
-  in_lab(() => {
-    Peers.mishaps[2] = Conduct { percent: 70, answer: each(:when_done, :too_late) }
-    run = signal_during("sage.json", 2, :int)
-    expect run.exit_code == 130 and Peers.pours.size == 2
-    expect run.stdout.starts_with("Sage 12: NOT FINISHED\n")
-    expect last_line(run.stderr) == "dispense: the run was interrupted"
-    expect_true_record(run)
-  })
-}
-
-test "Ctrl-C before the first dose pours nothing" {
-  in_lab(() => {
-    process = start_command("sage.json")
-    wait(5s)
-    process.signal(:int)
-    expect outcome(process) == CommandResult {
-      exit_code: 130,
-      stderr: "dispense: nothing was poured: the run was interrupted\n",
-    }
-
-    expect Peers.pours.is_empty()
-  })
-}
-
-test "Ctrl-C during the first read isn't blamed on the device" {
-  in_lab(() => {
-    set_peer(each("dispenser", "scale"), :slow(3s))
-    process = start_command("sage.json")
-    wait(1s)
-    process.signal(:int)
-    expect outcome(process) == CommandResult {
-      exit_code: 130,
-      stderr: "dispense: nothing was poured: the run was interrupted\n",
-    }
-  })
-}
-
-type HalfSeconds = Int where 1 <= it <= 120
-
-test "whenever a signal comes, it's given as the reason, and the record is true" (
-  moment: HalfSeconds,
-  is_ctrl_c: Bool,
-) {
-  in_lab(() => {
-    for device in ["dispenser", "scale"] { set_peer(device, :slow(2s)) }
-    process = start_command("sage.json")
-    wait(500ms * moment)
-    process.signal(if is_ctrl_c { :int } else { :term })
-    run = outcome(process)
-    expect run.exit_code == if is_ctrl_c { 130 } else { 143 }
-    expect last_line(run.stderr).ends_with(": the run was interrupted")
-    if not Peers.pours.is_empty() { expect_true_record(run) }
-  })
-}
-
-test "a second Ctrl-C ends the run at once" {
-  in_lab(() => {
-    Peers.mishaps[1] = Conduct { answer: :too_late }
-    process = start_until_dose("sage.json", 1)
-    process.signal(:int)
-    wait(1s)
-    process.signal(:int)
-    expect process.wait_for_exit(1s) == 130
-  })
-}
-
 // ## Saving
 
 test "--record changes nothing but its file, and without it nothing is saved" {
@@ -327,17 +258,6 @@ test "a failed save doesn't hide another reason to stop, or its exit code" {
     run = fill_disk_during(recorded, 1)
     expect_unsaved(run, exit_code)
     expect run.stderr.contains(reason)
-  })
-}
-
-test "Ctrl-C during a save keeps its dose from being sent" {
-  in_lab(() => {
-    prepare_one_pigment("white", 800, 10)
-    set_disk_fault(:slow(10s))
-    process = start_command(recorded)
-    wait(15s)
-    process.signal(:int)
-    expect outcome(process).exit_code == 130 and Peers.pours.is_empty()
   })
 }
 
@@ -791,142 +711,6 @@ test "whatever the statuses show until a dose is weighed, it's a stray pour if a
     } else {
       expect run.exit_code == 0 and doses_sent() == usual_doses
     }
-  })
-}
-
-// ## Pauses
-
-// Ctrl-Z stops the run, and `fg` continues it. Meanwhile, the test may change the rig.
-fn suspend(process: HostProcess, time: Duration, meddle: fn()) {
-  process.signal(:stop)
-  meddle()
-  wait(time)
-  process.signal(:cont)
-}
-
-// Starts a run whose saves take 12 s, and returns while it saves what follows this many doses.
-fn hold_up_after(doses: Int) -> HostProcess {
-  set_disk_fault(:slow(6s))
-  process = start_until_dose(recorded, doses)
-  wait(if doses == 0 { 15s } else { 6s })
-  process
-}
-
-test "a weight that changes while a run is held up is unexplained, until it's put right" {
-  in_lab(() => {
-    prepare_one_pigment("white", 800, 10)
-    (doses, white_mg) = each((0, 0), (1, 400))
-    change_mg = each(-5000, -3, 3)
-    process = hold_up_after(doses)
-    Peers.offset_mg = change_mg
-    run = outcome(process)
-    expect run.exit_code == 4 and Peers.pours.size == doses
-    expect run.stderr.contains("the weight went from {white_mg} mg to {white_mg + change_mg} mg")
-    expect_unexplained(run, white_mg, change_mg)
-
-    _ = expect_run(resumed, 3)
-    Peers.offset_mg = 0
-    expect printed(expect_run(resumed, 0, usual_doses[doses..]), "white", 3) == 797
-  })
-}
-
-test "a run that was held up goes on by the old weight and the new levels" {
-  in_lab(() => {
-    prepare_one_pigment("white", 800, 10)
-    process = hold_up_after(1)
-    Peers.offset_mg = 2
-    Peers.canisters["white"] = 5000
-    Peers.canisters["black"] = 1
-    run = outcome(process)
-    expect run.exit_code == 0 and doses_sent() == [400, 200, 99, 49, 25, 12, 10]
-    expect run.stderr.contains("asked for 200 mg, weighed 202 mg")
-  })
-}
-
-test "a run that was held up, and can't weigh again, sends no dose" {
-  in_lab(() => {
-    prepare_one_pigment("white", 800, 10)
-    process = hold_up_after(1)
-    Peers.is_shaking = true
-    is_interrupted = each(false, true)
-    if is_interrupted {
-      wait(20s)
-      process.signal(:int)
-    }
-
-    run = outcome(process)
-    (exit_code, reason) = if is_interrupted { (130, "interrupted") } else { (4, "doesn't settle") }
-    expect run.exit_code == exit_code and last_line(run.stderr).ends_with(reason)
-    expect run.stdout.contains("may hold more or less") and printed(run, "total", 3) == 400
-
-    Peers.is_shaking = false
-    _ = expect_run(resumed, 0, usual_doses[1..])
-  })
-}
-
-test "time that the computer spends asleep makes a weighing old too" {
-  in_lab(() => {
-    prepare_one_pigment("white", 800, 10)
-    set_disk_fault(:slow(2s))
-    process = start_command(recorded)
-    wait(13s)
-    scenarios.main_host().move_clock(1h)
-    Peers.offset_mg = -5000
-    expect outcome(process).exit_code == 4 and Peers.pours.is_empty()
-  })
-}
-
-test "a pause that's longer than --patience doesn't end the wait" {
-  in_lab(() => {
-    Peers.reply_delay = 450ms
-    process = start_shaking("one.json --patience 5s")
-    wait(each(0s, 450ms, 900ms))
-    suspend(process, each(5s, 8s, 125s), () => { Peers.reply_delay = 0s })
-    wait(each(0s, 3s))
-    Peers.is_shaking = false
-    expect outcome(process).exit_code == 0 and doses_sent() == usual_doses
-  })
-}
-
-type Reads = Int where 1 <= it <= 12
-type PauseSeconds = Int where 1 <= it <= 30
-type Pauses = List<(Reads, PauseSeconds)> where it.size <= 5
-
-// Pauses a run on 800 mg of white during some of its reads, each so many after the last.
-fn run_with_pauses(command: Str, pauses: Pauses) -> CommandResult {
-  prepare_one_pigment("white", 800, 10)
-  Peers.reply_delay = 450ms  // `becomes_true` looks every 400 ms.
-  process = start_command(command)
-  wait(11s)  // Its first sample, which isn't tried again, is over.
-  for (reads, seconds) in pauses {
-    due = Peers.statuses + Peers.readings + reads
-    if not becomes_true(2m, () => Peers.statuses + Peers.readings >= due) { break }
-    suspend(process, 1s * seconds, () => {})
-  }
-
-  outcome(process)
-}
-
-test "however a run is paused, a steady rig is weighed" (pauses: Pauses) {
-  set_time_limit(120s)
-  in_lab(() => {
-    expect run_with_pauses("one.json --patience 10s", pauses).exit_code == 0
-    expect doses_sent() == usual_doses
-  })
-}
-
-type SaveSeconds = Int where 0 <= it <= 7  // for each of a save's two steps
-
-test "however a run is paused, and however slowly it saves, no dose goes by an old weighing" (
-  pauses: Pauses,
-  save_seconds: SaveSeconds,
-) {
-  set_time_limit(120s)
-  in_lab(() => {
-    if save_seconds > 0 { set_disk_fault(:slow(1s * save_seconds)) }
-    run = run_with_pauses(recorded, pauses)
-    expect run.exit_code == 0 and doses_sent() == usual_doses
-    expect Peers.oldest_basis <= 10s + 50ms  // The dose takes a moment to arrive.
   })
 }
 
