@@ -13,8 +13,8 @@ import ./ending { Exit, print_if_final, refuse, report_error, was_printed }
 import ./interrupts { Interrupts }
 import ./mixing {
   Policy, Run, allowed_slack_mg, has_just_checked, has_latest_levels, has_latest_time,
-  has_latest_weight, has_waited_for_late_doses, is_every_dose_weighed, is_saved_as_open,
-  totals_agree, was_last_sent,
+  has_latest_weight, has_waited_for_late_doses, is_every_dose_weighed, is_for_last_dose,
+  is_saved_as_open, totals_agree,
 }
 import ./patience { Patience }
 import ./plan { Finish }
@@ -132,10 +132,7 @@ fn mix(
 
   // A gain is credited to the pigment that was last sent, by the settled reading that followed it.
   claim before Batch.record_dose(current, index, reading) {
-    was_last_sent(current, index)
-      and last Rig.settle returned settled
-      and reading == settled.weight.mg
-      and is_every_dose_weighed()
+    is_for_last_dose(current, index, reading)
   }
 
   // Without --scale-only, no dose is sent once the scale and a canister disagree.

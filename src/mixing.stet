@@ -6,7 +6,7 @@ import system
 import tasks
 import ./batch { Batch, Portion, Reading, continues, has_same_contents, is_batch_of, is_credited }
 import ./checkpoint { Checkpoint, Stage, can_be_at }
-import ./dispenser
+import ./dispenser { Dispenser }
 import ./interrupts { Interrupts, real_cause }
 import ./open_dose { OpenDose, has_seen_stray_pour, is_real_stray_pour, is_same_dose }
 import ./plan { Finish, Supply }
@@ -78,7 +78,7 @@ pub fn Run.dose_until_mixed(edit self, devices: Rig, edit file: Recorder, signal
   claim before plan.rescue(current, supply, _) { keeps_up(current, supply, old self, devices) }
   claim before Run.dose(run, _, _, _) { keeps_up(run.batch, run.supply, old self, devices) }
 
-  claim before dispenser.Dispenser.dose(_, pigment, mg) {
+  claim before Dispenser.dose(_, pigment, mg) {
     if Rig.settle called {
       last Rig.settle returned settled
         and settled.status.remaining_mg.get(pigment) is some(left)
@@ -91,20 +91,25 @@ pub fn Run.dose_until_mixed(edit self, devices: Rig, edit file: Recorder, signal
 
   // Neither a rescue nor another dose comes between a dose and its weighing.
   claim before plan.rescue(_, _, _) { is_every_dose_weighed() }
-  claim before dispenser.Dispenser.dose(_, _, _) { is_every_dose_weighed() }
+  claim before Dispenser.dose(_, _, _) { is_every_dose_weighed() }
+
+  // A gain is credited to the pigment that was last sent, by the settled reading that followed it.
+  claim before Batch.record_dose(current, index, reading) {
+    Dispenser.dose called and is_for_last_dose(current, index, reading)
+  }
 
   // No dose follows an interrupt, or goes by a stale weighing.
   claim before Run.dose(run, _, _, _) {
     has_just_checked(run.weighed_at) and is_dated(run, old self)
   }
 
-  // Every dose follows a save.
+  // Every dose follows a save, and every save is for a dose.
+  claim before Recorder.save(_, latest) { latest.stage is :open(_, _) }
   claim before Run.dose(run, _, index, mg) { is_saved_as_open(run, index, mg) }
-  claim file.has_saved or (Recorder.save never returned _ and dispenser.Dispenser.dose never called)
+  claim file.has_saved or (Recorder.save never returned _ and Dispenser.dose never called)
 
   loop {
-    invariant file.has_saved
-      or (Recorder.save never returned _ and dispenser.Dispenser.dose never called)
+    invariant file.has_saved or (Recorder.save never returned _ and Dispenser.dose never called)
     invariant keeps_up(@batch, @supply, old self, devices) and is_dated(self, old self)
     invariant is_every_dose_weighed() and has_waited_for_late_doses()
     invariant continues(@batch, old @batch)
@@ -122,6 +127,12 @@ pub fn Run.dose_until_mixed(edit self, devices: Rig, edit file: Recorder, signal
         file.save(opened) catch e { fail Stop.unsaved(e) }
         if @weigh_until_fresh(devices, signals) is :changed { continue }
         @open = open_dose.of(opened, is_resumed: false)
+
+        // `dose` requires these, and the prover is slow to find them from inside a closure.
+        prove plan.is_safe_dose(@batch, @supply, index, mg)
+        prove totals_agree(self, devices)
+        prove can_be_saved(self)
+        prove @open is some(open) and open.index == index and is_newly_open(open, self)
 
         // A dose that has been sent is weighed even after Ctrl-C, so that the record is complete.
         tasks.uncanceled(forever, () => @dose(devices, index, mg))

@@ -22,6 +22,11 @@ pub type OpenDose {
 
 // Returns the dose that's open in a checkpoint, if there is one.
 pub fn of(saved: Checkpoint, is_resumed: Bool) -> OpenDose? {
+  claim (result is not none) == (saved.stage is :open(_, _))
+  claim if result is some(open) {
+    identical(open.saved, saved) and identical(open.highest, saved.supply)
+  }
+
   :open(index, mg) = saved.stage else return none
   pigment = saved.batch.portions[index].ingredient.pigment
   OpenDose { saved, index, pigment, mg, is_resumed, highest: saved.supply }
@@ -122,10 +127,11 @@ pub spec fn has_only_real_levels(open: OpenDose?, at_first: OpenDose?) -> Bool {
   }
 }
 
-// Whether a dose of `dosed` was open, and the latest status had the canister of `other` lower than
-// at first, or than in an earlier status.
-pub spec fn is_real_stray_pour(at_first: OpenDose?, dosed: Str, other: Str) -> Bool {
-  at_first is some(began)
+// Whether a stop is for a stray pour during the dose that was open, and the latest status had the
+// canister that it names lower than at first, or than in an earlier status.
+pub spec fn is_real_stray_pour(stop: Stop, at_first: OpenDose?) -> Bool {
+  stop is :stray_pour(dosed, other)
+    and at_first is some(began)
     and dosed == began.pigment
     and other != dosed
     and last Dispenser.status returned latest

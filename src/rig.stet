@@ -56,9 +56,8 @@ pub fn Rig.weigh_and_watch(self, occasion: Occasion, edit open: OpenDose?) -> Sa
   }
 
   // It fails with a stray pour if, and only if, a status shows one.
-  claim if fails Stop.stray_pour(dosed, other) { is_real_stray_pour(old open, dosed, other) }
-  claim fails Stop.stray_pour(_, _) or is_watched(open, old open)
-  claim if fails Stop(stop) { stop is :stray_pour(_, _) }
+  claim if fails Stop(stop) { is_real_stray_pour(stop, old open) }
+  claim fails Stop(_) or is_watched(open, old open)
   claim is_same_dose(open, old open)
 
   // A wrong address is reported at once, and not when patience runs out.
@@ -73,8 +72,9 @@ fn Rig.sample(self, edit open: OpenDose?) -> Sample {
     last Dispenser.status returned status and identical(status, result.status)
   }
 
-  claim if fails Stop.stray_pour(dosed, other) { is_real_stray_pour(old open, dosed, other) }
-  claim fails Stop.stray_pour(_, _) or is_watched(open, old open)
+  claim if fails Stop(stop) { is_real_stray_pour(stop, old open) }
+  claim fails Stop(_) or is_watched(open, old open)
+  claim is_same_dose(open, old open)
   claim has_only_real_levels(open, old open)
 
   // An idle dispenser only vouches for a weight that's read afterward.
@@ -138,8 +138,9 @@ fn Rig.settle(self, edit open: OpenDose?) -> Sample {
     last Dispenser.status returned status and identical(status, result.status)
   }
 
-  claim if fails Stop.stray_pour(dosed, other) { is_real_stray_pour(old open, dosed, other) }
-  claim fails Stop.stray_pour(_, _) or is_watched(open, old open)
+  claim if fails Stop(stop) { is_real_stray_pour(stop, old open) }
+  claim fails Stop(_) or is_watched(open, old open)
+  claim is_same_dose(open, old open)
 
   sockets.receive_signals([:cont], pauses => @poll(edit open, pauses))
 }

@@ -100,11 +100,10 @@ pub fn Run.resume(edit self, devices: Rig) {
   }
 
   // The harm would be a batch lost to a false stray pour. The canister that's named really fell.
-  claim if fails Stop.stray_pour(dosed, other) {
-    is_real_stray_pour(old @open, dosed, other) and @open is not none
-  }
+  claim if fails Stop(stop) and stop is :stray_pour(_, _) { is_real_stray_pour(stop, old @open) }
 
-  // Or else it stays open, as it was, and nothing is credited.
+  // A dose that isn't credited stays open, as it was.
+  claim if fails Stop.stray_pour(_, _) { @open is not none }
   claim if @open is not none {
     is_same_dose(@open, old @open) and @batch.portions == old @batch.portions
   }

@@ -7,12 +7,13 @@ pub const max_dry_doses = 5
 fn Run.dose(edit self, devices: Rig, index: Size, mg: PositiveMg) {
   proved require plan.is_safe_dose(@batch, @supply, index, mg) and totals_agree(self, devices)
   proved require @open is some(open) and open.index == index and is_newly_open(open, self)
-  claim before dispenser.Dispenser.dose(_, asked, asked_mg) {
+  proved require can_be_saved(self)
+  claim before Dispenser.dose(_, asked, asked_mg) {
     asked == (old @batch).portions[index].ingredient.pigment and asked_mg == mg
   }
 
   claim @batch.first_reading == old @batch.first_reading and continues(@batch, old @batch)
-  claim @batch.factor == old @batch.factor
+  claim @batch.factor == old @batch.factor and @policy == old @policy and can_be_saved(self)
 
   // The dose stays open if, and only if, it couldn't be weighed or credited.
   claim @tallies.size == old @tallies.size
@@ -26,7 +27,7 @@ fn Run.dose(edit self, devices: Rig, index: Size, mg: PositiveMg) {
   claim not (fails :blocked(_)) and not (fails :beyond_rescue(_, _))
 
   // One dose is sent, and its pigment is the only one that's credited.
-  claim dispenser.Dispenser.dose.calls.size == 1
+  claim Dispenser.dose.calls.size == 1
   claim every at, portion in old @batch.portions {
     at == index or @batch.portions.get(at) == portion
   }
@@ -39,7 +40,7 @@ fn Run.dose(edit self, devices: Rig, index: Size, mg: PositiveMg) {
   claim if fails :stray_pour(_, _) { @batch.portions == old @batch.portions }
 
   // The harm would be a batch lost to a false stray pour. The canister that's named really fell.
-  claim if fails :stray_pour(dosed, other) { is_real_stray_pour(old @open, dosed, other) }
+  claim if fails Stop(stop) and stop is :stray_pour(_, _) { is_real_stray_pour(stop, old @open) }
 
   // Answered or not, the dose goes in its own pigment's totals.
   claim if succeeds {
@@ -150,8 +151,9 @@ fn Run.do_totals_differ(self, index: Size, devices: Rig) -> Bool {
 
 // Saves a stray pour, and then tries to weigh it for the table. None of it is credited.
 pub fn Run.save_and_weigh_stray_pour(edit self, devices: Rig, stop: Stop, edit file: Recorder) {
-  proved require can_be_saved(self) and stop is :stray_pour(_, _)
-  claim @batch.portions == old @batch.portions
+  proved require can_be_saved(self) and @open is not none and stop is :stray_pour(_, _)
+  claim can_be_saved(self) and @batch.portions == old @batch.portions
+  claim @batch.first_reading == old @batch.first_reading and continues(@batch, old @batch)
 
   // The run may be killed while it waits. If this fails, its last save tries again, and reports it.
   file.save(@checkpoint_after(stop)) catch _ {}

@@ -10,7 +10,11 @@ fn Run.weigh_until_fresh(edit self, devices: Rig, signals: Interrupts) -> Levels
   claim succeeds or fails :interrupted | :unconfirmed(_) | :disturbed(_, _)
   claim identical(self, Run { ..old self, supply: @supply, weighed_at: @weighed_at })
   claim if succeeds or fails :interrupted {
-    keeps_up(@batch, @supply, old self, devices) and is_dated(self, old self)
+    (Rig.settle never called and identical(self, old self))
+      or (Run.weigh_again returned _
+        and has_latest_weight(@batch, devices.noise_mg)
+        and has_latest_levels(@supply)
+        and has_latest_time(self))
   }
 
   claim if succeeds and result is :unchanged {
@@ -21,7 +25,6 @@ fn Run.weigh_until_fresh(edit self, devices: Rig, signals: Interrupts) -> Levels
 
   loop {
     // It only comes round again if a new weighing found the same weight and levels.
-    invariant keeps_up(@batch, @supply, old self, devices) and is_dated(self, old self)
     invariant @supply == old @supply
 
     if signals.have_come() { fail Stop.interrupted }

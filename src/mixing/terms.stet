@@ -11,9 +11,9 @@ pub spec fn has_latest_weight(batch: Batch, slack_mg: Int) -> Bool {
 // After a resume, or after weighing again, and until the next dose, the old weight may stand for
 // one that's within the noise. Otherwise it has to be exact.
 pub spec fn allowed_slack_mg(devices: Rig) -> Int {
-  was_resumed = restore returned _ and dispenser.Dispenser.dose never called
+  was_resumed = restore returned _ and Dispenser.dose never called
   was_weighed_again = Run.weigh_again returned _
-    and after dispenser.Dispenser.dose(_, _, _) returned _ { Run.weigh_again returned _ }
+    and after Dispenser.dose(_, _, _) returned _ { Run.weigh_again returned _ }
   if was_resumed or was_weighed_again { devices.noise_mg } else { 0 }
 }
 
@@ -31,7 +31,7 @@ pub spec fn has_latest_time(run: Run) -> Bool {
 // and levels if the function has weighed or dosed, and otherwise for those that it began with.
 spec fn keeps_up(batch: Batch, supply: Supply, began: Run, devices: Rig) -> Bool {
   (Rig.settle never called
-      and dispenser.Dispenser.dose never called
+      and Dispenser.dose never called
       and batch.last_reading == began.batch.last_reading
       and identical(supply, began.supply))
     or (has_latest_weight(batch, allowed_slack_mg(devices)) and has_latest_levels(supply))
@@ -40,19 +40,25 @@ spec fn keeps_up(batch: Batch, supply: Supply, began: Run, devices: Rig) -> Bool
 // ## Weighing every dose
 
 pub spec fn is_every_dose_weighed() -> Bool {
-  after dispenser.Dispenser.dose(_, _, _) returned _ { Rig.settle returned _ }
+  after Dispenser.dose(_, _, _) returned _ { Rig.settle returned _ }
 }
 
 pub spec fn has_waited_for_late_doses() -> Bool {
-  after dispenser.Dispenser.dose(_, _, _) returned :unanswered(_) {
-    Rig.wait_for_late_dose returned _
-  }
+  after Dispenser.dose(_, _, _) returned :unanswered(_) { Rig.wait_for_late_dose returned _ }
+}
+
+// Whether a credit is for the portion that was last sent, by the settled reading that followed it.
+pub spec fn is_for_last_dose(current: Batch, index: Int, reading: Int) -> Bool {
+  was_last_sent(current, index)
+    and last Rig.settle returned settled
+    and reading == settled.weight.mg
+    and is_every_dose_weighed()
 }
 
 // Whether the last dose was of this portion. If this run has sent none, that's the open one.
-pub spec fn was_last_sent(current: Batch, index: Int) -> Bool {
-  if dispenser.Dispenser.dose called {
-    last dispenser.Dispenser.dose(_, pigment, _) returned _
+spec fn was_last_sent(current: Batch, index: Int) -> Bool {
+  if Dispenser.dose called {
+    last Dispenser.dose(_, pigment, _) returned _
       and current.portions.get(index) is some(portion)
       and portion.ingredient.pigment == pigment
   } else {
