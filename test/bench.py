@@ -16,11 +16,7 @@ import time
 
 CTRL_C, CTRL_Q, CTRL_S = b"\x03", b"\x11", b"\x13"
 RECORD = ("--record", "batch.rec")
-RECIPE = {
-    "name": "Grey 1",
-    "container_mg": 10_000,
-    "ingredients": [{"pigment": "white", "mg": 800, "tolerance_mg": 10}],
-}
+WHITE = ("white", 800, 10)  # a pigment, its milligrams and its tolerance
 
 
 class Handler(http.server.BaseHTTPRequestHandler):
@@ -69,15 +65,22 @@ class Bench(http.server.ThreadingHTTPServer):
         self.before_reply = lambda _path: None
         self.closes_after = None  # seconds from a reply to the end of its connection
         self.on_signal = signal.SIG_DFL  # what the run inherits, whatever this script did
+        self.devices = self  # the server that the run is pointed at
+        self.pipes_table = False  # standard output goes to `table`, and not to the terminal
         self.folder = pathlib.Path(tempfile.mkdtemp(dir="."))
-        (self.folder / "r.json").write_text(json.dumps(RECIPE))
+        self.write_recipe(10_000, [WHITE])
         threading.Thread(target=self.serve_forever, daemon=True).start()
 
     def __exit__(self, *_):
         self.process.kill()
 
+    def write_recipe(self, container_mg, parts):
+        ingredients = [dict(zip(("pigment", "mg", "tolerance_mg"), part)) for part in parts]
+        recipe = {"name": "Grey 1", "container_mg": container_mg, "ingredients": ingredients}
+        (self.folder / "r.json").write_text(json.dumps(recipe))
+
     def start(self, *options):
-        url = f"http://127.0.0.1:{self.server_port}"
+        url = f"http://127.0.0.1:{self.devices.server_port}"
         self.keyboard, terminal = pty.openpty()
 
         def take_terminal():
@@ -90,8 +93,9 @@ class Bench(http.server.ThreadingHTTPServer):
             cwd=self.folder,
             env={**os.environ, "DISPENSER_URL": url, "SCALE_URL": url},
             stdin=terminal,
-            stdout=terminal,
+            stdout=subprocess.PIPE if self.pipes_table else terminal,
             stderr=terminal,
+            text=True,
             start_new_session=True,
             preexec_fn=take_terminal,
         )
@@ -122,12 +126,16 @@ class Bench(http.server.ThreadingHTTPServer):
 
     def outcome(self):
         """Returns the exit code, and what the terminal shows, with single spaces."""
-        exit_code = self.process.wait(60)
+        self.table, _ = self.process.communicate(timeout=60)
         shown = b""
         with contextlib.suppress(OSError):
             while piece := os.read(self.keyboard, 4096):
                 shown += piece
-        return exit_code, " ".join(shown.decode().split())
+        return self.process.returncode, " ".join(shown.decode().split())
+
+    def run(self, *options):
+        self.start(*options)
+        return self.outcome()
 
     def expect_usual_batch(self):
         exit_code, shown = self.outcome()

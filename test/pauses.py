@@ -1,12 +1,11 @@
 #!/usr/bin/env python3
 # Pauses the built command with real signals and a real terminal.
-import json
 import signal
 import sys
 import time
 
 sys.dont_write_bytecode = True
-from bench import CTRL_C, CTRL_Q, CTRL_S, RECIPE, RECORD, run_side_by_side
+from bench import CTRL_C, CTRL_Q, CTRL_S, RECORD, WHITE, run_side_by_side
 
 
 def hold_output_during_first_dose(bench, options):
@@ -72,9 +71,7 @@ def canister_changed(bench, options):
 
 
 def rescue_after_canister_changed(bench):
-    red = {"pigment": "red", "mg": 100, "tolerance_mg": 10}
-    recipe = {**RECIPE, "ingredients": [*RECIPE["ingredients"], red]}
-    (bench.folder / "r.json").write_text(json.dumps(recipe))
+    bench.write_recipe(10_000, [WHITE, ("red", 100, 10)])
 
     def overshoot():
         bench.press(CTRL_S)
