@@ -4,8 +4,8 @@
 None.
 
 ## Rules that must always hold
-These hold across all of a batch's runs, with the gain counted from the empty container. FILE is the one
-that `--record` names.
+These hold across all of a batch's runs, with the gain counted from the empty container. README.md
+explains the terms.
 
 1. An unanswered dose is never repeated before the scale has settled and been read.
 2. The table, with its `unexplained` row, adds up exactly to the gain that the scale measured.
@@ -23,68 +23,75 @@ that `--record` names.
    is never called mixed.
 9. A run that exits with 2 or 3 has sent no dose, leaves FILE as it was, and creates none.
 10. A pigment that lacks `--finish` times its tolerance or less, by its current target, is asked for all
-    of that in one dose, if rule 4 allows. Without `--finish`, that never applies.
+    of that in one dose, if rule 4 allows.
 11. No dose follows Ctrl-C, SIGTERM or SIGHUP, or goes by a weighing that's over 10 s old. Only the
     instant before a dose is sent can't be covered.
 
 ## Other rules
-- Pigments are poured in the recipe's order, and each is left alone once it's within its tolerance.
-- A tolerance must be less than its ingredient, and at least `--noise` and the dispenser's smallest
-  dose.
-- A recipe with an unknown field or a repeated pigment is refused, and so is one that adds up to more
-  than its `container_mg`.
+
+### Beginning
+- A recipe is refused if it has an unknown field, repeats a pigment or adds up to more than its
+  `container_mg`. A tolerance must be less than its ingredient, and at least the smallest dose.
 - Mistakes are reported in this order: the options, an unreadable recipe, a tolerance below `--noise`,
   a recipe that's larger than its container, `--record` and its FILE, and the addresses.
-- A dose is unanswered unless it gets a 200 within 30 s. That includes a dose that's refused.
 - A run waits for `--grace` before its first weighing, in case a killed run's dose is on its way.
 - The container counts as empty if the scale shows zero, give or take `--noise`.
-- The scale has settled when three samples in a row, half a second apart, are stable and within
-  `--noise` of each other, with the dispenser idle. The last one is recorded.
-- Once a run is waiting for that, failed reads are tried again until `--patience` runs out. It starts
-  afresh whenever the dispenser is busy and the weight reaches a new high, and when a run that was
-  suspended is continued. Settling takes a second, which counts toward it.
-- When patience has run out, the wait ends at the next sample that shows a fault, and that's the reason
-  given. So a steady rig is weighed however slowly it replies. If any of the dispenser's reads failed
-  during the wait, that's reported too.
-- A weighing's age counts from when its last sample was begun, since that gives the levels as well as
-  the weight. Time that the computer spends asleep counts.
-- An old weighing is taken again before a rescue too, but not before the batch is called mixed, or is
-  stopped for want of room or pigment. That doesn't wait for `--grace`, or count dry doses afresh.
-- A rescue makes the overshot pigment exact. If that doesn't fit, it enlarges the batch just enough
-  to leave that pigment at the top of its tolerance.
-- A recipe or a rescue fits if each short pigment can reach its full target. It doesn't count on
-  pigments ending at the bottom of their tolerances.
-- A tolerance stays the same number of milligrams when the batch is enlarged.
-- The canisters' levels are taken afresh at each weighing, so a refill or a removal counts from then.
-  If one runs low during a batch, dosing goes on until it can't supply the next dose.
-- If there isn't the room or the pigment for half of what's lacking, or for all of it where `--finish`
-  applies, the dose is the least that reaches the tolerance. If that doesn't fit either, the batch
-  stops, and the reason goes by that dose.
-- Five doses in a row that pour nothing stop the batch. A dose counts as that too if its gain is within
-  `--noise`, is under half of what was asked, rounded down, and leaves the pigment short. The gain is
-  still recorded.
+- A recipe or a rescue only fits if each short pigment can reach its full target.
+
+### Dosing
+- Pigments are poured in the recipe's order, and each is left alone once it's within its tolerance.
+- Each request has a connection of its own. A dose is unanswered unless it gets a 200 within 30 s.
+- If the usual dose doesn't fit, the dose is the least that reaches the tolerance. If that doesn't fit
+  either, the batch stops, and the reason goes by that dose.
+- The levels are taken afresh at each weighing, so a refill or a removal counts from then, and a low
+  canister is used until it can't supply the next dose. A level below zero counts as zero.
+- Five dry doses in a row stop the batch. A dose is dry if it pours nothing, or if its gain is within
+  `--noise`, is under half of what was asked, rounded down, and leaves the pigment short. That gain is
+  still credited. A resume counts afresh, but a run that weighs again doesn't.
+- A rescue makes the overshot pigment exact. If that doesn't fit, it leaves that pigment at the top of
+  its tolerance. Tolerances stay the same number of milligrams.
+
+### Weighing
+- `--patience` covers failed reads, which are tried again, and the second that settling takes. It starts
+  afresh when the weight reaches a new high with the dispenser busy, after Ctrl-Z and `fg`, and after a
+  stray pour. Once it has run out, the next sample with a fault ends the wait, so a steady rig is weighed
+  however slowly it replies. That fault is reported, and so is any failure to read the dispenser.
+- A weighing's age counts from when its last sample was begun, and includes time that the computer spends
+  asleep. An old one is taken again, without `--grace`, before a dose or a rescue, but not before the
+  batch is called mixed or is stopped for want of room or pigment.
+- A resume with no open dose, or a run that weighs again, goes on if the weight is within `--noise` of the
+  old one, and the difference goes into the next dose's gain. Otherwise the resume exits with 3, and the
+  run prints the difference as `unexplained`. Either way, a resume goes on once the container is back.
 - A dip of up to `--noise` below what has been poured is made up before any pigment is credited. A
   deeper one stops the batch.
-- From a dose until its weighing, a resume's included, any status that shows another canister lower than
-  when it was last read is a stray pour, even if the scale can't be read just then. A canister that was
-  missing at the weighing before the dose counts from the first status that shows it.
-- A stray pour is saved as soon as it's seen. The run then tries to weigh, with its `--patience` afresh,
-  and that gain is `unexplained`. If it can't weigh, it still reports only the stray pour.
-- A run that exits with 4 and leaves a dose open saves the levels at which it last read the other
-  canisters, so a resume goes by those.
-- If a dose gives several reasons to stop, the first of these is reported: another canister went down,
-  the weight fell, the two totals differ, a resumed dose's canister is higher or missing, and five doses
-  poured nothing.
-- `--scale-only` turns off just the comparison of the totals, and the check of a resumed dose's canister.
-  The levels still limit doses and rescues, and still show a stray pour.
-- SIGTERM and SIGHUP are handled like a first Ctrl-C. The run then ends by that signal, and not with one
-  of its exit codes. Only Ctrl-C quits at once when it's repeated.
-- FILE is written before each dose, at a stray pour, and before the table is printed. So a new batch only
-  finds that it can't be written after its first weighing.
-- Exit 4 outranks exit 3 when FILE can't be written. A resume that has sent no dose, finds a reason for
-  exit 4 and then fails to save prints the table and both messages.
-- A batch whose last save fails isn't called mixed until a resume has saved it.
-- Putting the ingredients in another order changes the recipe. Laying out its JSON differently doesn't.
-- `container_mg` can't be less than it was when FILE was last written.
-- A resume compares every pigment's totals after it has checked the weight or judged the open dose. An
-  open dose that passes is credited, even if another pigment's totals then stop the batch.
+
+### Judging a dose
+- A dose after which its canister is higher or missing is left out of both totals. If it's a resume that
+  finds that, the dose fails, with exit 4.
+- A dose that stops the batch with exit 4 stays open, any gain that was weighed is `unexplained`, and
+  earlier credits stay. A resume judges it again by the weight and levels from before it, except that the
+  other canisters count as that run last read them.
+- If a dose gives several reasons to stop, the first of these is reported: a stray pour, the weight fell,
+  the two totals differ, a resumed dose's canister is higher or missing, and five dry doses.
+- Any status that shows another canister lower than when it was last read is a stray pour, even if the
+  level recovers or the scale can't be read. A canister that's fitted counts from its first status. The
+  run saves the stray pour at once and then tries to weigh it, but reports only the stray pour if it
+  can't. Ctrl-C cuts that weighing short only if the dose was an earlier run's.
+- `--scale-only` turns off just the comparison of the totals, which are still kept, and the check of a
+  resumed dose's canister.
+
+### Stopping and resuming
+- SIGTERM and SIGHUP are handled like a first Ctrl-C, even when they're repeated. The run then ends by
+  its signal, and not with one of its exit codes.
+- FILE is written before each dose and before the table is printed, so a new batch only finds that it
+  can't be written after its first weighing.
+- A failed save stops the run, with exit 3 if it's the run's first, and otherwise with the table and exit 1.
+  A reason for exit 4 outranks both, and is printed with the table and the failed save. A batch whose last
+  save fails isn't called mixed until a resume has saved it.
+- A resume of a mixed batch prints its table again and exits with 0. One of a stray pour repeats its table
+  and message, and exits with 4. Neither needs the addresses.
+- A resume refuses ingredients in another order, and a `container_mg` that's less than FILE's. The
+  layout of the recipe's JSON doesn't matter.
+- Credits, enlarged targets and totals carry over, and the table covers the whole batch. A resume compares
+  every pigment's totals after it has checked the weight or judged the open dose, and exits with 4 if any
+  differ by too much. An open dose that passed stays credited.

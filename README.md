@@ -1,23 +1,29 @@
 # dispense
 
-Mixes a batch of paint with a networked pigment dispenser and a scale. Each dose asks for half of
-what a pigment still lacks, or with `--finish` for all of it once the target is close. Only the scale
-says what was poured. If a pigment overshoots, the others are enlarged to match. It prints the actual
-recipe, or why the batch can't be saved.
+This command mixes a batch of paint with a pigment dispenser and a scale, both controlled over HTTP.
+Pigment can't be taken back out, so each dose asks for only half of what a pigment still lacks. After
+each dose, answered or not, the command weighs the container and *credits* the gain to that pigment,
+which means counting it as poured. If a pigment overshoots, the command tries a *rescue*, in which it
+enlarges the others to match. It ends by printing the actual recipe, or why the batch can't be saved.
 
-## Running it
+## Mixing a batch
 
-Put an empty container on the scale, zero the scale, and give the command a recipe, with the devices'
-addresses in `DISPENSER_URL` and `SCALE_URL`. This tries it on a pretend rig, in about a minute:
+Write a recipe such as [examples/sage.json](examples/sage.json). It has a `name`, the `container_mg`
+that the container can hold, and `ingredients`, each with a `pigment`, its `mg` and a `tolerance_mg`.
+Weights are whole milligrams, up to a tonne.
+
+Put an empty container on the scale, zero the scale, and run the command with the devices' addresses.
+This example starts a pretend dispenser and scale, mixes for about a minute, and then stops them:
 
     stet build
-    python3 examples/practice_rig.py 8700 &
-    sleep 1
     export DISPENSER_URL=http://127.0.0.1:8700 SCALE_URL=http://127.0.0.1:8700
+    python3 examples/practice_rig.py 8700 & rig=$!
+    sleep 1
     tmp/main examples/sage.json
+    kill $rig
 
-Each dose is logged on standard error. The pretend rig loses one reply and pours too much black, so
-standard output gets:
+Each dose is logged on standard error. The pretend rig loses one reply and pours too much black, so the
+batch is rescued, and standard output gets this table:
 
     Sage 12: mixed
     pigment  recipe mg  target mg  poured mg  off by
@@ -26,13 +32,40 @@ standard output gets:
     black         4000       4400       4400       0
     total       100000     110000     109847    -153
 
-A recipe such as [examples/sage.json](examples/sage.json) has a `name`, the `container_mg` that the
-container can hold, and `ingredients`, each with a `pigment`, its `mg` and a `tolerance_mg`. Weights
-are whole milligrams, up to a tonne.
+A batch that stopped may also have an `unexplained` row, for weight that's credited to no pigment.
 
-To check a recipe away from the rig, run it with no addresses set. Mistakes in the options and the
-recipe are reported first, so `DISPENSER_URL isn't set` means that none was found. Whether the
-canisters hold enough is only checked at the rig.
+Ctrl-C stops the run once the current dose has been weighed, and prints the table. A second one quits
+at once. Neither stops a pour that has begun.
+
+To check a recipe away from the rig, run it with no addresses set. `DISPENSER_URL isn't set` then means
+that no mistake was found, though only the rig can say whether its canisters hold enough.
+
+| Exit code | Meaning |
+|-|-|
+| 0 | The batch is mixed. |
+| 1 | It can't be finished as things are. The table says what's in the container. |
+| 2 | The command line, an address, the recipe or the record is wrong. This run sent no dose. |
+| 3 | This run sent no dose, because a device isn't ready, the container isn't empty or as it was saved, the dispenser can't make the recipe, or the record can't be written. |
+| 4 | It stopped, and what's in the container isn't known. The table has what was weighed. |
+
+## Resuming a batch
+
+With `--record FILE`, a batch that stops or is killed can go on once you've fixed the cause. This
+example starts a fresh rig, stops the run partway as Ctrl-C would, and resumes it to get the same table:
+
+    rm -f tmp/sage.rec
+    python3 examples/practice_rig.py 8700 & rig=$!
+    sleep 1
+    tmp/main examples/sage.json --record tmp/sage.rec & run=$!
+    sleep 30; kill $run; wait $run
+    tmp/main examples/sage.json --record tmp/sage.rec --resume
+    kill $rig
+
+A resume weighs first, and judges any *open* dose, which is one that may have been sent but isn't
+credited in FILE. It goes by its own options. The recipe's name and ingredients can't change, but
+`container_mg` may grow, and a rescue that didn't fit is then tried again.
+
+## Options
 
 | Option | Default | Meaning |
 |-|-|-|
@@ -40,82 +73,33 @@ canisters hold enough is only checked at the rig.
 | `--patience TIME` | 2m | How long to wait for a settled reading. At least 2s |
 | `--noise N` | 2 | How many milligrams the scale may flicker by at rest. No tolerance may be less |
 | `--finish N` | 1 | Ask for the rest in one dose once a pigment lacks N times its tolerance or less. From 1 to 1000 |
-| `--scale-only` | off | Don't check the scale against the canisters, for a dispenser that only estimates its levels |
+| `--scale-only` | off | Don't check the scale against the canisters, for a dispenser that only estimates their levels |
 | `--record FILE` | none | Keep the batch in FILE as it goes. A new batch refuses a FILE that exists |
 | `--resume` | off | Go on with the batch in FILE |
 
-| Exit code | Meaning |
-|-|-|
-| 0 | The batch is mixed. |
-| 1 | It can't be finished as things are. The table says what's in the container. |
-| 2 | The command line, an address, the recipe or FILE is wrong. This run sent no dose. |
-| 3 | This run sent no dose: a device isn't ready, the container isn't empty or as it was saved, the dispenser can't make the recipe, or FILE can't be written. |
-| 4 | It was stopped, and what's in the container isn't known. The table has what was weighed. |
+Halving leaves each pigment a little short. For 800 mg with a tolerance of 10, the default takes seven
+doses and ends at 797 mg, while `--finish 10` sends 400, 200, 100 and 100.
 
-If the table can't be written, the run ends with 101, or by SIGPIPE if its reader has gone, whether or
-not the batch was mixed. The log on standard error still has each dose that was credited.
+**A larger `--finish` needs spare room,** since it overshoots more often. In a model whose doses scatter
+by 5%, Sage 12 in a container of just its own size ends mixed 100% of the time with N = 1, 85% with 2
+and 59% with 10. With 0.5% to spare, all three are 100%.
 
-Ctrl-C stops once the current dose has been weighed, and prints the table. A second one quits at
-once. Neither stops a pour that has begun.
+## When the scale isn't believed
 
-## Pausing a run
+A *weighing* is three samples in a row, half a second apart, in which the dispenser is idle and the
+scale is stable and varies by no more than `--noise`. The last sample gives the weight and the
+canisters' levels. A batch stops with exit code 4 if a dose can't be weighed, if the weight falls, or
+in these three cases:
 
-Ctrl-Z, Ctrl-S or a slow disk can hold a run up. If its weighing is then over 10 s old, it weighs again
-before it doses. If that's within `--noise` of the old weight, it goes on by the fresh levels. Otherwise,
-or if it can't weigh, it sends no dose and exits with 4. Earlier credits stay, and any difference is
-`unexplained`. With `--record`, a resume goes on once the container is back.
+- **The scale and a canister disagree.** Each pigment has two totals: what it has been credited with,
+  and how far its canister fell during its doses. They may differ by its tolerance plus `--noise`.
+- **Another canister falls while a dose is open.** This is a *stray pour*. The scale can't tell the two
+  pigments apart, so not even a resume goes on.
+- **The container was disturbed during a pause.** If Ctrl-Z, Ctrl-S or a slow disk leaves a weighing
+  over 10 s old, the run weighs again before it doses. It stops if it can't, or if the weight has
+  changed by more than `--noise`.
 
-After Ctrl-Z and `fg`, the wait for a settled reading gets its `--patience` afresh.
-
-## Landing on the target
-
-Halving all the way, as the default `--finish 1` does, leaves each pigment near the bottom of its
-tolerance. For 800 mg with a tolerance of 10, it sends 400, 200, 100, 50, 25, 12 and 10, and ends with
-797 mg. With `--finish 10`, it sends 400, 200, 100 and 100.
-
-A larger N takes fewer doses but overshoots more often. A dose for the rest is judged like any other:
-if it leaves the pigment short, the next asks for the rest again, and if it overshoots, the batch is
-rescued. What's lacking goes by the current target, so this applies after a rescue too. N isn't saved
-in FILE.
-
-## When the scale and a canister disagree
-
-After every dose, answered or not, two totals are compared for its pigment: what the scale has credited
-to it, and how far its canister fell between the weighings before and after each of its doses. If they
-differ by more than the pigment's tolerance plus `--noise`, the batch stops with exit code 4. That
-dose's gain is `unexplained`, and earlier credits stay. Otherwise the table goes by the scale alone.
-
-A dose after which the canister is higher, or missing, is left out of both totals.
-
-Between a dose and its weighing, any status that shows another canister lower than when it was last read
-is a *stray pour*, even if the level recovers or the scale never settles. The batch stops for good with
-exit code 4, and nothing is credited. The run still tries to weigh, for the table.
-
-## Resuming a batch
-
-With `--record`, a batch that stops or is killed can go on once you've fixed the cause. On a fresh
-pretend rig, this ends with the same table as above:
-
-    tmp/main examples/sage.json --record tmp/sage.rec             # press Ctrl-C after a few doses
-    tmp/main examples/sage.json --record tmp/sage.rec --resume
-
-A resume goes by its own options. The recipe's name and ingredients can't change, but `container_mg`
-may grow, and a rescue that didn't fit is tried again. Credits, enlarged targets and the two totals
-carry over, and the table covers the whole batch. Dry doses are counted afresh. The totals are kept
-under `--scale-only` too, and a resume without it exits with 4 if they're already too far apart.
-
-A dose is *open* if it may have been sent and its weighing wasn't saved, or if it stopped the batch
-with exit 4.
-
-| FILE has | A resume |
-|-|-|
-| A mixed batch | Prints the table again and exits with 0. It needs no addresses. |
-| A stray pour | Repeats that table and message, and exits with 4. It needs no addresses. |
-| An open dose | Waits for `--grace`, weighs, and judges the dose against the weight and levels from before it. Without `--scale-only`, it also fails if its canister is higher or missing. A dose that fails stays open, with exit 4. |
-| No open dose | Waits for `--grace`, weighs, and exits with 3 unless that's within `--noise` of the saved weight. The difference goes into the next dose's gain. The levels are taken afresh. |
-
-If FILE can't be written, the run stops before any further dose: with exit 3 if it has sent none, and
-otherwise with the table and exit 1, unless 4 applies. Exits 2 and 3 leave FILE as it was.
+[NOTES.md](NOTES.md) has the finer rules.
 
 ## What the devices have to do
 
@@ -125,134 +109,95 @@ otherwise with the table and exit 1, unless 4 applies. Exits 2 and 3 leave FILE 
 | Dispenser | `POST /doses` with `{"pigment": "white", "mg": 500}` | 200, once the pour is over |
 | Scale | `GET /reading` | `{"mg": 500, "stable": true}` |
 
-The dispenser has to be `busy` while it pours, and a canister's `remaining_mg` may only fall when
-that pigment is poured. A level below zero counts as zero. The scale has to notice a pour within a
-second of its end. Each request is sent on a connection of its own, which the device may then close.
+The dispenser has to be `busy` while it pours, and a canister's level may only fall when that pigment
+is poured. The scale has to notice a pour within a second of its end.
 
 ## Limits
 
-- **A dose has to begin within `--grace` of its request ending, or never.** No reading can show that
-  one is still on its way. A later one is poured as well as its repeat, and may land after the batch
-  has been called mixed.
-- **A pause in the instant before a dose is sent can't be caught.** That dose goes when the run does,
+- A dose has to begin within `--grace` of its request ending, or never. A later one is poured as well as
+  its repeat, and may land after the batch has been called mixed.
+- Only one run may use a rig at a time, and nothing locks it. Two that both find the container empty can
+  credit each other's doses, and one may still say `mixed`.
+- A pause in the instant before a dose is sent can't be caught. That dose goes when the run does,
   however old its weighing is, and even after a signal.
-- **Only one run may use a rig at a time.** Nothing locks it, and a second run only refuses if there's
-  pigment on the scale by its first weighing. Two that both go ahead can record each other's doses as
-  their own, and one may still say `mixed`.
-- **A refill that's no larger than the pour can't be told from a fault.** If the canister that's being
-  dosed is topped up by that little, it seems to have poured less than the scale shows, which may stop
-  the batch. After a larger refill or a removal, nothing checks the scale for that dose, and there's no
-  warning.
-- **The canisters' allowance comes on top of the tolerance.** A scale that's wrong by no more than the
-  tolerance plus `--noise` passes, so a small ingredient can be called mixed though none was poured.
-- **A fall below zero isn't seen,** so it isn't taken for a stray pour.
-- **A resume doesn't first check that the rest still fits.** It may pour more of one pigment, and only
-  then stop for want of another.
-- **A tight container leaves no margin.** `--finish` keeps no room for later pigments, an exact rescue
-  may fill it to the brim, and a reading above `container_mg` ends the batch, even within `--noise`.
-- **A knock on the scale can cut short the wait for a long pour,** since `--patience` only starts afresh
-  at a new highest weight.
-- **Don't zero the scale before resuming.** The gain is counted from the empty container.
-- **Don't use the dispenser while a dose is open.** What leaves that dose's canister is put down to the
-  dose, and a fall in any other is a stray pour, which is final.
-- **A resume only knows what was saved.** If a stray pour couldn't be saved, its dose is just open. A
-  run that's killed, or exits with 3, doesn't save that it saw a canister refilled or fitted. And a disk
-  that fails a save partway may refuse to undo it too, so that exit 3 leaves FILE changed. The message
-  then says so, and that FILE can still be resumed.
+- If each save takes over 10 s and the levels keep changing, a run keeps weighing and never doses.
+- A knock on the scale can cut short the wait for a long pour, since only a new highest weight extends it.
+- A refill that's no larger than the pour looks like a fault, and may stop the batch. After a larger
+  refill or a removal, nothing checks the scale for that dose, and there's no warning.
+- A scale that's wrong by no more than the tolerance plus `--noise` passes, so a small ingredient can be
+  called mixed though none was poured.
+- A stray pour is missed, and can be credited to the dose, if no status shows it. That happens if its
+  canister was already at zero or below, was fitted since the last status, or is refilled or removed
+  before the next.
+- A tight container leaves no margin. `--finish` keeps no room for later pigments, a rescue may fill it
+  to the brim, and a reading above `container_mg` ends the batch, even within `--noise`.
+- Don't zero the scale before resuming, since the gain is counted from the empty container.
+- Don't use the dispenser while a dose is open. What leaves that dose's canister is put down to the
+  dose, and a fall in any other is a stray pour.
+- A resume doesn't first check that the rest still fits. It may pour more of one pigment, and only then
+  stop for want of another.
+- A resume only knows what was saved. If a stray pour couldn't be saved, its dose is just open. A run
+  that's killed, or exits with 3, doesn't save that it saw a canister refilled or fitted.
+- A disk that fails a save may refuse to undo it too, so that exit 3 leaves FILE changed. The message
+  then says so, and FILE can still be resumed.
+- If the table can't be written, the run ends with 101 or by SIGPIPE, even if the batch was mixed. The
+  log still has each dose that was credited.
 
 ## What's proved
 
-A *weighing* is three samples in a row in which the dispenser is idle, and the scale is stable and
-varies by no more than `--noise`. The last sample gives the weight and the canisters' levels. After a
-resume or a hold-up, and until the next dose, the old weight may stand for a weighing that's within
-`--noise` of it.
+The compiler proves these rules for one run at a time. They go by what the devices say, so they can't
+show that the scale is right, and the paint can be further off than its table. After a resume or a
+pause, the old weight may stand for one that's within `--noise` of it, until the next dose.
 
-**Doses**
-
-- No dose is sent until every earlier dose of the run has been weighed. If a dose doesn't get a 200, the
-  run waits for a late pour before it weighs. The HTTP client never sends a dose a second time.
-- Each dose follows a check that no signal has come, and that its weighing is at most 10 s old. No
-  weighing, save or line of the log comes between that check and the dose.
+- No dose is sent until every earlier one has been weighed. After an unanswered dose, the run waits for
+  a late pour before it weighs. The HTTP client never repeats a dose.
+- Each dose follows a check that no signal has come and that its weighing is at most 10 s old, with no
+  weighing, save or line of the log in between.
 - No dose asks for more than its pigment lacks, the container has room for, or the canister holds.
-- Each dose is for the first pigment that's short. It asks for all that's lacking, if that's at most
-  this run's `--finish` times the tolerance. Otherwise, and always with `--finish 1`, it asks for half,
-  or for the smallest dose if that's more.
-- It only asks for less if there isn't the room or the pigment for that amount. It then asks for enough
-  to bring the pigment within its tolerance.
-
-**The record**
-
-- The recorded milligrams add up exactly to the gain since the empty container was weighed. In a
-  mixed batch they all belong to pigments. A stopped one may have an `unexplained` amount too. Unless
-  the verdict says that the container may hold more or less, every dose has been weighed.
-- A gain is only credited to the pigment that was asked for. It's credited to none if any status
-  that the run reads until the dose's weighing has another canister lower than before the dose, or than
-  in an earlier one of those statuses.
-- Without `--scale-only`, no dose is sent, no rescue is begun and no batch is called mixed while the
-  scale and a canister disagree. That's when a pigment's two totals, counted as described above, differ
-  by more than its tolerance plus `--noise`. A dose that makes them disagree is credited to no pigment.
-  A batch that was saved as mixed is printed again without this check.
-
-**The result**
-
-- No batch is begun with a tolerance below `--noise`.
-- Only a rescue enlarges the batch. It keeps the recipe's proportions, and lowers no target. It's only
-  attempted if the container and the dispenser allow every short pigment to reach its new target, and
-  only refused if they don't allow even the smallest enlargement.
-- A batch is only called mixed if it has the recipe's ingredients, fits its container, and has each
-  pigment within its tolerance of its target. The targets are the recipe times one factor, rounded down
-  to whole milligrams, and none is below the recipe. So no two pigments are out of ratio by more than
-  their tolerances and that rounding.
-- Exit code 0 means mixed, except after `--help`. Exit codes 2 and 3 mean that this run sent no dose,
-  and completed no save.
-
-**Saving and resuming**
-
-- A run that keeps a record sends no dose until it has saved that dose as open, with the credits,
-  targets, levels and totals from before it. Only a weighing or a stray pour can close the dose. A run
-  that ends with it still open can only save it as a stray pour, or as it was, apart from other
-  canisters that have been refilled or fitted.
+- Each dose is for the first pigment that's short. It asks for the rest where `--finish` applies, and
+  otherwise for half, or the smallest dose if that's more. Only if that doesn't fit does it ask for
+  less, and then for enough to reach the tolerance.
+- The recorded milligrams add up exactly to the measured gain, and none are unexplained in a mixed
+  batch. Unless the verdict says that the container may hold more or less, every dose has been weighed.
+- A gain is only credited to the pigment that was asked for.
+- A dose, even a resumed one, is called a stray pour if, and only if, a status before its weighing has
+  another canister lower than before the dose, or than in an earlier status. It then gets no credit.
+- Without `--scale-only`, a dose that makes the scale and a canister disagree gets no credit, and
+  nothing is dosed, rescued or newly called mixed while they disagree.
+- Only a rescue enlarges the batch, and it lowers no target. It's only attempted if the container and the
+  dispenser allow every short pigment to reach its new target, and only refused if even the smallest
+  enlargement doesn't fit.
+- No batch is begun with a tolerance below `--noise`. One is only called mixed if it fits its container
+  and each pigment is within its tolerance of its target. The targets are the recipe times one factor,
+  rounded down, and none is below the recipe.
+- Exit code 0 means mixed, except after `--help`. Codes 2 and 3 mean that this run sent no dose and
+  completed no save.
+- A run that keeps a record saves each dose as open before sending it, with all that it will be judged
+  by. Only a weighing or a stray pour closes it, and FILE's format loses nothing.
 - A resume only goes on with the same ingredients, and never with a batch that it loaded as mixed or as
-  having had a stray pour.
-- A resume waits for a late pour, and weighs, before any dose. It only goes on once an open dose has
-  been credited, once, with the gain since before it, less any earlier dip in the weight. With no open
-  dose, that weighing changes no credit and no total.
-- FILE's format loses nothing of a batch. That a resume loads the batch unchanged is only tested.
-
-**Where the proofs stop**
-
-- They go by what the devices say at each weighing. They can't show that the scale is right, or that a
-  late dose begins within `--grace`. So the paint in a mixed batch can be further off than its table.
-- A stray pour is missed if no status shows it: if its canister already showed zero, or is refilled or
-  removed before the next status, or was fitted since the last. It can then be credited to the pigment
-  that was asked for.
-- Each is about one run, from the batch that it loaded to those that it saves. So they don't cover two
-  runs that share a rig or a FILE.
+  a stray pour. Before any dose, it waits for a late pour, weighs, and credits an open dose exactly once.
+  With no open dose, that weighing changes no credit.
 
 ## What's only tested
 
-- Reading the command line, the recipe and the devices' replies, and that each request goes to the
-  right address. That includes the least `--patience`, the default and the range of `--finish`, the
-  order in which mistakes are reported, and counting a level below zero as zero.
-- Turning the record into the printed table and messages, and which stops exit with 1 or with 4.
-- That the wait for a late pour lasts for `--grace`, and that samples are half a second apart.
-- That batches get finished, even where only a smaller dose fits, and that a rescue prefers to make the
-  overshot pigment exact.
-- The handling of dry doses, a falling weight, `--patience` and Ctrl-C, and which device is blamed.
-- That the check before a dose sees every signal that has come, and that a weighing's age is counted from
-  the start of its last sample. What's printed and saved when weighing again fails or finds a change.
-- That nothing else is taken for a stray pour, and that doses reach a device that closes its connections.
-- That `--record` makes a run keep a record, in the FILE that it names. That FILE holds the last save
-  after a kill or a power cut, and is put back after a run's first save fails. That a run saves how it
-  ended, with the levels that it last read, and saves a stray pour as soon as it sees one.
-- That a resume loads the credits, targets and totals that were saved, and whether the batch had an open
-  dose, had a stray pour or was mixed.
-- Refusing a FILE that exists or is damaged, another name or a smaller container, and an open dose
-  whose canister is higher or missing.
+The tests run the whole command against fake devices, compare generated batches with a plain model, and
+try every single fault that the simulator has on a few short batches. Scripts try the built command with
+real signals and the largest recipes. It hasn't been tried on real hardware. Only the tests show that:
 
-The tests run the whole command against fake devices, with partial and late pours, canisters that run
-low or are refilled, and a scale that drifts, freezes or misreads. Runs of generated recipes, with
-kills and resumes, are compared dose by dose with a plain model. `stet test --thorough` also tries every
-single fault that the simulator has for a few short batches, such as a lost request or reply, an outage,
-a kill, a failing disk or a power cut, and has a resume finish those that were recorded. Scripts pause
-the built command with real signals and a real terminal. It hasn't been tried on real hardware.
+- The command line, the recipe and the replies are read correctly, and each request reaches the right
+  device, even one that closes its connections.
+- The table and the messages are right, including which device is blamed and which stops exit with 1 or 4.
+- Batches get finished, and a rescue prefers to make the overshot pigment exact.
+- Waits last as long as they should, a weighing's age is counted from the right moment, and the check
+  before a dose sees every signal.
+- Doses that pour nothing, a falling weight, a disturbed container, `--patience` and Ctrl-C are handled
+  as described.
+- `--record` keeps a record in FILE, which outlasts a kill or a power cut, and is put back if a run's
+  first save fails. A run saves how it ended, and saves a stray pour as soon as it sees one.
+- A resume loads what was saved. A FILE that's damaged or is for another recipe is refused, and so is an
+  open dose whose canister is higher or missing.
+
+## Reading the code
+
+Start with src/main.stet, and then the main loop in src/mixing.stet. The tests of whole runs are in
+src/scenes/. `stet prove --thorough` and `stet test --thorough --scripts` check everything.
