@@ -51,6 +51,7 @@ fn Run.dose(edit self, devices: Rig, index: Size, mg: PositiveMg) {
 
   claim every at, totals in old @tallies { at == index or @tallies.get(at) == totals }
 
+  // Even a stray pour only ends the dose once a late pour has been waited for.
   claim fails :unweighed(_, _, _) or has_waited_for_late_doses()
 
   // Every settled reading goes in the record, even one that stops the batch.

@@ -116,7 +116,7 @@ pub spec fn is_saved_as_open(run: Run, index: Int, mg: Int) -> Bool {
     and identical(open.saved, latest)
 }
 
-// Whether the run's open dose has seen no status yet, and is for a portion of its batch.
+// Whether an open dose is for the run's batch, and still goes by just the run's levels.
 spec fn is_newly_open(open: OpenDose, run: Run) -> Bool {
   identical(open.saved.batch, run.batch) and open.highest == run.supply
 }
