@@ -127,15 +127,7 @@ pub fn Run.dose_until_mixed(edit self, devices: Rig, edit file: Recorder, signal
         file.save(opened) catch e { fail Stop.unsaved(e) }
         if @weigh_until_fresh(devices, signals) is :changed { continue }
         @open = open_dose.of(opened, is_resumed: false)
-
-        // `dose` requires these, and the prover is slow to find them from inside a closure.
-        prove plan.is_safe_dose(@batch, @supply, index, mg)
-        prove totals_agree(self, devices)
-        prove can_be_saved(self)
-        prove @open is some(open) and open.index == index and is_newly_open(open, self)
-
-        // A dose that has been sent is weighed even after Ctrl-C, so that the record is complete.
-        tasks.uncanceled(forever, () => @dose(devices, index, mg))
+        @dose(devices, index, mg)
       }
     }
   }

@@ -62,6 +62,11 @@ fn Run.dose(edit self, devices: Rig, index: Size, mg: PositiveMg) {
     is_every_dose_weighed() and has_latest_time(self)
   }
 
+  // A dose that has been sent is weighed even after Ctrl-C, so that the record is complete.
+  tasks.uncanceled(forever, () => @send_and_weigh(devices, index, mg))
+}
+
+fn Run.send_and_weigh(edit self, devices: Rig, index: Size, mg: PositiveMg) {
   pigment = copy @batch.portions[index].ingredient.pigment
   reply = devices.dispenser.dose(pigment, mg)
   if reply is :unanswered(reason) {
